@@ -51,7 +51,7 @@ pub fn rolls_until_change(phase: Phase) -> Int {
       3
     }
 
-  claim phase.next().next().next().shines != phase.shines
+  claim if result == 3 { phase.next().next().next().shines != phase.shines }
 
   match phase {
     :waxing_gibbous | :waning_crescent => 3

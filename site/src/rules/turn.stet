@@ -33,7 +33,7 @@ pub fn play(cliff: Cliff, before: Position, move: Move) -> Position? {
   // This is decided before the chaser moves, so that the next light never depends on the move, and
   // the page can show it in advance.
   is_falling = is_cheese_falling(cliff, before)
-  var position = try move_chaser(cliff, before, move)
+  var position = try move_chaser(cliff, copy before, move)
   if position.chaser != position.cheese.spot {
     if is_falling { drop_cheese(edit position) } else { roll_cheese(cliff, edit position) }
   }

@@ -1,0 +1,58 @@
+// A chase on one screen, with its whole history.
+import ./cliff { Cliff }
+import ./position { Position }
+import ./turn { Move, play }
+
+// `turn` is how many of the moves stand. The rest have been undone, and can be redone.
+pub type Chase {
+  pub readonly cliff: Cliff,
+  pub readonly positions: List<Position>,
+  pub readonly moves: List<Move>,
+  pub readonly turn: Int,
+}
+  claim @positions.size == @moves.size + 1 and 0 <= @turn <= @moves.size
+  // Each position came from the one before it by the rules.
+  claim every i in 0..@moves.size { play(@cliff, @positions[i], @moves[i]) == @positions[i + 1] }
+
+pub fn Chase.new(cliff: Cliff, start: Position) -> Chase {
+  claim result.cliff == cliff and result.positions == [start]
+
+  Chase { cliff, positions: [start], moves: [], turn: 0 }
+}
+
+pub fn Chase.now(self) -> Position { @positions[@turn] }
+
+// Returns false if the rules refuse the move. Otherwise it replaces any moves that were undone.
+pub fn Chase.make(edit self, move: Move) -> Bool {
+  claim result == (play(old @cliff, old @now(), move) is not none)
+  claim if result {
+    @turn == old @turn + 1 and @moves[old @turn] == move
+  } else {
+    identical(self, old self)
+  }
+
+  // No move, not even a fatal one, loses any of the way back.
+  claim @cliff == old @cliff
+  claim every i in 0..=old @turn { @positions[i] == (old @positions)[i] }
+
+  after = play(@cliff, @now(), move) else return false
+  @moves.truncate(@turn)
+  @moves.push(move)
+  @turn += 1
+  @positions.truncate(@turn)
+  @positions.push(after)
+  true
+}
+
+// Undoes or redoes any number of moves. A turn that isn't in the history is ignored.
+pub fn Chase.go_to(edit self, turn: Int) {
+  claim if 0 <= turn <= old @moves.size {
+    @turn == turn and @now() == (old @positions)[turn]
+  } else {
+    @turn == old @turn
+  }
+
+  claim identical(self, Chase { ..old self, turn: @turn })
+
+  if 0 <= turn <= @moves.size { @turn = turn }
+}
