@@ -42,16 +42,8 @@ pub proof fn forecast_comes_true(cliff: Cliff, before: Position, move: Move, spo
 
 // How many times the cheese has to roll before the ledges that exist now will vanish.
 pub fn rolls_until_change(phase: Phase) -> Int {
-  claim result
-    == if phase.next().shines != phase.shines {
-      1
-    } else if phase.next().next().shines != phase.shines {
-      2
-    } else {
-      3
-    }
-
-  claim if result == 3 { phase.next().next().next().shines != phase.shines }
+  spec later = [phase.next(), phase.next().next(), phase.next().next().next()]
+  claim later.find_where(other => other.shines != phase.shines) == result - 1
 
   match phase {
     :waxing_gibbous | :waning_crescent => 3
