@@ -10,7 +10,7 @@ pub fn backdrop(depth: Int) -> Sprite {
   Bitmap
     .painted(width, height, (x, y) => {
       below_ridge = y - (58 - depth * 8 + zigzag(x + 9, 46) / 2 - zigzag(x, 11) / 2)
-      if below_ridge < 0 { sky_color(x, y) } else { far_wall_color(x, below_ridge) }
+      if below_ridge < 0 { sky_color(x, y) } else { far_wall_color(x, y, below_ridge) }
     })
     .traced()
 }
@@ -26,10 +26,15 @@ pub fn sky_color(x: Int, y: Int) -> Color {
   }
 }
 
-fn far_wall_color(x: Int, below_ridge: Int) -> Color {
-  is_crest = below_ridge < 2 or (below_ridge < 9 and noise(x, below_ridge, below_ridge) == 0)
-  is_seam = below_ridge % 7 == 0 and noise(x / 6, below_ridge, 4) == 0
-  if is_crest or is_seam { :ink } else { :night }
+// This is only dithered, so that nobody takes it for something to stand on.
+fn far_wall_color(x: Int, y: Int, below_ridge: Int) -> Color {
+  is_crest = (x + y) % 2 == 0 and below_ridge < if y % 2 == 0 { 12 } else { 5 }
+  is_gully =
+    x % 2 == 0 and y % 2 == 0 and noise((x + zigzag(y, 30) / 3) / 6, below_ridge / 34, 4) == 0
+  if is_crest or is_gully { return :ink }
+
+  // Glowworms take over from the stars.
+  if below_ridge > 60 and noise(x, below_ridge, 900) == 0 { :teal } else { :night }
 }
 
 // The parts of a rock, and their colors in the light and in the dark.

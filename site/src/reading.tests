@@ -1,0 +1,27 @@
+// Helpers for the page tests, which play by the keyboard and read the picture back.
+import test_tabs { BrowserTab, css }
+import ./rules/turn { Move, moves_of }
+
+pub fn press_moves(tab: BrowserTab, moves: [Move]) {
+  for move in moves {
+    tab.press(if move == :wait { "space" } else { move.name })
+  }
+}
+
+pub fn play(tab: BrowserTab, letters: Str) { press_moves(tab, moves_of(letters)) }
+
+// The column and row in which something is drawn, counted from 0. What moves is placed by its
+// style, and the rest by a transform.
+pub fn square(tab: BrowserTab, selector: Str) -> (Int, Int) {
+  if tab.attribute(css(selector), "transform") is some(transform) {
+    return (number_after(transform, "(") / 12, number_after(transform, " ") / 12)
+  }
+
+  style = tab.attribute(css(selector), "style") else panic("it has no place")
+  (number_after(style, "translate: ") / 12, number_after(style, "translateY(") / 12)
+}
+
+fn number_after(text: Str, prefix: Str) -> Int {
+  (_, some(rest)) = text.cut_text(prefix) else panic("its place has another form")
+  rest[..rest.bytes.skip(0, ascii_set("0123456789"))].to_int() else panic("that isn't a number")
+}

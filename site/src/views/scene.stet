@@ -1,0 +1,99 @@
+// The picture of a screen, as it stands between two turns.
+import ../art/cheese { halo_radius, halos, wheel }
+import ../art/ledges { ledge }
+import ../art/people
+import ../art/pixels { Sprite, tile_size }
+import ../art/props
+import ../art/scenery
+import ../rules/cliff { Cliff, Shade, Side, Spot, all_spots }
+import ../rules/forecast
+import ../rules/layout { Layout }
+import ../rules/position { Position }
+import ./drawing { Pixels }
+
+pub view Scene(depth: Int, layout: Layout, position: Position) {
+  live backdrop = scenery.backdrop(depth)
+  live lit_rock = scenery.rock(layout.cliff, depth, true)
+  live dark_rock = scenery.rock(layout.cliff, depth, false)
+  live phase = position.cheese.phase
+
+  <Pixels sprite={@backdrop}/>
+  <Moving spot={position.cheese.spot} class="halo">
+    <Pixels
+      sprite={halos[Int(@phase)]}
+      x={tile_size / 2 - halo_radius}
+      y={tile_size / 2 - halo_radius}
+    />
+  </Moving>
+  if depth == 0 {
+    <Pixels sprite={props.village} x={2} y={2 * tile_size}/>
+  }
+  <Pixels sprite={if @phase.shines { @lit_rock } else { @dark_rock }}/>
+  <Ropes cliff={layout.cliff}/>
+  for shade in Shade.all {
+    <Ledges shade={shade} cliff={layout.cliff} position={position}/>
+  }
+  for i, stone in position.stones key i {
+    <Moving spot={stone} class="stone"><Pixels sprite={props.stone}/></Moving>
+  }
+  <Moving spot={position.cheese.spot} class="cheese" class.held={position.outcome() == :caught}>
+    <Pixels sprite={wheel(@phase, position.cheese.spot.x)}/>
+  </Moving>
+  <Moving spot={position.chaser} class="chaser">
+    <Facing side={side_of_cheese(position, position.chaser)}>
+      <Pixels sprite={pose(layout.cliff, position)}/>
+    </Facing>
+  </Moving>
+}
+
+fn side_of_cheese(position: Position, from: Spot) -> Side {
+  if position.cheese.spot.x < from.x { :left } else { :right }
+}
+
+fn pose(cliff: Cliff, position: Position) -> Sprite {
+  overhead = position.chaser.above()
+  is_carrying = position.outcome() == :caught
+    or position.cheese.spot == overhead
+    or position.has_stone(overhead)
+  if is_carrying or cliff.tile(position.chaser) == :rope { return people.reaching }
+  if position.chaser.x % 2 == 0 { people.standing } else { people.striding }
+}
+
+view Ropes(cliff: Cliff) {
+  for i, spot in all_spots.filter(square => cliff.tile(square) == :rope) key i {
+    <Fixed spot={spot} sprite={props.rope} class="rope"/>
+    if cliff.tile(spot.above()) != :rope { <Fixed spot={spot} sprite={props.piton}/> }
+  }
+}
+
+view Ledges(shade: Shade, cliff: Cliff, position: Position) {
+  live fate = forecast.fate_of(shade, cliff, position)
+  live sprite = ledge(shade, @fate, forecast.rolls_until_change(position.cheese.phase))
+
+  <g class="ledges {shade.name} {@fate.name}">
+    for i, spot in all_spots.filter(square => cliff.tile(square) == :ledge(shade)) key i {
+      <Fixed spot={spot} sprite={@sprite}/>
+    }
+  </g>
+}
+
+view Fixed(spot: Spot, sprite: Sprite, ...g) {
+  <Pixels sprite={sprite} x={spot.x * tile_size} y={spot.y * tile_size} .../>
+}
+
+// The style sheet slides this across first, and then down.
+view Moving(spot: Spot, children: view(), ...g) {
+  <g
+    class="moving"
+    style.translate="{spot.x * tile_size}px"
+    style.transform="translateY({spot.y * tile_size}px)"
+    ...
+  >
+    children()
+  </g>
+}
+
+// Sprites are drawn facing right, so this mirrors one within its square.
+view Facing(side: Side, children: view()) {
+  <g class="facing-{side.name}">children()</g>
+}
