@@ -85,9 +85,11 @@ h1 svg { width: 114px }
 .facing-left { transform: translateX(12px) scaleX(-1) }
 .held > g { translate: 0 -11px; transition: translate 220ms steps(11) 240ms }
 .ledges.vanishing { animation: tremble 700ms steps(1) infinite }
+.watcher { animation: glimpse 240ms steps(1) }
 .verdict { position: absolute; inset: 12px 12px auto }
 
 @keyframes descend { from { translate: 0 120px } }
+@keyframes glimpse { from { opacity: 0 } }
 @keyframes tremble { 10%, 30% { translate: 1px } 20%, 40% { translate: 0 } }
 
 @media (prefers-reduced-motion: reduce) {

@@ -27,3 +27,15 @@ test "a catch leads to the next screen, whose ledges show what the next move wil
     play(tab, ".")
   }
 }
+
+test "earlier chasers show only in the dark, and all face the cheese" {
+  tab = open_tab("/")
+  expect tab.count(css(".watcher .facing-right")) == 2
+  expect square(tab, ".watcher:has(.facing-left)") == (11, 8)
+  play(tab, "..")
+  expect tab.count(css(".watcher")) == 0
+  play(tab, ".....")
+  expect square(tab, ".cheese") == (12, 6)
+  expect tab.count(css(".watcher .facing-right")) == 3
+  expect tab.count(css(".eyes[transform='translate(1 -1)']")) == 2
+}

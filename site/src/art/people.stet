@@ -45,3 +45,57 @@ pub const reaching: Sprite = sprite("""
   ...kmkkmk...
   ..kmmkkmmk..
   """)
+
+// Earlier chasers: one in a top hat, one in a bonnet with a lantern, and one with a crook.
+pub const watchers: List<Sprite> = [
+  sprite("""
+    ....ssss....
+    ...ssssss...
+    ...snnnns...
+    ...snnnnns..
+    ...snnnns...
+    ....ssss....
+    ...sssssssm.
+    ...snsss....
+    ...snsss....
+    ..ssssss....
+    ....s.s.....
+    ....s.ss....
+    """),
+  sprite("""
+    ....ssss....
+    ..ssssssss..
+    ..ssnnnnn...
+    ..ssnnnnn...
+    ...snnnn....
+    ....ssss....
+    ....ssssssm.
+    ...sssss..s.
+    ...snsss.sns
+    ..ssnssn.sss
+    ..snsssns...
+    .sssssssss..
+    """),
+  sprite("""
+    ..ssss...mm.
+    ...sssss.s.m
+    ...snnnnns..
+    ...snnnnns..
+    ...snnnn.s..
+    ...sssmm.s..
+    ..sssssmss..
+    ..ssnsss.s..
+    ..ssnsss.s..
+    ..ssnsss.s..
+    ..ssssss.s..
+    ...ss.ss.s..
+    """),
+]
+
+// These fit any of the watchers' faces, with room to look a pixel in each direction.
+pub const eyes: Sprite = sprite("""
+  ........
+  ........
+  ........
+  .....g.g
+  """)

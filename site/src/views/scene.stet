@@ -29,6 +29,11 @@ pub view Scene(depth: Int, layout: Layout, position: Position) {
     <Pixels sprite={props.village} x={2} y={2 * tile_size}/>
   }
   <Pixels sprite={if @phase.shines { @lit_rock } else { @dark_rock }}/>
+  if not @phase.shines {
+    for i, spot in layout.watchers key i {
+      <Watcher number={depth + i} spot={spot} position={position}/>
+    }
+  }
   <Ropes cliff={layout.cliff}/>
   for shade in Shade.all {
     <Ledges shade={shade} cliff={layout.cliff} position={position}/>
@@ -57,6 +62,23 @@ fn pose(cliff: Cliff, position: Position) -> Sprite {
     or position.has_stone(overhead)
   if is_carrying or cliff.tile(position.chaser) == :rope { return people.reaching }
   if position.chaser.x % 2 == 0 { people.standing } else { people.striding }
+}
+
+// An earlier chaser, who faces the cheese and follows it with their eyes.
+view Watcher(number: Int, spot: Spot, position: Position) {
+  live cheese = position.cheese.spot
+
+  <g class="watcher" transform="translate({spot.x * tile_size} {spot.y * tile_size})">
+    <Facing side={side_of_cheese(position, spot)}>
+      <Pixels sprite={people.watchers[number % people.watchers.size]}/>
+      <Pixels
+        class="eyes"
+        sprite={people.eyes}
+        x={min((@cheese.x - spot.x).abs(), 1)}
+        y={(@cheese.y - spot.y).clamp(-1, 1)}
+      />
+    </Facing>
+  </g>
 }
 
 view Ropes(cliff: Cliff) {
