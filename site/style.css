@@ -92,6 +92,17 @@ h1 svg { width: 114px }
 @keyframes glimpse { from { opacity: 0 } }
 @keyframes tremble { 10%, 30% { translate: 1px } 20%, 40% { translate: 0 } }
 
+/* The dial. Each phase stands on the kind of ledge that exists during it. */
+
+.dial ol { display: grid; grid-template-columns: repeat(6, 1fr); margin: 0; padding: 0; list-style: none }
+.dial li { margin: 0; padding: 7px 0 17px }
+.dial li.pale { box-shadow: inset 0 -3px var(--mist), inset 0 -10px var(--cream) }
+.dial li.black { box-shadow: inset 0 -2px var(--slate), inset 0 -7px var(--ink), inset 0 -10px var(--teal) }
+.dial li[aria-current="true"] { background: var(--slate); outline: 3px solid var(--gold); z-index: 1 }
+.dial svg { width: 36px; margin: auto }
+.dial p { display: grid; margin-top: 10px; font-size: 0.875rem }
+.dial b { color: var(--gold) }
+
 @media (prefers-reduced-motion: reduce) {
   * { animation: none !important; transition: none !important }
 }

@@ -3,6 +3,7 @@ import widgets/shortcuts
 import ./commands { commands, obey }
 import ./game
 import ./rules/screens { screens }
+import ./views/dial { Dial }
 import ./views/logo { Logo }
 import ./views/stage { Stage }
 
@@ -19,5 +20,6 @@ view Page() {
       <p>{game.screen.lesson}</p>
     </section>
     <div class="play"><Stage/></div>
+    <Dial cliff={game.chase.cliff} position={game.position}/>
   </main>
 }

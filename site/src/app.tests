@@ -20,8 +20,8 @@ test "a catch leads to the next screen, whose ledges show what the next move wil
   play(tab, "RRRRRR")
   tab.press("enter")
   expect tab.has_text(css(".lesson h2"), "Pale Ledges")
-  expect square(tab, ".pale > :first-child") == (4, 3)
-    and square(tab, ".pale > :last-child") == (10, 3)
+  expect square(tab, ".ledges.pale > :first-child") == (4, 3)
+    and square(tab, ".ledges.pale > :last-child") == (10, 3)
   for fate in ["vanishing", "absent", "absent", "appearing", "staying", "staying", "vanishing"] {
     expect tab.count(css(".pale.{fate} > g")) == 6
     play(tab, ".")
@@ -38,4 +38,32 @@ test "earlier chasers show only in the dark, and all face the cheese" {
   expect square(tab, ".cheese") == (12, 6)
   expect tab.count(css(".watcher .facing-right")) == 3
   expect tab.count(css(".eyes[transform='translate(1 -1)']")) == 2
+}
+
+test "the dial names the phase, and counts down to the change of light" {
+  tab = open_tab("/")
+  for (phase, outlook) in [
+    ("New", "Black ledges vanish in 2 rolls."),
+    ("Waxing crescent", "Black ledges vanish next move!"),
+    ("Waxing gibbous", "Pale ledges hold as it falls."),
+    ("Waxing gibbous", "Pale ledges hold as it falls."),
+    ("Waxing gibbous", "Pale ledges vanish in 3 rolls."),
+    ("Full", "Pale ledges vanish in 2 rolls."),
+    ("Waning gibbous", "Pale ledges vanish next move!"),
+    ("Waning crescent", "Black ledges vanish in 3 rolls."),
+  ] {
+    expect tab.texts(css(".dial p > *")) == [phase, outlook]
+    expect tab.attribute(css(".dial [aria-current=true] svg"), "aria-label") == phase
+    play(tab, ".")
+  }
+}
+
+test "the ring marks where the cheese turns full, and the arrow shows its heading" {
+  tab = open_tab("/")
+  expect square(tab, ".full-mark") == (10, 6) and tab.count(css(".crumb")) == 5
+  play(tab, ".....")
+  expect square(tab, ".cheese") == (10, 6) and tab.is_visible("Full")
+  expect tab.count(css(".cheese .facing-right")) == 1
+  play(tab, "...")
+  expect tab.count(css(".cheese .facing-left")) == 1
 }

@@ -50,3 +50,38 @@ pub const village: Sprite = sprite("""
   .mmmmkkmmmmss.ttt.mmkkkss.t.mmmmmkkmmmmss.t.
   .mmmmkkmmmmsstttttmmkkksstttmmmmmkkmmmmssttt
   """)
+
+// The marks of the cheese's trail.
+pub const crumb: Sprite = sprite("""
+  .......
+  .......
+  .......
+  .......
+  .......
+  .....gg
+  .....gg
+  """)
+
+pub const full_mark: Sprite = sprite("""
+  .....gg.....
+  ..gg....gg..
+  .g........g.
+  .g........g.
+  ............
+  g..........g
+  g..........g
+  ............
+  .g........g.
+  .g........g.
+  ..gg....gg..
+  .....gg.....
+  """)
+
+pub const arrow: Sprite = sprite("""
+  kk..
+  kck.
+  kcck
+  kcck
+  kck.
+  kk..
+  """)

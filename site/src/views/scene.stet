@@ -38,11 +38,17 @@ pub view Scene(depth: Int, layout: Layout, position: Position) {
   for shade in Shade.all {
     <Ledges shade={shade} cliff={layout.cliff} position={position}/>
   }
+  <Trail cliff={layout.cliff} position={position}/>
   for i, stone in position.stones key i {
     <Moving spot={stone} class="stone"><Pixels sprite={props.stone}/></Moving>
   }
   <Moving spot={position.cheese.spot} class="cheese" class.held={position.outcome() == :caught}>
     <Pixels sprite={wheel(@phase, position.cheese.spot.x)}/>
+    if position.outcome() == :chasing {
+      <Facing side={position.cheese.heading}>
+        <Pixels sprite={props.arrow} x={tile_size} y={3}/>
+      </Facing>
+    }
   </Moving>
   <Moving spot={position.chaser} class="chaser">
     <Facing side={side_of_cheese(position, position.chaser)}>
@@ -97,6 +103,17 @@ view Ledges(shade: Shade, cliff: Cliff, position: Position) {
       <Fixed spot={spot} sprite={@sprite}/>
     }
   </g>
+}
+
+view Trail(cliff: Cliff, position: Position) {
+  live steps = forecast.trail(cliff, position)
+
+  for i, cheese in @steps key i {
+    <Fixed spot={cheese.spot} sprite={props.crumb} class="crumb"/>
+  }
+  if @steps.last() is some(cheese) and cheese.phase == :full {
+    <Fixed spot={cheese.spot} sprite={props.full_mark} class="full-mark"/>
+  }
 }
 
 view Fixed(spot: Spot, sprite: Sprite, ...g) {
