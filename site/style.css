@@ -86,7 +86,6 @@ h1 svg { width: 114px }
 .held > g { translate: 0 -11px; transition: translate 220ms steps(11) 240ms }
 .ledges.vanishing { animation: tremble 700ms steps(1) infinite }
 .watcher { animation: glimpse 240ms steps(1) }
-.verdict { position: absolute; inset: 12px 12px auto }
 
 @keyframes descend { from { translate: 0 120px } }
 @keyframes glimpse { from { opacity: 0 } }
@@ -102,6 +101,56 @@ h1 svg { width: 114px }
 .dial svg { width: 36px; margin: auto }
 .dial p { display: grid; margin-top: 10px; font-size: 0.875rem }
 .dial b { color: var(--gold) }
+
+/* The card at the end of a chase. */
+
+.verdict {
+  --tone: var(--gold);
+  position: absolute;
+  inset: 3% 8px auto;
+  display: flex;
+  align-items: center;
+  justify-content: space-between;
+  gap: 12px;
+  max-width: 32rem;
+  margin: auto;
+  padding: min(1.5vw, 14px) min(2vw, 18px);
+  border: 3px solid var(--tone);
+  background: var(--ink);
+  font-size: clamp(0.75rem, 2vw, 0.9rem);
+  animation: glimpse 350ms steps(1);
+}
+
+.verdict.low { inset: auto 8px 3% }
+.verdict.lost { --tone: var(--ember) }
+.verdict b { display: block; color: var(--tone); font-size: 1.3em }
+.verdict button { flex: none }
+
+/* The controls. */
+
+.controls { display: grid; grid-template-columns: repeat(3, 1fr); gap: 6px; align-content: start }
+.controls button { height: 44px; padding: 0; user-select: none }
+.controls .move { font-size: 1.1rem; font-weight: bold }
+.controls .move:enabled { background: var(--slate); box-shadow: inset 0 -3px var(--mist) }
+.keys { grid-column: 1 / -1; color: var(--mist); font-size: 0.75rem; text-align: center }
+.timeline { display: flex; align-items: center; gap: 12px; font-size: 0.875rem; white-space: nowrap }
+.timeline .turn { min-width: 8ch }
+.notice { min-height: 1lh; color: var(--gold); font-size: 0.875rem; text-align: center }
+
+.timeline input {
+  flex: 1;
+  min-width: 0;
+  height: 24px;
+  appearance: none;
+  background: repeating-linear-gradient(90deg, var(--slate) 0 6px, var(--night) 0 12px) center / 100% 6px no-repeat;
+}
+
+.timeline input::-webkit-slider-thumb { appearance: none; width: 14px; height: 22px; border-radius: 0; background: var(--gold) }
+.timeline input::-moz-range-thumb { width: 14px; height: 22px; border: 0; border-radius: 0; background: var(--gold) }
+
+@media (pointer: coarse) {
+  .keys { display: none }
+}
 
 @media (prefers-reduced-motion: reduce) {
   * { animation: none !important; transition: none !important }

@@ -1,25 +1,21 @@
 // The Cheese Has Phases: a puzzle about chasing a cheese down a night cliff.
-import widgets/shortcuts
-import ./commands { commands, obey }
+import ./commands
 import ./game
 import ./rules/screens { screens }
+import ./views/controls { Controls, Timeline }
 import ./views/dial { Dial }
 import ./views/logo { Logo }
 import ./views/stage { Stage }
 
-var listener = shortcuts.Listener()
-
 view Page() {
-  <main
-    class="dark"
-    on.keydown={if @listener.press(event, commands) is some(order) { obey(order) }}
-  >
+  <main class="dark" on.keydown={commands.press(event)}>
     <header><Logo/></header>
     <section class="lesson">
       <h2><small>"{game.depth + 1}/{screens.size} "</small>{game.screen.title}</h2>
       <p>{game.screen.lesson}</p>
     </section>
-    <div class="play"><Stage/></div>
+    <div class="play"><Stage/><Timeline/></div>
     <Dial cliff={game.chase.cliff} position={game.position}/>
+    <Controls/>
   </main>
 }

@@ -3,7 +3,7 @@ import widgets/shortcuts { Command }
 import ./game
 import ./rules/turn { Move }
 
-pub type Order = make(Move)
+pub type Order = make(Move) | undo | redo | restart
 
 pub const commands: List<Command<Order>> = [
   Command { id: :make(:left), label: "Step left", keys: "left" },
@@ -11,10 +11,34 @@ pub const commands: List<Command<Order>> = [
   Command { id: :make(:up), label: "Climb up", keys: "up" },
   Command { id: :make(:down), label: "Climb down", keys: "down" },
   Command { id: :make(:wait), label: "Wait", keys: "space" },
+  Command { id: :undo, label: "Undo", keys: "z" },
+  Command { id: :redo, label: "Redo", keys: "y" },
+  Command { id: :restart, label: "Restart the screen", keys: "r" },
 ]
+
+// Other keys that people reach for.
+const alternatives: List<Command<Order>> = [
+  Command { id: :make(:left), label: "Step left", keys: "a" },
+  Command { id: :make(:right), label: "Step right", keys: "d" },
+  Command { id: :make(:up), label: "Climb up", keys: "w" },
+  Command { id: :make(:down), label: "Climb down", keys: "s" },
+  Command { id: :undo, label: "Undo", keys: "backspace" },
+  Command { id: :undo, label: "Undo", keys: "mod+z" },
+]
+
+var listener = shortcuts.Listener()
+
+// A held key may run through the history, but it mustn't run the chaser off a ledge.
+pub fn press(event: KeyEvent) {
+  order = @listener.press(event, commands + alternatives) else return
+  if not event.repeat or order is :undo | :redo { obey(order) }
+}
 
 pub fn obey(order: Order) {
   match order {
     :make(move) => game.make(move)
+    :undo => game.go_to(game.chase.turn - 1)
+    :redo => game.go_to(game.chase.turn + 1)
+    :restart => game.go_to(0)
   }
 }

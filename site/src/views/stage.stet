@@ -12,13 +12,42 @@ pub view Stage() {
         <Scene depth={game.depth} layout={game.screen.layout} position={game.position}/>
       </g>
     </svg>
-    if game.position.outcome() == :caught and game.depth + 1 < screens.size {
-      <div class="verdict">
-        <button class="primary" autofocus on.click={game.enter(game.depth + 1)}>
-          "Go on down"
-        </button>
-      </div>
+    match game.outcome {
+      :chasing => {}
+      :caught => <Caught/>
+      :chaser_fell => <Lost title="You fell." detail="The rock has room for one more."/>
+      :cheese_fell => <Lost title="It got away." detail="The light sinks out of sight."/>
     }
+  </div>
+}
+
+view Caught() {
+  live moves = game.chase.turn
+  live par = game.screen.solution.size
+
+  <div class="verdict" class.low={game.position.chaser.y < 4} role="alert">
+    <p>
+      <b>"Caught it full!"</b>
+      <span>
+        if @moves == @par {
+          "{@moves} moves. There's no shorter way. ★"
+        } else {
+          "{@moves} moves. It can be done in {@par}."
+        }
+      </span>
+    </p>
+    if game.depth + 1 < screens.size {
+      <button class="primary" autofocus on.click={game.enter(game.depth + 1)}>"Go on down"</button>
+    }
+  </div>
+}
+
+view Lost(title: Str, detail: Str) {
+  <div class="verdict lost" role="alert">
+    <p><b>{title}</b><span>{detail}</span></p>
+    <button class="primary" autofocus on.click={game.go_to(game.chase.turn - 1)}>
+      "Take it back"
+    </button>
   </div>
 }
 

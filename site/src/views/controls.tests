@@ -1,0 +1,67 @@
+import test_tabs { css, open_tab }
+import ../reading { play, square }
+
+with test_tabs
+
+test "the buttons play as the keys do, and a catch is compared with par" {
+  tab = open_tab("/")
+  for _ in 0..6 { tab.click("Step right") }
+  expect tab.texts(css(".verdict p > *"))
+    == ["Caught it full!", "6 moves. There's no shorter way. ★"]
+  expect tab.is_visible("Par 6") and tab.is_disabled("Wait")
+  play(tab, ".L")
+  expect tab.is_visible("Move 6") and tab.is_visible("Caught it full!")
+}
+
+test "a refused move says why, and takes no time" {
+  tab = open_tab("/")
+  play(tab, "U")
+  expect tab.is_visible("You need a rope to climb any higher.")
+  play(tab, "D")
+  expect tab.is_visible("You're on firm ground. To let a turn pass, wait.")
+  expect tab.is_visible("Move 0")
+  play(tab, ".")
+  expect not tab.has_text(css(".notice"), "firm ground")
+}
+
+test "undo, redo, restart and the slider all move through the same history" {
+  tab = open_tab("/")
+  expect tab.is_disabled("Undo") and tab.is_disabled("Redo")
+  play(tab, "RRR")
+  expect tab.value("Rewind") == "3"
+  tab.press("z")
+  expect square(tab, ".chaser") == (6, 4) and tab.is_visible("Move 2")
+  tab.click("Restart")
+  tab.press("z")
+  expect square(tab, ".chaser") == (4, 3) and tab.is_visible("Move 0")
+  tab.click("Redo")
+  expect square(tab, ".chaser") == (5, 3)
+  tab.type("Rewind", "3")
+  expect square(tab, ".chaser") == (7, 4) and tab.is_disabled("Redo")
+}
+
+test "the keys still play while a button or the slider has the focus" {
+  tab = open_tab("/")
+  play(tab, "RRR")
+  tab.click("Undo")
+  play(tab, ".")
+  expect tab.is_visible("Move 3")
+  tab.focus("Rewind")
+  play(tab, "R")
+  expect tab.is_visible("Move 4") and square(tab, ".chaser") == (7, 4)
+  tab.click("Restart")
+  play(tab, "L")
+  expect square(tab, ".chaser") == (3, 3)
+}
+
+test "a fall can be taken back" {
+  tab = open_tab("/")
+  play(tab, "RRRRRR")
+  tab.click("Go on down")
+  play(tab, "RR")
+  expect tab.is_visible("You fell.")
+  tab.press(each("enter", "z"))
+  expect not tab.is_visible("You fell.") and square(tab, ".chaser") == (3, 2)
+  play(tab, "..R")
+  expect square(tab, ".chaser") == (4, 2)
+}
