@@ -136,6 +136,7 @@ h1 svg { width: 114px }
 .timeline { display: flex; align-items: center; gap: 12px; font-size: 0.875rem; white-space: nowrap }
 .timeline .turn { min-width: 8ch }
 .notice { min-height: 1lh; color: var(--gold); font-size: 0.875rem; text-align: center }
+.notice button { margin-left: 1ch }
 
 .timeline input {
   flex: 1;

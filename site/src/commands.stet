@@ -3,7 +3,7 @@ import widgets/shortcuts { Command }
 import ./game
 import ./rules/turn { Move }
 
-pub type Order = make(Move) | undo | redo | restart
+pub type Order = make(Move) | undo | redo | restart | hint
 
 pub const commands: List<Command<Order>> = [
   Command { id: :make(:left), label: "Step left", keys: "left" },
@@ -14,6 +14,7 @@ pub const commands: List<Command<Order>> = [
   Command { id: :undo, label: "Undo", keys: "z" },
   Command { id: :redo, label: "Redo", keys: "y" },
   Command { id: :restart, label: "Restart the screen", keys: "r" },
+  Command { id: :hint, label: "Hint", keys: "h" },
 ]
 
 // Other keys that people reach for.
@@ -40,5 +41,6 @@ pub fn obey(order: Order) {
     :undo => game.go_to(game.chase.turn - 1)
     :redo => game.go_to(game.chase.turn + 1)
     :restart => game.go_to(0)
+    :hint => game.ask_for_hint()
   }
 }

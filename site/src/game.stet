@@ -2,6 +2,7 @@
 import ./notices { Notice }
 import ./rules/chase { Chase }
 import ./rules/screens { screens }
+import ./rules/solver
 import ./rules/turn { Move }
 
 // How many screens down the player is.
@@ -26,6 +27,18 @@ pub fn make(move: Move) {
 pub fn go_to(turn: Int) {
   @chase.go_to(turn)
   @notice = :nothing
+}
+
+// The hint is the next move of a shortest catch, or else how far there is to undo.
+pub fn ask_for_hint() {
+  @notice = match solver.shortest_catch(@chase.cliff, @position) {
+    some(moves) if moves.is_empty() => :nothing
+    some(moves) => :advised(moves[0], moves.size)
+    none => {
+      turn = solver.last_chance(@chase.cliff, @chase.positions[..@chase.turn])
+      :too_late(turn else panic("every screen can be won from its start"))
+    }
+  }
 }
 
 pub fn enter(index: Int) {

@@ -3,13 +3,27 @@ import ./rules/chase { Chase }
 import ./rules/cliff { Spot }
 import ./rules/turn { Move }
 
-pub type Notice = nothing | refused(Move)
+pub type Notice =
+  | nothing
+  | refused(Move)
+  | advised(move: Move, moves_left: Int)
+  | too_late(last_chance: Int)
 
 pub fn Notice.words(self, chase: Chase) -> Text {
   match self {
     :nothing => ""
     :refused(move) => refusal(chase, move)
+    :advised(move, moves_left) => "The rock whispers: “{advice(move)}.” You can catch it in {moves_left.with_noun("move", "moves")}."
+    :too_late(_) => "The rock whispers: “We tried that too.” It can't be caught from here."
   }
+}
+
+table advice(move: Move) -> Str {
+  :wait  => "Wait"
+  :left  => "Step left"
+  :right => "Step right"
+  :up    => "Climb up"
+  :down  => "Climb down"
 }
 
 fn refusal(chase: Chase, move: Move) -> Text {

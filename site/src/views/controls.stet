@@ -15,6 +15,7 @@ pub view Controls() {
     <MoveButton move={:right} aria-label="Step right">"►"</MoveButton>
     <button disabled={game.chase.turn == 0} on.click={obey(:restart)}>"Restart"</button>
     <MoveButton move={:down} aria-label="Climb down">"▼"</MoveButton>
+    <button disabled={game.outcome == :caught} on.click={obey(:hint)}>"Hint"</button>
     <p class="keys">"Arrows move · Space waits · Z undoes"</p>
   </section>
 }
@@ -38,5 +39,10 @@ pub view Timeline() {
     />
     <span>"Par {game.screen.solution.size}"</span>
   </div>
-  <p class="notice" role="status">{game.notice.words(game.chase)}</p>
+  <p class="notice" role="status">
+    <span>{game.notice.words(game.chase)}</span>
+    if game.notice is :too_late(turn) {
+      <button class="small" on.click={game.go_to(turn)}>"Back to move {turn}"</button>
+    }
+  </p>
 }

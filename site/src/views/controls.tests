@@ -65,3 +65,23 @@ test "a fall can be taken back" {
   play(tab, "..R")
   expect square(tab, ".chaser") == (4, 2)
 }
+
+test "a hint gives the next move from where the player is now" {
+  tab = open_tab("/")
+  tab.click("Hint")
+  expect tab.is_visible("The rock whispers: “Step right.” You can catch it in 6 moves.")
+  play(tab, "RRRRR")
+  expect not tab.has_text(css(".notice"), "whispers")
+  tab.press("h")
+  expect tab.is_visible("The rock whispers: “Step right.” You can catch it in 1 move.")
+}
+
+test "a hint in a lost chase offers the last move that could still be won" {
+  tab = open_tab("/")
+  play(tab, "RRRRRR")
+  tab.click("Go on down")
+  play(tab, "R.R")
+  tab.click("Hint")
+  tab.click("Back to move 2")
+  expect tab.is_visible("Move 2") and square(tab, ".chaser") == (3, 2)
+}
