@@ -58,6 +58,8 @@ button:enabled:active { translate: 0 2px; box-shadow: none }
 main { display: grid; grid-template-columns: minmax(0, 1fr); gap: 10px; max-width: 692px; margin: auto; padding: 10px }
 main > header { display: flex; flex-wrap: wrap; align-items: center; justify-content: space-between; gap: 14px 8px }
 h1 svg { width: 114px }
+nav { display: flex; flex: 1; gap: 6px }
+nav button { flex: 1; padding-inline: 6px; font-size: 0.8rem }
 .lesson p { margin-top: 4px; font-size: 0.875rem }
 .play { display: grid; gap: 10px; align-content: start }
 
@@ -152,6 +154,21 @@ h1 svg { width: 114px }
 @media (pointer: coarse) {
   .keys { display: none }
 }
+
+/* The dialogs. */
+
+dialog { border: 3px solid var(--slate); background: var(--ink); box-shadow: none; color: var(--cream) }
+dialog::backdrop { background: repeating-conic-gradient(var(--ink) 0 75%, transparent 0) 0 0 / 4px 4px; backdrop-filter: none }
+dialog header { display: flex; align-items: center; justify-content: space-between }
+
+.cliff-map { width: 56rem; max-width: calc(100vw - 20px) }
+.cliff-map ol { display: grid; grid-template-columns: repeat(auto-fill, minmax(min(9rem, 40%), 1fr)); gap: 10px; padding: 0; list-style: none }
+.cliff-map li { display: grid; margin: 0 }
+.cliff-map li button { display: flex; flex-direction: column; justify-content: start; gap: 4px; height: auto; padding: 6px 6px 10px; font-size: 0.75rem; white-space: normal }
+.cliff-map svg { width: 100%; height: auto; outline: 2px solid var(--ink) }
+.cliff-map [aria-current="true"] { box-shadow: inset 0 0 0 3px var(--gold) }
+.cliff-map small { margin-top: auto; color: var(--mist); font-size: inherit }
+.cliff-map .won { color: var(--gold) }
 
 @media (prefers-reduced-motion: reduce) {
   * { animation: none !important; transition: none !important }

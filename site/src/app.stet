@@ -2,14 +2,20 @@
 import ./commands
 import ./game
 import ./rules/screens { screens }
+import ./views/cliff_map { CliffMap }
 import ./views/controls { Controls, Timeline }
 import ./views/dial { Dial }
 import ./views/logo { Logo }
 import ./views/stage { Stage }
 
 view Page() {
+  var is_map_open = false
+
   <main class="dark" on.keydown={commands.press(event)}>
-    <header><Logo/></header>
+    <header>
+      <Logo/>
+      <nav><button on.click={@is_map_open = true}>"Screens"</button></nav>
+    </header>
     <section class="lesson">
       <h2><small>"{game.depth + 1}/{screens.size} "</small>{game.screen.title}</h2>
       <p>{game.screen.lesson}</p>
@@ -17,5 +23,6 @@ view Page() {
     <div class="play"><Stage/><Timeline/></div>
     <Dial cliff={game.chase.cliff} position={game.position}/>
     <Controls/>
+    if @is_map_open { <CliffMap on.close={@is_map_open = false}/> }
   </main>
 }

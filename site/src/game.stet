@@ -1,13 +1,14 @@
 // The game that's being played, and what the player can do to it.
 import ./notices { Notice }
+import ./progress
 import ./rules/chase { Chase }
 import ./rules/screens { screens }
 import ./rules/solver
 import ./rules/turn { Move }
 
 // How many screens down the player is.
-pub var depth = 0
-pub var chase = chase_at(0)
+pub var depth: Int = progress.last_depth
+pub var chase = chase_at(progress.last_depth)
 pub var notice = Notice.nothing
 
 pub live screen = screens[@depth]
@@ -21,6 +22,7 @@ fn chase_at(index: Int) -> Chase {
 pub fn make(move: Move) {
   if @outcome != :chasing { return }
   @notice = if @chase.make(move) { :nothing } else { :refused(move) }
+  if @outcome == :caught { progress.record_catch(@screen, @chase.turn) }
 }
 
 // Undoes or redoes moves, until `turn` of them stand.
@@ -41,8 +43,11 @@ pub fn ask_for_hint() {
   }
 }
 
+// Choosing the screen that's already in play leaves its chase as it is.
 pub fn enter(index: Int) {
+  if index == @depth { return }
   @depth = index
   @chase = chase_at(index)
   @notice = :nothing
+  progress.record_visit(@screen)
 }

@@ -25,3 +25,8 @@ fn number_after(text: Str, prefix: Str) -> Int {
   (_, some(rest)) = text.cut_text(prefix) else panic("its place has another form")
   rest[..rest.bytes.skip(0, ascii_set("0123456789"))].to_int() else panic("that isn't a number")
 }
+
+pub fn choose_screen(tab: BrowserTab, number: Int) {
+  tab.click("Screens")
+  tab.click(css(".cliff-map li:nth-child({number}) button"))
+}

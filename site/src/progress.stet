@@ -1,0 +1,23 @@
+// What the browser remembers between visits.
+import json { Json }
+import storage
+import ./rules/screens { Screen, screens }
+
+// Screens are saved by title, so that adding one doesn't move anybody's records.
+data Progress { last_screen: Text = "", fewest_moves: Map<Text, Int> = Map() }
+Progress is Json
+
+live saved = storage.slot("progress", Progress {})
+
+pub live last_depth = screens.find_where(screen => screen.title == @saved.value.last_screen) else 0
+
+pub fn best(screen: Screen) -> Int? { @saved.value.fewest_moves.get(screen.title) }
+
+pub fn record_visit(screen: Screen) { @saved.change(it => it.last_screen = screen.title) }
+
+pub fn record_catch(screen: Screen, moves: Int) {
+  @saved.change(it => {
+    edit fewest = it.fewest_moves.get_or_insert(screen.title, moves)
+    fewest = min(fewest, moves)
+  })
+}

@@ -1,0 +1,40 @@
+// A dialog that lists the screens, with the player's best on each.
+import widgets/dialog { Dialog }
+import ../art/thumbnail { thumbnail }
+import ../game
+import ../progress
+import ../rules/cliff { columns, rows }
+import ../rules/screens { Screen, screens }
+import ./drawing { Pixels }
+
+pub view CliffMap(on.close) {
+  <Dialog class="cliff-map" aria-label="The cliff" on.close={on.close()}>
+    <header><h2>"The cliff"</h2><button on.click={on.close()}>"Close"</button></header>
+    <ol>
+      for depth, screen in screens key depth {
+        <li>
+          <button
+            aria-current={depth == game.depth}
+            autofocus={depth == game.depth}
+            on.click={
+              game.enter(depth)
+              on.close()
+            }
+          >
+            <svg viewBox="0 0 {columns} {rows}" aria-hidden="true">
+              <Pixels sprite={thumbnail(screen.layout)}/>
+            </svg>
+            <span>"{depth + 1}. {screen.title}"</span>
+            <small class.won={progress.best(screen) is not none}>{standing(screen)}</small>
+          </button>
+        </li>
+      }
+    </ol>
+  </Dialog>
+}
+
+fn standing(screen: Screen) -> Text {
+  moves = progress.best(screen) else return "Not caught yet"
+  par = screen.solution.size
+  if moves == par { "★ {moves} moves" } else { "{moves} moves, par {par}" }
+}
