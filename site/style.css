@@ -168,7 +168,15 @@ dialog header { display: flex; align-items: center; justify-content: space-betwe
 .cliff-map svg { width: 100%; height: auto; outline: 2px solid var(--ink) }
 .cliff-map [aria-current="true"] { box-shadow: inset 0 0 0 3px var(--gold) }
 .cliff-map small { margin-top: auto; color: var(--mist); font-size: inherit }
+.cliff-map li .bottom { justify-content: center; min-height: 6rem }
 .cliff-map .won { color: var(--gold) }
+
+/* The ending. */
+
+.risen .moving { transition: translate 120ms steps(4), transform 2400ms steps(60) 500ms }
+.risen .watcher { animation-duration: 2000ms }
+.risen .eyes path { fill: var(--ink) }
+.tally p { font-size: 0.875rem }
 
 @media (prefers-reduced-motion: reduce) {
   * { animation: none !important; transition: none !important }

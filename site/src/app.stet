@@ -1,7 +1,9 @@
 // The Cheese Has Phases: a puzzle about chasing a cheese down a night cliff.
 import ./commands
+import ./ending
 import ./game
 import ./rules/screens { screens }
+import ./views/bottom { Bottom }
 import ./views/cliff_map { CliffMap }
 import ./views/controls { Controls, Timeline }
 import ./views/dial { Dial }
@@ -16,13 +18,17 @@ view Page() {
       <Logo/>
       <nav><button on.click={@is_map_open = true}>"Screens"</button></nav>
     </header>
-    <section class="lesson">
-      <h2><small>"{game.depth + 1}/{screens.size} "</small>{game.screen.title}</h2>
-      <p>{game.screen.lesson}</p>
-    </section>
-    <div class="play"><Stage/><Timeline/></div>
-    <Dial cliff={game.chase.cliff} position={game.position}/>
-    <Controls/>
+    if ending.is_showing { <Bottom/> } else { <Puzzle/> }
     if @is_map_open { <CliffMap on.close={@is_map_open = false}/> }
   </main>
+}
+
+view Puzzle() {
+  <section class="lesson">
+    <h2><small>"{game.depth + 1}/{screens.size} "</small>{game.screen.title}</h2>
+    <p>{game.screen.lesson}</p>
+  </section>
+  <div class="play"><Stage/><Timeline/></div>
+  <Dial cliff={game.chase.cliff} position={game.position}/>
+  <Controls/>
 }

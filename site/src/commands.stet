@@ -1,5 +1,6 @@
 // The keys, and what each one does.
 import widgets/shortcuts { Command }
+import ./ending
 import ./game
 import ./rules/turn { Move }
 
@@ -36,6 +37,19 @@ pub fn press(event: KeyEvent) {
 }
 
 pub fn obey(order: Order) {
+  if ending.is_showing { obey_at_bottom(order) } else { obey_on_cliff(order) }
+}
+
+fn obey_at_bottom(order: Order) {
+  match order {
+    :make(:right) | :redo => ending.push(1)
+    :undo => ending.push(-1)
+    :restart => ending.begin()
+    else => {}
+  }
+}
+
+fn obey_on_cliff(order: Order) {
   match order {
     :make(move) => game.make(move)
     :undo => game.go_to(game.chase.turn - 1)

@@ -1,4 +1,5 @@
 // The game that's being played, and what the player can do to it.
+import ./ending
 import ./notices { Notice }
 import ./progress
 import ./rules/chase { Chase }
@@ -45,9 +46,14 @@ pub fn ask_for_hint() {
 
 // Choosing the screen that's already in play leaves its chase as it is.
 pub fn enter(index: Int) {
+  ending.leave()
   if index == @depth { return }
   @depth = index
   @chase = chase_at(index)
   @notice = :nothing
   progress.record_visit(@screen)
+}
+
+pub fn go_on_down() {
+  if @depth + 1 < screens.size { enter(@depth + 1) } else { ending.begin() }
 }

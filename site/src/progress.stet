@@ -11,6 +11,10 @@ live saved = storage.slot("progress", Progress {})
 
 pub live last_depth = screens.find_where(screen => screen.title == @saved.value.last_screen) else 0
 
+pub live caught_count = screens.count(screen => best(screen) is not none)
+pub live par_count = screens.count(screen => best(screen) == screen.solution.size)
+pub live has_reached_bottom = best(screens[screens.size - 1]) is not none
+
 pub fn best(screen: Screen) -> Int? { @saved.value.fewest_moves.get(screen.title) }
 
 pub fn record_visit(screen: Screen) { @saved.change(it => it.last_screen = screen.title) }

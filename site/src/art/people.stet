@@ -47,8 +47,8 @@ pub const reaching: Sprite = sprite("""
   """)
 
 // Earlier chasers: one in a top hat, one in a bonnet with a lantern, and one with a crook.
-pub const watchers: List<Sprite> = [
-  sprite("""
+const watchers: List<Text> = [
+  """
     ....ssss....
     ...ssssss...
     ...snnnns...
@@ -61,8 +61,8 @@ pub const watchers: List<Sprite> = [
     ..ssssss....
     ....s.s.....
     ....s.ss....
-    """),
-  sprite("""
+    """,
+  """
     ....ssss....
     ..ssssssss..
     ..ssnnnnn...
@@ -75,8 +75,8 @@ pub const watchers: List<Sprite> = [
     ..ssnssn.sss
     ..snsssns...
     .sssssssss..
-    """),
-  sprite("""
+    """,
+  """
     ..ssss...mm.
     ...sssss.s.m
     ...snnnnns..
@@ -89,8 +89,16 @@ pub const watchers: List<Sprite> = [
     ..ssnsss.s..
     ..ssssss.s..
     ...ss.ss.s..
-    """),
+    """,
 ]
+
+pub fn watcher(number: Int) -> Sprite { sprite(watchers[number % watchers.size]) }
+
+// The same person, with their colors back.
+pub fn freed_watcher(number: Int) -> Sprite {
+  coat = if number % 2 == 0 { "t" } else { "e" }
+  sprite(watchers[number % watchers.size].replace("n", "c").replace("s", coat))
+}
 
 // These fit any of the watchers' faces, with room to look a pixel in each direction.
 pub const eyes: Sprite = sprite("""

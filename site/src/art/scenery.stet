@@ -16,9 +16,9 @@ pub fn backdrop(depth: Int) -> Sprite {
 }
 
 // Rises from 0 to `peak` and falls again, over and over.
-pub fn zigzag(x: Int, peak: Int) -> Int { peak - (x % (2 * peak) - peak).abs() }
+fn zigzag(x: Int, peak: Int) -> Int { peak - (x % (2 * peak) - peak).abs() }
 
-pub fn sky_color(x: Int, y: Int) -> Color {
+fn sky_color(x: Int, y: Int) -> Color {
   match noise(x, y, 420) {
     0 => :mist
     1..=3 => :slate
@@ -35,6 +35,22 @@ fn far_wall_color(x: Int, y: Int, below_ridge: Int) -> Color {
 
   // Glowworms take over from the stars.
   if below_ridge > 60 and noise(x, below_ridge, 900) == 0 { :teal } else { :night }
+}
+
+// Black water from `shore` down, with a full moon's reflection in it.
+pub fn tarn(shore: Int, moon_x: Int) -> Sprite {
+  Bitmap
+    .painted(width, height, (x, y) => {
+      if y < shore { return none }
+      (across, down) = (x - moon_x + noise(0, y, 3) - 1, y - shore - 14)
+      if across.pow(2) + down.pow(2) < 50 {
+        return if y % 3 == 0 { :gold } else { :cream }
+      }
+
+      if y % 2 == 0 and across.abs() < 16 and noise(x / 3, y, 3) == 0 { return :slate }
+      if y % 3 == 0 and noise(x / 7, y, 4) == 0 { :night } else { :ink }
+    })
+    .traced()
 }
 
 // The parts of a rock, and their colors in the light and in the dark.

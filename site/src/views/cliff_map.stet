@@ -1,6 +1,7 @@
 // A dialog that lists the screens, with the player's best on each.
 import widgets/dialog { Dialog }
 import ../art/thumbnail { thumbnail }
+import ../ending
 import ../game
 import ../progress
 import ../rules/cliff { columns, rows }
@@ -14,7 +15,7 @@ pub view CliffMap(on.close) {
       for depth, screen in screens key depth {
         <li>
           <button
-            aria-current={depth == game.depth}
+            aria-current={depth == game.depth and not ending.is_showing}
             autofocus={depth == game.depth}
             on.click={
               game.enter(depth)
@@ -29,6 +30,19 @@ pub view CliffMap(on.close) {
           </button>
         </li>
       }
+      <li>
+        <button
+          class="bottom"
+          disabled={not progress.has_reached_bottom}
+          aria-current={ending.is_showing}
+          on.click={
+            ending.begin()
+            on.close()
+          }
+        >
+          "The Bottom"
+        </button>
+      </li>
     </ol>
   </Dialog>
 }

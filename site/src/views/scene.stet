@@ -1,15 +1,16 @@
 // The picture of a screen, as it stands between two turns.
-import ../art/cheese { halo_radius, halos, wheel }
+import ../art/cheese { wheel }
 import ../art/ledges { ledge }
 import ../art/people
 import ../art/pixels { Sprite, tile_size }
 import ../art/props
 import ../art/scenery
-import ../rules/cliff { Cliff, Shade, Side, Spot, all_spots }
+import ../rules/cliff { Cliff, Shade, all_spots }
 import ../rules/forecast
 import ../rules/layout { Layout }
 import ../rules/position { Position }
-import ./drawing { Pixels }
+import ./drawing { Facing, Fixed, Moving, Pixels }
+import ./figures { Halo, Watcher, side_toward }
 
 pub view Scene(depth: Int, layout: Layout, position: Position) {
   live backdrop = scenery.backdrop(depth)
@@ -18,20 +19,14 @@ pub view Scene(depth: Int, layout: Layout, position: Position) {
   live phase = position.cheese.phase
 
   <Pixels sprite={@backdrop}/>
-  <Moving spot={position.cheese.spot} class="halo">
-    <Pixels
-      sprite={halos[Int(@phase)]}
-      x={tile_size / 2 - halo_radius}
-      y={tile_size / 2 - halo_radius}
-    />
-  </Moving>
+  <Halo spot={position.cheese.spot} phase={@phase}/>
   if depth == 0 {
     <Pixels sprite={props.village} x={2} y={2 * tile_size}/>
   }
   <Pixels sprite={if @phase.shines { @lit_rock } else { @dark_rock }}/>
   if not @phase.shines {
     for i, spot in layout.watchers key i {
-      <Watcher number={depth + i} spot={spot} position={position}/>
+      <Watcher body={people.watcher(depth + i)} spot={spot} cheese={position.cheese.spot}/>
     }
   }
   <Ropes cliff={layout.cliff}/>
@@ -51,14 +46,10 @@ pub view Scene(depth: Int, layout: Layout, position: Position) {
     }
   </Moving>
   <Moving spot={position.chaser} class="chaser">
-    <Facing side={side_of_cheese(position, position.chaser)}>
+    <Facing side={side_toward(position.cheese.spot, position.chaser)}>
       <Pixels sprite={pose(layout.cliff, position)}/>
     </Facing>
   </Moving>
-}
-
-fn side_of_cheese(position: Position, from: Spot) -> Side {
-  if position.cheese.spot.x < from.x { :left } else { :right }
 }
 
 fn pose(cliff: Cliff, position: Position) -> Sprite {
@@ -68,23 +59,6 @@ fn pose(cliff: Cliff, position: Position) -> Sprite {
     or position.has_stone(overhead)
   if is_carrying or cliff.tile(position.chaser) == :rope { return people.reaching }
   if position.chaser.x % 2 == 0 { people.standing } else { people.striding }
-}
-
-// An earlier chaser, who faces the cheese and follows it with their eyes.
-view Watcher(number: Int, spot: Spot, position: Position) {
-  live cheese = position.cheese.spot
-
-  <g class="watcher" transform="translate({spot.x * tile_size} {spot.y * tile_size})">
-    <Facing side={side_of_cheese(position, spot)}>
-      <Pixels sprite={people.watchers[number % people.watchers.size]}/>
-      <Pixels
-        class="eyes"
-        sprite={people.eyes}
-        x={min((@cheese.x - spot.x).abs(), 1)}
-        y={(@cheese.y - spot.y).clamp(-1, 1)}
-      />
-    </Facing>
-  </g>
 }
 
 view Ropes(cliff: Cliff) {
@@ -114,25 +88,4 @@ view Trail(cliff: Cliff, position: Position) {
   if @steps.last() is some(cheese) and cheese.phase == :full {
     <Fixed spot={cheese.spot} sprite={props.full_mark} class="full-mark"/>
   }
-}
-
-view Fixed(spot: Spot, sprite: Sprite, ...g) {
-  <Pixels sprite={sprite} x={spot.x * tile_size} y={spot.y * tile_size} .../>
-}
-
-// The style sheet slides this across first, and then down.
-view Moving(spot: Spot, children: view(), ...g) {
-  <g
-    class="moving"
-    style.translate="{spot.x * tile_size}px"
-    style.transform="translateY({spot.y * tile_size}px)"
-    ...
-  >
-    children()
-  </g>
-}
-
-// Sprites are drawn facing right, so this mirrors one within its square.
-view Facing(side: Side, children: view()) {
-  <g class="facing-{side.name}">children()</g>
 }

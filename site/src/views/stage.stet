@@ -2,7 +2,6 @@
 import ../art/scenery { height, width }
 import ../game
 import ../rules/position { Position }
-import ../rules/screens { screens }
 import ./scene { Scene }
 
 pub view Stage() {
@@ -36,9 +35,7 @@ view Caught() {
         }
       </span>
     </p>
-    if game.depth + 1 < screens.size {
-      <button class="primary" autofocus on.click={game.enter(game.depth + 1)}>"Go on down"</button>
-    }
+    <button class="primary" autofocus on.click={game.go_on_down()}>"Go on down"</button>
   </div>
 }
 

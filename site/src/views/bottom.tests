@@ -1,0 +1,41 @@
+import test_tabs { css, open_tab }
+import ../reading { choose_screen, play, press_moves, square }
+
+with test_tabs
+
+test "the whole cliff can be played by the keyboard, down to the moonrise" {
+  set_time_limit(120s)
+  tab = open_tab("/")
+  for screen in screens {
+    expect tab.has_text(css(".lesson h2"), screen.title)
+    press_moves(tab, screen.solution)
+    expect tab.is_visible("Caught it full!") and tab.is_visible("Full")
+    tab.press("enter")
+  }
+
+  play(tab, "RRRRR")
+  all = screens.size
+  expect tab.is_visible("You caught it on {all} of {all} screens, and made par on {all}.")
+}
+
+test "the bottom opens after the last screen, and the moon rises on the last push" {
+  set_time_limit(120s)
+  tab = open_tab("/")
+  play(tab, "......RRRRRR")
+  tab.click("Screens")
+  expect tab.is_disabled("The Bottom")
+  tab.click("Close")
+  choose_screen(tab, screens.size)
+  press_moves(tab, screens[screens.size - 1].solution)
+  tab.click("Screens")
+  tab.click("The Bottom")
+  for _ in 0..4 { tab.click("Push the cheese") }
+  expect square(tab, ".cheese") == (6, 6)
+  play(tab, "RR")
+  expect square(tab, ".cheese") == (7, 1) and tab.count(css(".watcher")) == 5
+  expect tab.is_visible("You caught it on 2 of {screens.size} screens, and made par on 1.")
+  tab.press("z")
+  expect square(tab, ".cheese") == (6, 6)
+  choose_screen(tab, 1)
+  expect tab.is_visible("Move 0")
+}
