@@ -9,6 +9,7 @@ import ./views/controls { Controls, Timeline }
 import ./views/dial { Dial }
 import ./views/logo { Logo }
 import ./views/stage { Stage }
+import ./progress
 
 view Page() {
   var is_map_open = false
@@ -16,7 +17,12 @@ view Page() {
   <main class="dark" on.keydown={commands.press(event)}>
     <header>
       <Logo/>
-      <nav><button on.click={@is_map_open = true}>"Screens"</button></nav>
+      <nav>
+        <button on.click={@is_map_open = true}>"Screens"</button>
+        <button on.click={progress.toggle_sound()}>
+          if progress.has_sound { "Mute" } else { "Unmute" }
+        </button>
+      </nav>
     </header>
     if ending.is_showing { <Bottom/> } else { <Puzzle/> }
     if @is_map_open { <CliffMap on.close={@is_map_open = false}/> }

@@ -67,3 +67,11 @@ test "the ring marks where the cheese turns full, and the arrow shows its headin
   play(tab, "...")
   expect tab.count(css(".cheese .facing-left")) == 1
 }
+
+test "muting is remembered" {
+  tab = open_tab("/")
+  tab.click("Mute")
+  tab.reload()
+  tab.click("Unmute")
+  expect tab.is_visible("Mute")
+}

@@ -6,6 +6,7 @@ import ./rules/chase { Chase }
 import ./rules/screens { screens }
 import ./rules/solver
 import ./rules/turn { Move }
+import ./sound
 
 // How many screens down the player is.
 pub var depth: Int = progress.last_depth
@@ -22,7 +23,13 @@ fn chase_at(index: Int) -> Chase {
 
 pub fn make(move: Move) {
   if @outcome != :chasing { return }
-  @notice = if @chase.make(move) { :nothing } else { :refused(move) }
+  if not @chase.make(move) {
+    @notice = :refused(move)
+    return
+  }
+
+  @notice = :nothing
+  if progress.has_sound { sound.announce(@position) }
   if @outcome == :caught { progress.record_catch(@screen, @chase.turn) }
 }
 

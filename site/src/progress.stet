@@ -25,3 +25,9 @@ pub fn record_catch(screen: Screen, moves: Int) {
     fewest = min(fewest, moves)
   })
 }
+
+live sound_setting = storage.slot("sound", true)
+
+pub live has_sound = @sound_setting.value
+
+pub fn toggle_sound() { @sound_setting.set(not @has_sound) }
