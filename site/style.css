@@ -171,6 +171,13 @@ dialog header { display: flex; align-items: center; justify-content: space-betwe
 .cliff-map li .bottom { justify-content: center; min-height: 6rem }
 .cliff-map .won { color: var(--gold) }
 
+.help { width: 52rem; max-width: calc(100vw - 20px); font-size: 0.85rem }
+.help ul { display: grid; grid-template-columns: repeat(auto-fit, minmax(min(18rem, 100%), 1fr)); gap: 14px 24px; padding: 0 }
+.help li { display: flex; align-items: center; gap: 12px; margin: 0 }
+.help li svg { flex: none; width: 48px; background: var(--night) }
+.help kbd { color: var(--cream) }
+.help kbd kbd { border: 0; background: var(--slate) }
+
 /* The ending. */
 
 .risen .moving { transition: translate 120ms steps(4), transform 2400ms steps(60) 500ms }

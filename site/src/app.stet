@@ -7,18 +7,21 @@ import ./views/bottom { Bottom }
 import ./views/cliff_map { CliffMap }
 import ./views/controls { Controls, Timeline }
 import ./views/dial { Dial }
+import ./views/help { Help }
 import ./views/logo { Logo }
 import ./views/stage { Stage }
 import ./progress
 
 view Page() {
   var is_map_open = false
+  var is_help_open = false
 
   <main class="dark" on.keydown={commands.press(event)}>
     <header>
       <Logo/>
       <nav>
         <button on.click={@is_map_open = true}>"Screens"</button>
+        <button on.click={@is_help_open = true}>"Rules"</button>
         <button on.click={progress.toggle_sound()}>
           if progress.has_sound { "Mute" } else { "Unmute" }
         </button>
@@ -26,6 +29,7 @@ view Page() {
     </header>
     if ending.is_showing { <Bottom/> } else { <Puzzle/> }
     if @is_map_open { <CliffMap on.close={@is_map_open = false}/> }
+    if @is_help_open { <Help on.close={@is_help_open = false}/> }
   </main>
 }
 

@@ -75,3 +75,13 @@ test "muting is remembered" {
   tab.click("Unmute")
   expect tab.is_visible("Mute")
 }
+
+test "the rules open over the game, which takes no keys until they close" {
+  tab = open_tab("/")
+  tab.click("Rules")
+  expect tab.is_visible("A cracked ledge vanishes on your next move.")
+  play(tab, "R")
+  tab.press("escape")
+  play(tab, "R")
+  expect tab.is_visible("Move 1")
+}

@@ -1,0 +1,54 @@
+// A dialog with the rules, each beside the thing that it's about, and the keys.
+import widgets/dialog { Dialog }
+import widgets/shortcuts
+import ../art/cheese { wheel }
+import ../art/ledges { ledge }
+import ../art/people
+import ../art/pixels { Sprite }
+import ../art/props
+import ../commands { commands }
+import ./drawing { Pixels }
+
+pub view Help(on.close) {
+  <Dialog class="help" aria-label="Rules" on.close={on.close()}>
+    <header><h2>"How to catch a moon"</h2><button on.click={on.close()}>"Close"</button></header>
+    <ul>
+      <Rule sprite={wheel(:full, 0)}>
+        "Share a square with the cheese while it's full. Step into it, drop on it, or let it come to you."
+      </Rule>
+      <Rule sprite={wheel(:waxing_crescent, 0)}>
+        "After each move it rolls a square and turns a phase. With no floor, it falls a square and keeps its phase."
+      </Rule>
+      <Rule sprite={ledge(:pale, :staying, 3)}>
+        "Pale ledges exist while it shines. The dots count the rolls that they have left."
+      </Rule>
+      <Rule sprite={ledge(:black, :staying, 2)}>
+        "Black ledges exist while it's dark. Ledges are only floors, so you can walk under them."
+      </Rule>
+      <Rule sprite={ledge(:pale, :vanishing, 1)}>
+        "A cracked ledge vanishes on your next move."
+      </Rule>
+      <Rule sprite={ledge(:pale, :appearing, 1)}>
+        "A checkered ledge appears on your next move, in time to be stepped on."
+      </Rule>
+      <Rule sprite={people.standing}>
+        "Unless it's full, it bounces off you, and rolls off your head. You fall much faster than it does, and can't jump."
+      </Rule>
+      <Rule sprite={props.stone}>
+        "You can shove one stone at a time. It makes a wall, or a floor."
+      </Rule>
+      <Rule sprite={props.rope}>"A rope holds you, but not the cheese or a stone."</Rule>
+      <Rule sprite={props.full_mark}>
+        "The ring is where it will next turn full, if you only wait."
+      </Rule>
+    </ul>
+    <shortcuts.Sheet commands={commands}/>
+  </Dialog>
+}
+
+view Rule(sprite: Sprite, children: view()) {
+  <li>
+    <svg viewBox="-2 -2 16 16" aria-hidden="true"><Pixels sprite={sprite}/></svg>
+    <span>children()</span>
+  </li>
+}
