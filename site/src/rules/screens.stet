@@ -96,4 +96,181 @@ pub const screens: List<Screen> = [
       """),
     solution: moves_of("...RRRRRRR.RRR"),
   },
+  Screen {
+    title: "In Its Way",
+    lesson: "It's making for the shaft. Unless it's full, the cheese bounces off you as it would"
+      + " off a wall.",
+    layout: Layout(:waxing_crescent, """
+      ##........####
+      #......@.|####
+      #&#######|#&##
+      ##>......|####
+      ###===~~~|####
+      #&.......|..##
+      ##.......|...#
+      ##.......|...#
+      ###.....#....#
+      ####&####...##
+      """),
+    solution: moves_of("..RRDDD.L"),
+  },
+  Screen {
+    title: "A Shorter Run",
+    lesson: "It always reaches the black ledges in the dark. Shove the stone, and it will turn"
+      + " around sooner.",
+    layout: Layout(:new_moon, """
+      ####........##
+      #&#..........#
+      ###..........#
+      #<...o.@.....#
+      #~~####&###|.#
+      #...#####..|.#
+      #....#&#...|.#
+      #~~........|.#
+      #.....##===.##
+      ###&###.....&#
+      """),
+    solution: moves_of(".LLLLLLR"),
+  },
+  Screen {
+    title: "Use Your Head",
+    lesson: "Get below the cheese, and it rolls across your head as if you were a floor.",
+    layout: Layout(:waxing_crescent, """
+      ###.........##
+      #>...........#
+      #######|###..#
+      ##&##..|..#..#
+      ###....|..#..#
+      #...@..|..&..#
+      #####==|.....#
+      #&#....|==...#
+      ##.......#...#
+      #........###&#
+      """),
+    solution: moves_of(".RRR.UU..."),
+  },
+  Screen {
+    title: "The Wrong Foot",
+    lesson: "It turns full in the same places every time, and they aren't the places where you"
+      + " can be. Put it out of step.",
+    layout: Layout(:full, """
+      #.........####
+      #@....|.>....#
+      ##~~..|======#
+      #&....|......#
+      ##....|......#
+      ##....|..#&#.#
+      #...#####....#
+      #....##.######
+      #........###&#
+      ##.........###
+      """),
+    solution: moves_of(".RRRRRUUUURRR....RRR.LL"),
+  },
+  Screen {
+    title: "A Stepping Stone",
+    lesson: "Stones fall through vanished ledges, just as you do. Where one lands, the cheese has"
+      + " a new floor.",
+    layout: Layout(:waning_gibbous, """
+      ###.........##
+      #.....<......#
+      #....##@.....#
+      #.....##&###.#
+      #............#
+      #...o........#
+      #..=======~~~#
+      #............#
+      #...####&##..#
+      ##&##...######
+      """),
+    solution: moves_of("..RRRRRLLLLLLLLLLL"),
+  },
+  Screen {
+    title: "Borrowed Dark",
+    lesson: "A cheese that falls dark keeps the black ledges in place. You choose which phase it"
+      + " falls in.",
+    layout: Layout(:waning_gibbous, """
+      ####.....#####
+      #..........#&#
+      #.@..<.#....##
+      #####==#.....#
+      #&#..........#
+      #............#
+      #..~~~~~~~~~.#
+      #............#
+      #&...........#
+      ###.....==...#
+      """),
+    solution: moves_of(".....RRRRRR...R.R"),
+  },
+  Screen {
+    title: "The Trapdoor",
+    lesson: "Five pale ledges are two too many for a rolling cheese. You need it to drop while it"
+      + " shines.",
+    layout: Layout(:waxing_crescent, """
+      #....####&####
+      #............#
+      #..|....o...>#
+      #@.|~~###&##~#
+      ##.|.........#
+      #&.|.........#
+      #####=====####
+      ###.......#&##
+      ##.........###
+      #...........##
+      """),
+    solution: moves_of(".....RRUUURRRRR..LLLRRRRR...."),
+  },
+  Screen {
+    title: "Juggling",
+    lesson: "You fall faster than the cheese does. Get under it, and then get under it again.",
+    layout: Layout(:waning_crescent, """
+      #..........###
+      #...........&#
+      #@<..|......##
+      ##&##|########
+      #............#
+      #..======....#
+      #............#
+      #..~~~~~~....#
+      #............#
+      ######&####..#
+      """),
+    solution: moves_of(".RRRRDDRRRR.R..LLLLLLLL"),
+  },
+  Screen {
+    title: "Groundwork",
+    lesson: "The cheese will keep. Go down and prepare a landing for it, and then come back up.",
+    layout: Layout(:full, """
+      ####.......###
+      #&#..........#
+      #...........|#
+      #...<..o..@.|#
+      #.~~====##&#|#
+      #........###|#
+      #...........|#
+      #..o........|#
+      ######&#####.#
+      ###&########.#
+      """),
+    solution: moves_of("LLLLLRRRRRRRUUUULLLLLLLL..LL"),
+  },
+  Screen {
+    title: "The Leap",
+    lesson: "There's no floor left. Everyone in the rock got this far, and stopped to think it"
+      + " over.",
+    layout: Layout(:new_moon, """
+      ###.......####
+      #..........#&#
+      #...........##
+      #<...o.@.....#
+      #~~##&##.....#
+      #...........##
+      #...........&#
+      #..======...##
+      #............#
+      #..........#&#
+      """),
+    solution: moves_of("...LLRRRLLLLLL"),
+  },
 ]

@@ -1,5 +1,5 @@
 import test_tabs { css, open_tab }
-import ../reading { play, square }
+import ../reading { choose_screen, play, square }
 
 with test_tabs
 
@@ -84,4 +84,27 @@ test "a hint in a lost chase offers the last move that could still be won" {
   tab.click("Hint")
   tab.click("Back to move 2")
   expect tab.is_visible("Move 2") and square(tab, ".chaser") == (3, 2)
+}
+
+test "a cheese that gets away can be brought back" {
+  tab = open_tab("/")
+  choose_screen(tab, 6)
+  play(tab, ".".repeat(14))
+  expect tab.is_visible("It got away.") and tab.count(css(".full-mark")) == 0
+  tab.type("Rewind", "1")
+  expect not tab.is_visible("It got away.") and square(tab, ".cheese") == (3, 3)
+}
+
+test "a stone is drawn where it's shoved, and what's in the way is named" {
+  tab = open_tab("/")
+  choose_screen(tab, 7)
+  play(tab, "LL")
+  expect square(tab, ".stone") == (4, 3) and square(tab, ".cheese") == (3, 3)
+  play(tab, "L")
+  expect tab.is_visible("That stone won't budge.")
+  choose_screen(tab, 13)
+  play(tab, "L")
+  expect tab.is_visible("That's solid rock.")
+  play(tab, "R")
+  expect tab.is_visible("It isn't full, so you can't get a grip on it.")
 }
