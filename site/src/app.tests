@@ -5,6 +5,7 @@ with test_tabs
 
 test "the keys move the chaser, and each move rolls or drops the cheese" {
   tab = open_tab("/")
+  play(tab, "...")
   expect square(tab, ".chaser") == (4, 3) and square(tab, ".cheese") == (7, 4)
   play(tab, "L")
   expect square(tab, ".chaser") == (3, 3) and square(tab, ".cheese") == (8, 4)
@@ -17,7 +18,7 @@ test "the keys move the chaser, and each move rolls or drops the cheese" {
 
 test "a catch leads to the next screen, whose ledges show what the next move will do to them" {
   tab = open_tab("/")
-  play(tab, "RRRRRR")
+  play(tab, "RRRRRR..")
   tab.press("enter")
   expect tab.has_text(css(".lesson h2"), "Pale Ledges")
   expect square(tab, ".ledges.pale > :first-child") == (4, 3)
@@ -30,6 +31,7 @@ test "a catch leads to the next screen, whose ledges show what the next move wil
 
 test "earlier chasers show only in the dark, and all face the cheese" {
   tab = open_tab("/")
+  play(tab, "...")
   expect tab.count(css(".watcher .facing-right")) == 2
   expect square(tab, ".watcher:has(.facing-left)") == (11, 8)
   play(tab, "..")
@@ -42,6 +44,7 @@ test "earlier chasers show only in the dark, and all face the cheese" {
 
 test "the dial names the phase, and counts down to the change of light" {
   tab = open_tab("/")
+  play(tab, "...")
   for (phase, outlook) in [
     ("New", "Black ledges vanish in 2 rolls."),
     ("Waxing crescent", "Black ledges vanish next move!"),
@@ -60,6 +63,7 @@ test "the dial names the phase, and counts down to the change of light" {
 
 test "the ring marks where the cheese turns full, and the arrow shows its heading" {
   tab = open_tab("/")
+  play(tab, "...")
   expect square(tab, ".full-mark") == (10, 6) and tab.count(css(".crumb")) == 5
   play(tab, ".....")
   expect square(tab, ".cheese") == (10, 6) and tab.is_visible("Full")

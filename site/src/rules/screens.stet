@@ -10,19 +10,19 @@ pub const screens: List<Screen> = [
     title: "Over the Edge",
     lesson: "The village rolled its cheese over the edge, and now there is no moon. Each step or"
       + " wait rolls it one square, and turns it one phase. Meet it when it's full.",
-    layout: Layout(:new_moon, """
+    layout: Layout(:full, """
       ..............
       ..............
       ..............
       ....@.........
-      ######.>......
+      ######..<.....
       ##&######....#
       #########....#
       #####&########
       ###########&##
       ##############
       """),
-    solution: moves_of("RRRRRR"),
+    solution: moves_of("RRRRRR.."),
   },
   Screen {
     title: "Pale Ledges",

@@ -21,7 +21,7 @@ test "the whole cliff can be played by the keyboard, down to the moonrise" {
 test "the bottom opens after the last screen, and the moon rises on the last push" {
   set_time_limit(120s)
   tab = open_tab("/")
-  play(tab, "......RRRRRR")
+  play(tab, "...RRRRRR")
   tab.click("Screens")
   expect tab.is_disabled("The Bottom")
   tab.click("Close")

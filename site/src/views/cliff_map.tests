@@ -13,23 +13,23 @@ fn first_standings(tab: BrowserTab) -> List<Text> {
 test "the map keeps the fewest moves for each screen" {
   tab = open_tab("/")
   expect first_standings(tab) == ["Not caught yet", "Not caught yet"]
-  play(tab, "......RRRRRR")
-  expect tab.is_visible("12 moves. It can be done in 6.")
-  expect first_standings(tab) == ["12 moves, par 6", "Not caught yet"]
-  for letters in ["RRRRRR", "......RRRRRR"] {
+  play(tab, "...RRRRRR")
+  expect tab.is_visible("9 moves. It can be done in 8.")
+  expect first_standings(tab) == ["9 moves, par 8", "Not caught yet"]
+  for letters in ["RRRRRR..", "...RRRRRR"] {
     tab.press("r")
     play(tab, letters)
-    expect first_standings(tab) == ["★ 6 moves", "Not caught yet"]
+    expect first_standings(tab) == ["★ 8 moves", "Not caught yet"]
   }
 }
 
 test "a reload comes back to the same screen, with the same records" {
   tab = open_tab("/")
-  play(tab, "RRRRRR")
+  play(tab, "RRRRRR..")
   choose_screen(tab, 3)
   tab.reload()
   expect tab.has_text(css(".lesson h2"), "Black Ledges")
-  expect first_standings(tab)[0] == "★ 6 moves"
+  expect first_standings(tab)[0] == "★ 8 moves"
 }
 
 test "looking at the map doesn't disturb the chase" {
@@ -46,8 +46,8 @@ test "two tabs share their records, but each plays its own screen" {
   choose_screen(second, 2)
   play(first, "RRR")
   play(second, "..RRRRR.R.R")
-  play(first, "RRR")
-  expect first_standings(first) == ["★ 6 moves", "★ 11 moves"]
+  play(first, "RRR..")
+  expect first_standings(first) == ["★ 8 moves", "★ 11 moves"]
 }
 
 test "the game can be played when its save is damaged and the storage is full" {
@@ -55,7 +55,7 @@ test "the game can be played when its save is damaged and the storage is full" {
   tab.store(:local, "progress", each("moldy", `{"last_screen": "Nowhere"}`))
   tab.set_storage_full(true)
   tab.reload()
-  play(tab, "RRRRRR")
+  play(tab, "RRRRRR..")
   tab.click("Go on down")
   expect tab.has_text(css(".lesson h2"), "Pale Ledges")
 }

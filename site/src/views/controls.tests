@@ -6,11 +6,12 @@ with test_tabs
 test "the buttons play as the keys do, and a catch is compared with par" {
   tab = open_tab("/")
   for _ in 0..6 { tab.click("Step right") }
+  for _ in 0..2 { tab.click("Wait") }
   expect tab.texts(css(".verdict p > *"))
-    == ["Caught it full!", "6 moves. There's no shorter way. ★"]
-  expect tab.is_visible("Par 6") and tab.is_disabled("Wait")
+    == ["Caught it full!", "8 moves. There's no shorter way. ★"]
+  expect tab.is_visible("Par 8") and tab.is_disabled("Wait")
   play(tab, ".L")
-  expect tab.is_visible("Move 6") and tab.is_visible("Caught it full!")
+  expect tab.is_visible("Move 8") and tab.is_visible("Caught it full!")
 }
 
 test "a refused move says why, and takes no time" {
@@ -30,14 +31,14 @@ test "undo, redo, restart and the slider all move through the same history" {
   play(tab, "RRR")
   expect tab.value("Rewind") == "3"
   tab.press("z")
-  expect square(tab, ".chaser") == (6, 4) and tab.is_visible("Move 2")
+  expect square(tab, ".chaser") == (6, 3) and tab.is_visible("Move 2")
   tab.click("Restart")
   tab.press("z")
   expect square(tab, ".chaser") == (4, 3) and tab.is_visible("Move 0")
   tab.click("Redo")
   expect square(tab, ".chaser") == (5, 3)
   tab.type("Rewind", "3")
-  expect square(tab, ".chaser") == (7, 4) and tab.is_disabled("Redo")
+  expect square(tab, ".chaser") == (7, 3) and tab.is_disabled("Redo")
 }
 
 test "the keys still play while a button or the slider has the focus" {
@@ -47,8 +48,8 @@ test "the keys still play while a button or the slider has the focus" {
   play(tab, ".")
   expect tab.is_visible("Move 3")
   tab.focus("Rewind")
-  play(tab, "R")
-  expect tab.is_visible("Move 4") and square(tab, ".chaser") == (7, 4)
+  play(tab, ".R")
+  expect tab.is_visible("Move 5") and square(tab, ".chaser") == (7, 4)
   tab.click("Restart")
   play(tab, "L")
   expect square(tab, ".chaser") == (3, 3)
@@ -56,7 +57,7 @@ test "the keys still play while a button or the slider has the focus" {
 
 test "a fall can be taken back" {
   tab = open_tab("/")
-  play(tab, "RRRRRR")
+  play(tab, "RRRRRR..")
   tab.click("Go on down")
   play(tab, "RR")
   expect tab.is_visible("You fell.")
@@ -69,8 +70,8 @@ test "a fall can be taken back" {
 test "a hint gives the next move from where the player is now" {
   tab = open_tab("/")
   tab.click("Hint")
-  expect tab.is_visible("The rock whispers: “Step right.” You can catch it in 6 moves.")
-  play(tab, "RRRRR")
+  expect tab.is_visible("The rock whispers: “Wait.” You can catch it in 8 moves.")
+  play(tab, "...RRRRR")
   expect not tab.has_text(css(".notice"), "whispers")
   tab.press("h")
   expect tab.is_visible("The rock whispers: “Step right.” You can catch it in 1 move.")
@@ -78,7 +79,7 @@ test "a hint gives the next move from where the player is now" {
 
 test "a hint in a lost chase offers the last move that could still be won" {
   tab = open_tab("/")
-  play(tab, "RRRRRR")
+  play(tab, "RRRRRR..")
   tab.click("Go on down")
   play(tab, "R.R")
   tab.click("Hint")
