@@ -74,7 +74,7 @@ nav button { flex: 1; padding-inline: 6px; font-size: 0.8rem }
 
   body { display: grid; align-content: center; min-height: 100dvh }
   h1 svg { width: 285px }
-  .play { grid-area: 1 / 1 / -1 }
+  .play { position: sticky; top: 10px; grid-area: 1 / 1 / -1; align-self: start }
 }
 
 /* The scene. Inside its SVG, a px is one of the picture's own pixels. */
@@ -137,7 +137,9 @@ nav button { flex: 1; padding-inline: 6px; font-size: 0.8rem }
 .keys { grid-column: 1 / -1; color: var(--mist); font-size: 0.75rem; text-align: center }
 .timeline { display: flex; align-items: center; gap: 12px; font-size: 0.875rem; white-space: nowrap }
 .timeline .turn { min-width: 8ch }
-.notice { min-height: 1lh; color: var(--gold); font-size: 0.875rem; text-align: center }
+
+/* This keeps room for its longest words, so that the buttons never move under a thumb. */
+.notice { height: 2lh; color: var(--gold); font-size: clamp(0.7rem, 3.1vw, 0.875rem); text-align: center }
 .notice button { margin-left: 1ch }
 
 .timeline input {
@@ -148,7 +150,19 @@ nav button { flex: 1; padding-inline: 6px; font-size: 0.8rem }
   background: repeating-linear-gradient(90deg, var(--slate) 0 6px, var(--night) 0 12px) center / 100% 6px no-repeat;
 }
 
-.timeline input::-webkit-slider-thumb { appearance: none; width: 14px; height: 22px; border-radius: 0; background: var(--gold) }
+.timeline input::-webkit-slider-runnable-track { background: none }
+
+.timeline input::-webkit-slider-thumb {
+  appearance: none;
+  width: 14px;
+  height: 22px;
+  border: 0;
+  border-radius: 0;
+  background: var(--gold);
+  box-shadow: none;
+  clip-path: none;
+}
+
 .timeline input::-moz-range-thumb { width: 14px; height: 22px; border: 0; border-radius: 0; background: var(--gold) }
 
 @media (pointer: coarse) {
@@ -168,13 +182,15 @@ dialog header { display: flex; align-items: center; justify-content: space-betwe
 .cliff-map svg { width: 100%; height: auto; outline: 2px solid var(--ink) }
 .cliff-map [aria-current="true"] { box-shadow: inset 0 0 0 3px var(--gold) }
 .cliff-map small { margin-top: auto; color: var(--mist); font-size: inherit }
-.cliff-map li .bottom { justify-content: center; min-height: 6rem }
+.cliff-map li:last-child { grid-column: 1 / -1 }
 .cliff-map .won { color: var(--gold) }
 
 .help { width: 52rem; max-width: calc(100vw - 20px); font-size: 0.85rem }
 .help ul { display: grid; grid-template-columns: repeat(auto-fit, minmax(min(18rem, 100%), 1fr)); gap: 14px 24px; padding: 0 }
 .help li { display: flex; align-items: center; gap: 12px; margin: 0 }
 .help li svg { flex: none; width: 48px; background: var(--night) }
+.help dl { display: grid; grid-template-columns: repeat(auto-fit, minmax(12rem, 1fr)); gap: 0 24px }
+.help dl * { border-color: var(--night) }
 .help kbd { color: var(--cream) }
 .help kbd kbd { border: 0; background: var(--slate) }
 

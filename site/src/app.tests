@@ -89,3 +89,13 @@ test "the rules open over the game, which takes no keys until they close" {
   play(tab, "R")
   expect tab.is_visible("Move 1")
 }
+
+test "the page fits a phone, and a long hint doesn't move the buttons" {
+  tab = open_tab("/")
+  tab.resize(each(320, 390), 800)
+  before = tab.bounding_box("Wait")
+  tab.press("h")
+  expect tab.has_text(css(".notice"), "whispers")
+  expect tab.bounding_box("Wait") == before
+  expect not tab.overflows_horizontally(css("html"))
+}

@@ -46,49 +46,49 @@ pub const reaching: Sprite = sprite("""
   ..kmmkkmmk..
   """)
 
-// Earlier chasers: one in a top hat, one in a bonnet with a lantern, and one with a crook.
+// Earlier chasers: one in a bowler hat, one in a bonnet with a lantern, and one with a crook.
 const watchers: List<Text> = [
   """
     ....ssss....
-    ...ssssss...
-    ...snnnns...
-    ...snnnnns..
-    ...snnnns...
-    ....ssss....
-    ...sssssssm.
-    ...snsss....
-    ...snsss....
-    ..ssssss....
-    ....s.s.....
-    ....s.ss....
-    """,
-  """
-    ....ssss....
     ..ssssssss..
-    ..ssnnnnn...
-    ..ssnnnnn...
-    ...snnnn....
-    ....ssss....
+    ....nnnnn...
+    ....nnnnn...
+    ....nnnnn...
+    .....smm....
     ....ssssssm.
-    ...sssss..s.
-    ...snsss.sns
-    ..ssnssn.sss
-    ..snsssns...
-    .sssssssss..
+    ....ssss....
+    ....smss....
+    ...sssss....
+    ....s..s....
+    ....ss.ss...
     """,
   """
-    ..ssss...mm.
-    ...sssss.s.m
-    ...snnnnns..
-    ...snnnnns..
-    ...snnnn.s..
-    ...sssmm.s..
-    ..sssssmss..
-    ..ssnsss.s..
-    ..ssnsss.s..
-    ..ssnsss.s..
-    ..ssssss.s..
-    ...ss.ss.s..
+    ....ssss....
+    ...ssssss...
+    ...snnnnn...
+    ...snnnnn...
+    ..s.snnnn...
+    .....ss.....
+    ....sssssmm.
+    ....ssss..m.
+    ...ssssss.nn
+    ...ssssss.nn
+    ..ssssssss..
+    ....s..s....
+    """,
+  """
+    .....ss...mm
+    ...ssssss.m.
+    ....nnnnn.m.
+    ....nnnnn.m.
+    ....nnnnn.m.
+    ....smmm..m.
+    ...sssmmssm.
+    ...sssss..m.
+    ...sssss..m.
+    ...sssss..m.
+    ....s..s..m.
+    ....ss.ss.m.
     """,
 ]
 
@@ -105,5 +105,5 @@ pub const eyes: Sprite = sprite("""
   ........
   ........
   ........
-  .....g.g
+  ....g.g.
   """)

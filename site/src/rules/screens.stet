@@ -29,15 +29,15 @@ pub const screens: List<Screen> = [
     lesson: "It waned, and slipped out of your arms. Pale ledges exist only while it shines. The"
       + " dots on a ledge count the rolls that it has left.",
     layout: Layout(:waning_gibbous, """
-      #...........##
+      #...........#&
       #............#
       #.@..........#
       ####===#===..#
-      #&#..........#
       ###..........#
+      #&#..........#
       ##.....##.>..#
       ##......######
-      ##.......##&##
+      &#.......####&
       #.........####
       """),
     solution: moves_of("..RRRRR.R.R"),
@@ -47,16 +47,16 @@ pub const screens: List<Screen> = [
     lesson: "Black ledges exist only while the cheese is dark. You can step onto a ledge on the"
       + " very move that it appears.",
     layout: Layout(:full, """
-      ###..........#
+      &##..........#
       #..........@.#
-      #..~~===~~~###
-      #...........&#
+      #..~~===~~~##&
+      #...........##
       #...........##
       ##.###.......#
-      ##..#&##.....#
-      #&...<.#.....#
-      ########....##
-      ###&###.....##
+      ##..####.....#
+      ##...<.#.....#
+      #&######....#&
+      #######.....##
       """),
     solution: moves_of(".LLLL.LLLLLR"),
   },
@@ -65,16 +65,16 @@ pub const screens: List<Screen> = [
     lesson: "Somebody left ropes. You grab one as you pass, and can climb up and down it. Nobody"
       + " came back for them.",
     layout: Layout(:full, """
-      ##..........##
+      ##..........#&
       #............#
       #.@|..|......#
       ###|..|==....#
       #&#|..|..#.>.#
       ##.|..|..#####
-      #..|..|..##&##
+      #..|..|..#&###
       #...~~....####
-      #..........###
-      ##.........#&#
+      #..........##&
+      ##.........###
       """),
     solution: moves_of(".RRRR..UUUURRR..RR"),
   },
@@ -83,16 +83,16 @@ pub const screens: List<Screen> = [
     lesson: "Falling leaves its phase unchanged. For as long as the cheese drops, the light"
       + " holds.",
     layout: Layout(:waxing_gibbous, """
-      #........#####
+      #........####&
       #@.......#..<#
       ##=======#.###
-      #&.........#&#
+      &#.........###
       #..........###
       #..........###
-      #..........&##
+      #..........##&
       #............#
       #.......#....#
-      ##......###&##
+      &#......######
       """),
     solution: moves_of("...RRRRRRR.RRR"),
   },
@@ -101,16 +101,16 @@ pub const screens: List<Screen> = [
     lesson: "It's making for the shaft. Unless it's full, the cheese bounces off you as it would"
       + " off a wall.",
     layout: Layout(:waxing_crescent, """
-      ##........####
-      #......@.|####
-      #&#######|#&##
+      &#........####
+      #......@.|#&##
+      #########|####
       ##>......|####
       ###===~~~|####
-      #&.......|..##
+      ##.......|..#&
       ##.......|...#
       ##.......|...#
-      ###.....#....#
-      ####&####...##
+      #&#.....#....#
+      #########...##
       """),
     solution: moves_of("..RRDDD.L"),
   },
@@ -123,12 +123,12 @@ pub const screens: List<Screen> = [
       #&#..........#
       ###..........#
       #<...o.@.....#
-      #~~####&###|.#
-      #...#####..|.#
-      #....#&#...|.#
+      #~~########|.#
+      #...###&#..|.#
+      #....###...|.#
       #~~........|.#
-      #.....##===.##
-      ###&###.....&#
+      #.....##===.#&
+      &######.....##
       """),
     solution: moves_of(".LLLLLLR"),
   },
@@ -136,16 +136,16 @@ pub const screens: List<Screen> = [
     title: "Use Your Head",
     lesson: "Get below the cheese, and it rolls across your head as if you were a floor.",
     layout: Layout(:waxing_crescent, """
-      ###.........##
+      ###.........#&
       #>...........#
       #######|###..#
       ##&##..|..#..#
       ###....|..#..#
-      #...@..|..&..#
+      #...@..|..#..#
       #####==|.....#
-      #&#....|==...#
-      ##.......#...#
-      #........###&#
+      ###....|==...#
+      &#.......#...#
+      #........####&
       """),
     solution: moves_of(".RRR.UU..."),
   },
@@ -154,16 +154,16 @@ pub const screens: List<Screen> = [
     lesson: "It turns full in the same places every time, and they aren't the places where you"
       + " can be. Put it out of step.",
     layout: Layout(:full, """
-      #.........####
+      #.........###&
       #@....|.>....#
       ##~~..|======#
-      #&....|......#
       ##....|......#
-      ##....|..#&#.#
+      ##....|......#
+      &#....|..###.#
       #...#####....#
       #....##.######
-      #........###&#
-      ##.........###
+      #........####&
+      &#.........###
       """),
     solution: moves_of(".RRRRRUUUURRR....RRR.LL"),
   },
@@ -172,16 +172,16 @@ pub const screens: List<Screen> = [
     lesson: "Stones fall through vanished ledges, just as you do. Where one lands, the cheese has"
       + " a new floor.",
     layout: Layout(:waning_gibbous, """
-      ###.........##
+      &##.........#&
       #.....<......#
       #....##@.....#
-      #.....##&###.#
+      #.....######.#
       #............#
       #...o........#
       #..=======~~~#
       #............#
-      #...####&##..#
-      ##&##...######
+      #...#######..#
+      &####...#####&
       """),
     solution: moves_of("..RRRRRLLLLLLLLLLL"),
   },
@@ -190,15 +190,15 @@ pub const screens: List<Screen> = [
     lesson: "A cheese that falls dark keeps the black ledges in place. You choose which phase it"
       + " falls in.",
     layout: Layout(:waning_gibbous, """
-      ####.....#####
-      #..........#&#
-      #.@..<.#....##
+      &###.....#####
+      #..........###
+      #.@..<.#....#&
       #####==#.....#
-      #&#..........#
+      &##..........#
       #............#
       #..~~~~~~~~~.#
       #............#
-      #&...........#
+      &#...........#
       ###.....==...#
       """),
     solution: moves_of(".....RRRRRR...R.R"),
@@ -208,15 +208,15 @@ pub const screens: List<Screen> = [
     lesson: "Five pale ledges are two too many for a rolling cheese. You need it to drop while it"
       + " shines.",
     layout: Layout(:waxing_crescent, """
-      #....####&####
+      #....########&
       #............#
       #..|....o...>#
-      #@.|~~###&##~#
+      #@.|~~######~#
+      &#.|.........#
       ##.|.........#
-      #&.|.........#
       #####=====####
-      ###.......#&##
-      ##.........###
+      #&#.......####
+      ##.........##&
       #...........##
       """),
     solution: moves_of(".....RRUUURRRRR..LLLRRRRR...."),
@@ -225,16 +225,16 @@ pub const screens: List<Screen> = [
     title: "Juggling",
     lesson: "You fall faster than the cheese does. Get under it, and then get under it again.",
     layout: Layout(:waning_crescent, """
-      #..........###
-      #...........&#
+      #..........#&#
+      #...........##
       #@<..|......##
-      ##&##|########
+      &####|#######&
       #............#
       #..======....#
       #............#
       #..~~~~~~....#
       #............#
-      ######&####..#
+      &##########..#
       """),
     solution: moves_of(".RRRRDDRRRR.R..LLLLLLLL"),
   },
@@ -242,16 +242,16 @@ pub const screens: List<Screen> = [
     title: "Groundwork",
     lesson: "The cheese will keep. Go down and prepare a landing for it, and then come back up.",
     layout: Layout(:full, """
-      ####.......###
-      #&#..........#
+      ##&#.......##&
+      ###..........#
       #...........|#
       #...<..o..@.|#
-      #.~~====##&#|#
+      #.~~====####|#
       #........###|#
       #...........|#
       #..o........|#
-      ######&#####.#
-      ###&########.#
+      &###########.#
+      ##########&#.#
       """),
     solution: moves_of("LLLLLRRRRRRRUUUULLLLLLLL..LL"),
   },
@@ -260,16 +260,16 @@ pub const screens: List<Screen> = [
     lesson: "There's no floor left. Everyone in the rock got this far, and stopped to think it"
       + " over.",
     layout: Layout(:new_moon, """
-      ###.......####
-      #..........#&#
-      #...........##
+      &##.......#&##
+      #..........###
+      #...........#&
       #<...o.@.....#
-      #~~##&##.....#
+      #~~#####.....#
       #...........##
-      #...........&#
-      #..======...##
+      #...........##
+      #..======...#&
       #............#
-      #..........#&#
+      #..........###
       """),
     solution: moves_of("...LLRRRLLLLLL"),
   },

@@ -32,7 +32,6 @@ pub view CliffMap(on.close) {
       }
       <li>
         <button
-          class="bottom"
           disabled={not progress.has_reached_bottom}
           aria-current={ending.is_showing}
           on.click={
