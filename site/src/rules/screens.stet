@@ -98,8 +98,8 @@ pub const screens: List<Screen> = [
   },
   Screen {
     title: "In Its Way",
-    lesson: "It's making for the shaft. Unless it's full, the cheese bounces off you as it would"
-      + " off a wall.",
+    lesson: "It's making for the shaft. The cheese bounces off you as it would off a wall, unless"
+      + " it turns full as it arrives.",
     layout: Layout(:waxing_crescent, """
       &#........####
       #......@.|#&##
@@ -257,8 +257,8 @@ pub const screens: List<Screen> = [
   },
   Screen {
     title: "The Leap",
-    lesson: "There's no floor left. Everyone in the rock got this far, and stopped to think it"
-      + " over.",
+    lesson: "There's no floor left, so it will have to be caught in the air. Everyone in the rock"
+      + " got this far, and stopped to think it over.",
     layout: Layout(:new_moon, """
       &##.......#&##
       #..........###

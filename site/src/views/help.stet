@@ -14,10 +14,12 @@ pub view Help(on.close) {
     <header><h2>"How to catch a moon"</h2><button on.click={on.close()}>"Close"</button></header>
     <ul>
       <Rule sprite={wheel(:full, 0)}>
-        "Share a square with the cheese while it's full. Step into it, drop on it, or let it come to you."
+        "Share a square with the cheese while it's full. "
+        "Step into it, drop on it, or let it come to you."
       </Rule>
       <Rule sprite={wheel(:waxing_crescent, 0)}>
-        "After each move it rolls a square and turns a phase. With no floor, it falls a square and keeps its phase."
+        "After each move it rolls a square and turns a phase. "
+        "With no floor, it falls a square and keeps its phase."
       </Rule>
       <Rule sprite={ledge(:pale, :staying, 3)}>
         "Pale ledges exist while it shines. The dots count the rolls that they have left."
@@ -29,10 +31,12 @@ pub view Help(on.close) {
         "A cracked ledge vanishes on your next move."
       </Rule>
       <Rule sprite={ledge(:pale, :appearing, 1)}>
-        "A checkered ledge appears on your next move, in time to be stepped on."
+        "A dotted ledge isn't there. "
+        "A checkered one appears on your next move, in time to be stepped on."
       </Rule>
       <Rule sprite={people.standing}>
-        "Unless it's full, it bounces off you, and rolls off your head. You fall much faster than it does, and can't jump."
+        "Unless it arrives full, it bounces off you, or rolls off your head. "
+        "You fall faster than it does, and can't jump."
       </Rule>
       <Rule sprite={props.stone}>
         "You can shove one stone at a time. It makes a wall, or a floor."
