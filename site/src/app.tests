@@ -99,3 +99,8 @@ test "the page fits a phone, and a long hint doesn't move the buttons" {
   expect tab.bounding_box("Wait") == before
   expect not tab.overflows_horizontally(css("html"))
 }
+
+test "clicking about at random breaks nothing" {
+  set_time_limit(120s)
+  open_tab("/").run_random_steps(80)
+}
