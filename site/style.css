@@ -44,8 +44,20 @@ button {
   transition: none;
 }
 
-button.primary { background: var(--gold); box-shadow: inset 0 -3px var(--ember); color: var(--ink); font-weight: bold }
-button:disabled { background: none; box-shadow: inset 0 0 0 2px var(--night); color: var(--slate); opacity: 1 }
+button.primary {
+  background: var(--gold);
+  box-shadow: inset 0 -3px var(--ember);
+  color: var(--ink);
+  font-weight: bold;
+}
+
+button:disabled {
+  background: none;
+  box-shadow: inset 0 0 0 2px var(--night);
+  color: var(--slate);
+  opacity: 1;
+}
+
 button:enabled:active { translate: 0 2px; box-shadow: none }
 
 @media (hover: hover) {
@@ -55,8 +67,23 @@ button:enabled:active { translate: 0 2px; box-shadow: none }
 
 /* The layout: one column on a phone, and the scene beside a panel on anything wider. */
 
-main { display: grid; grid-template-columns: minmax(0, 1fr); gap: 10px; max-width: 692px; margin: auto; padding: 10px }
-main > header { display: flex; flex-wrap: wrap; align-items: center; justify-content: space-between; gap: 14px 8px }
+main {
+  display: grid;
+  grid-template-columns: minmax(0, 1fr);
+  gap: 10px;
+  max-width: 692px;
+  margin: auto;
+  padding: 10px;
+}
+
+main > header {
+  display: flex;
+  flex-wrap: wrap;
+  align-items: center;
+  justify-content: space-between;
+  gap: 14px 8px;
+}
+
 h1 svg { width: 114px }
 nav { display: flex; flex: 1; gap: 6px }
 nav button { flex: 1; padding-inline: 6px; font-size: 0.8rem }
@@ -95,11 +122,27 @@ nav button { flex: 1; padding-inline: 6px; font-size: 0.8rem }
 
 /* The dial. Each phase stands on the kind of ledge that exists during it. */
 
-.dial ol { display: grid; grid-template-columns: repeat(6, 1fr); margin: 0; padding: 0; list-style: none }
+.dial ol {
+  display: grid;
+  grid-template-columns: repeat(6, 1fr);
+  margin: 0;
+  padding: 0;
+  list-style: none;
+}
+
 .dial li { margin: 0; padding: 7px 0 17px }
 .dial li.pale { box-shadow: inset 0 -3px var(--mist), inset 0 -10px var(--cream) }
-.dial li.black { box-shadow: inset 0 -2px var(--slate), inset 0 -7px var(--ink), inset 0 -10px var(--teal) }
-.dial li[aria-current="true"] { background: var(--slate); outline: 3px solid var(--gold); z-index: 1 }
+
+.dial li.black {
+  box-shadow: inset 0 -2px var(--slate), inset 0 -7px var(--ink), inset 0 -10px var(--teal);
+}
+
+.dial li[aria-current="true"] {
+  background: var(--slate);
+  outline: 3px solid var(--gold);
+  z-index: 1;
+}
+
 .dial svg { width: 36px; margin: auto }
 .dial p { display: grid; margin-top: 10px; font-size: 0.875rem }
 .dial b { color: var(--gold) }
@@ -135,17 +178,36 @@ nav button { flex: 1; padding-inline: 6px; font-size: 0.8rem }
 .controls .move { font-size: 1.1rem; font-weight: bold }
 .controls .move:enabled { background: var(--slate); box-shadow: inset 0 -3px var(--mist) }
 .keys { grid-column: 1 / -1; color: var(--mist); font-size: 0.75rem; text-align: center }
-.timeline { display: flex; align-items: center; gap: 12px; font-size: 0.875rem; white-space: nowrap }
+
+.timeline {
+  display: flex;
+  align-items: center;
+  gap: 12px;
+  font-size: 0.875rem;
+  white-space: nowrap;
+}
+
 .timeline .turn { min-width: 8ch }
 
 /* This keeps room for its longest words, so that the buttons never move under a thumb. */
-.notice { height: 2lh; color: var(--gold); font-size: clamp(0.7rem, 3.1vw, 0.875rem); text-align: center }
-.notice button { margin-left: 1ch }
+.notice {
+  display: flex;
+  align-items: center;
+  justify-content: center;
+  gap: 1ch;
+  height: 2lh;
+  color: var(--gold);
+  font-size: clamp(0.7rem, 3.1vw, 0.875rem);
+  text-align: center;
+}
+
+.notice button { flex: none; font-size: inherit }
 
 .timeline input {
   flex: 1;
   min-width: 0;
   height: 24px;
+  border-radius: 0;
   appearance: none;
   background: repeating-linear-gradient(90deg, var(--slate) 0 6px, var(--night) 0 12px) center / 100% 6px no-repeat;
 }
@@ -163,7 +225,13 @@ nav button { flex: 1; padding-inline: 6px; font-size: 0.8rem }
   clip-path: none;
 }
 
-.timeline input::-moz-range-thumb { width: 14px; height: 22px; border: 0; border-radius: 0; background: var(--gold) }
+.timeline input::-moz-range-thumb {
+  width: 14px;
+  height: 22px;
+  border: 0;
+  border-radius: 0;
+  background: var(--gold);
+}
 
 @media (pointer: coarse) {
   .keys { display: none }
@@ -171,14 +239,43 @@ nav button { flex: 1; padding-inline: 6px; font-size: 0.8rem }
 
 /* The dialogs. */
 
-dialog { border: 3px solid var(--slate); background: var(--ink); box-shadow: none; color: var(--cream) }
-dialog::backdrop { background: repeating-conic-gradient(var(--ink) 0 75%, transparent 0) 0 0 / 4px 4px; backdrop-filter: none }
+dialog {
+  border: 3px solid var(--slate);
+  background: var(--ink);
+  box-shadow: none;
+  color: var(--cream);
+}
+
+dialog::backdrop {
+  background: repeating-conic-gradient(var(--ink) 0 75%, transparent 0) 0 0 / 4px 4px;
+  backdrop-filter: none;
+}
+
 dialog header { display: flex; align-items: center; justify-content: space-between }
 
 .cliff-map { width: 56rem; max-width: calc(100vw - 20px) }
-.cliff-map ol { display: grid; grid-template-columns: repeat(auto-fill, minmax(min(9rem, 40%), 1fr)); gap: 10px; padding: 0; list-style: none }
+
+.cliff-map ol {
+  display: grid;
+  grid-template-columns: repeat(auto-fill, minmax(min(9rem, 40%), 1fr));
+  gap: 10px;
+  padding: 0;
+  list-style: none;
+}
+
 .cliff-map li { display: grid; margin: 0 }
-.cliff-map li button { display: flex; flex-direction: column; justify-content: start; gap: 4px; height: auto; padding: 6px 6px 10px; font-size: 0.75rem; white-space: normal }
+
+.cliff-map li button {
+  display: flex;
+  flex-direction: column;
+  justify-content: start;
+  gap: 4px;
+  height: auto;
+  padding: 6px 6px 10px;
+  font-size: 0.75rem;
+  white-space: normal;
+}
+
 .cliff-map svg { width: 100%; height: auto; outline: 2px solid var(--ink) }
 .cliff-map [aria-current="true"] { box-shadow: inset 0 0 0 3px var(--gold) }
 .cliff-map small { margin-top: auto; color: var(--mist); font-size: inherit }
@@ -186,7 +283,14 @@ dialog header { display: flex; align-items: center; justify-content: space-betwe
 .cliff-map .won { color: var(--gold) }
 
 .help { width: 52rem; max-width: calc(100vw - 20px); font-size: 0.85rem }
-.help ul { display: grid; grid-template-columns: repeat(auto-fit, minmax(min(18rem, 100%), 1fr)); gap: 14px 24px; padding: 0 }
+
+.help ul {
+  display: grid;
+  grid-template-columns: repeat(auto-fit, minmax(min(18rem, 100%), 1fr));
+  gap: 14px 24px;
+  padding: 0;
+}
+
 .help li { display: flex; align-items: center; gap: 12px; margin: 0 }
 .help li svg { flex: none; width: 48px; background: var(--night) }
 .help dl { display: grid; grid-template-columns: repeat(auto-fit, minmax(12rem, 1fr)); gap: 0 24px }

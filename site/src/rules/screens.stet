@@ -169,8 +169,8 @@ pub const screens: List<Screen> = [
   },
   Screen {
     title: "A Stepping Stone",
-    lesson: "Stones fall through vanished ledges, just as you do. Where one lands, the cheese has"
-      + " a new floor.",
+    lesson: "Stones fall through vanished ledges, just as you do. In the right place, one is a"
+      + " wall for the cheese and a floor for you.",
     layout: Layout(:waning_gibbous, """
       &##.........#&
       #.....<......#
@@ -240,7 +240,8 @@ pub const screens: List<Screen> = [
   },
   Screen {
     title: "Groundwork",
-    lesson: "The cheese will keep. Go down and prepare a landing for it, and then come back up.",
+    lesson: "The cheese will keep, behind its stone. Send down something for yourself to land on,"
+      + " and then climb back up.",
     layout: Layout(:full, """
       ##&#.......##&
       ###..........#
