@@ -39,3 +39,14 @@ test "a ledge on its last dot doesn't crack until the cheese has landed" {
 
   expect square(tab, ".cheese") == (10, 8) and cracked(tab, :pale) == 7
 }
+
+test "the cheese on the cliff has the same shadow as the phase that the dial marks" {
+  tab = open_tab("/")
+  shadowed_rind = css(".cheese > :first-child .fill-mist")
+  expect tab.count(shadowed_rind) == 0
+  for _ in 0..5 {
+    play(tab, ".")
+    on_dial = tab.attribute(css(".dial [aria-current=true] .fill-mist"), "d")
+    expect on_dial is not none and tab.attribute(shadowed_rind, "d") == on_dial
+  }
+}
