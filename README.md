@@ -77,3 +77,4 @@ No test checks the sound, the animation, or that a held key makes only one move.
 
 The page uses Stet's look, dialogs and shortcuts. It leaves extra/undo, which goes one step at a
 time, because the slider and the hints need the whole history, and its claims are proved here.
+It leaves the icons too, since their smooth strokes don't suit the pixels.
