@@ -37,6 +37,22 @@ pub fn press(event: KeyEvent) {
 }
 
 pub fn obey(order: Order) {
+  spec earlier = old game.chase
+
+  // Undo stops only at the start, however long the chase is and however it ended.
+  claim if not old ending.is_showing {
+    match order {
+      :undo => game.chase.turn == max(earlier.turn - 1, 0)
+      :redo => game.chase.turn == min(earlier.turn + 1, earlier.moves.size)
+      :restart => game.chase.turn == 0
+      :hint => game.chase.turn == earlier.turn
+      :make(_) => true  // `Chase.make` has the claims about a move.
+    }
+  }
+
+  // Nothing but a new move can cost the player any of their history.
+  claim order is :make(_) or game.chase.has_history_of(earlier)
+
   if ending.is_showing { obey_at_bottom(order) } else { obey_on_cliff(order) }
 }
 

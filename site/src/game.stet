@@ -35,12 +35,17 @@ pub fn make(move: Move) {
 
 // Undoes or redoes moves, until `turn` of them stand.
 pub fn go_to(turn: Int) {
+  claim @chase.has_history_of(old @chase)
+  claim @chase.turn == if 0 <= turn <= @chase.moves.size { turn } else { old @chase.turn }
+
   @chase.go_to(turn)
   @notice = :nothing
 }
 
 // The hint is the next move of a shortest catch, or else how far there is to undo.
 pub fn ask_for_hint() {
+  claim @chase == old @chase
+
   @notice = match solver.shortest_catch(@chase.cliff, @position) {
     some(moves) if moves.is_empty() => :nothing
     some(moves) => :advised(moves[0], moves.size)
@@ -53,6 +58,8 @@ pub fn ask_for_hint() {
 
 // Choosing the screen that's already in play leaves its chase as it is.
 pub fn enter(index: Int) {
+  claim if index == old @depth { @chase == old @chase }
+
   ending.leave()
   if index == @depth { return }
   @depth = index

@@ -44,6 +44,11 @@ pub fn Chase.make(edit self, move: Move) -> Bool {
   true
 }
 
+// The same screen and the same moves, however many of them are undone.
+pub spec fn Chase.has_history_of(self, other: Chase) -> Bool {
+  @cliff == other.cliff and @positions == other.positions and @moves == other.moves
+}
+
 // Undoes or redoes any number of moves. A turn that isn't in the history is ignored.
 pub fn Chase.go_to(edit self, turn: Int) {
   claim if 0 <= turn <= old @moves.size {

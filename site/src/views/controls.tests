@@ -1,4 +1,4 @@
-import test_tabs { css, open_tab }
+import test_tabs { BrowserTab, css, open_tab }
 import ../reading { choose_screen, play, square }
 
 with test_tabs
@@ -65,6 +65,49 @@ test "a fall can be taken back" {
   expect not tab.is_visible("You fell.") and square(tab, ".chaser") == (3, 2)
   play(tab, "..R")
   expect square(tab, ".chaser") == (4, 2)
+}
+
+data Sight { move_and_phase: List<Text>, chaser: (Int, Int), cheese: (Int, Int) }
+
+fn sight(tab: BrowserTab) -> Sight {
+  Sight {
+    move_and_phase: tab.texts(css(".turn, .dial b")),
+    chaser: square(tab, ".chaser"),
+    cheese: square(tab, ".cheese"),
+  }
+}
+
+test "a long chase that ends in a fall can be retraced to its start, and back to the fall" {
+  set_time_limit(120s)
+  tab = open_tab("/")
+  choose_screen(tab, 2)
+  var sights: List<Sight> = [sight(tab)]
+  for letter in ("L.RRL".repeat(6) + "RR").chars {
+    play(tab, "{letter}")
+    sights.push(sight(tab))
+  }
+
+  expect tab.is_visible("You fell.") and tab.is_visible("Move 32")
+  tab.click("Take it back")
+  expect sight(tab) == sights[31]
+  for turn in reverse 0..31 {
+    expect tab.is_enabled("Undo")
+    if turn % 2 == 0 { tab.click("Undo") } else { tab.press("z") }
+    expect sight(tab) == sights[turn]
+  }
+
+  for turn in 1..=32 {
+    if turn % 2 == 0 { tab.click("Redo") } else { tab.press("y") }
+    expect sight(tab) == sights[turn]
+  }
+
+  for turn in [0, 32, 1, 31] {
+    tab.type("Rewind", "{turn}")
+    expect sight(tab) == sights[turn]
+  }
+
+  tab.click("Restart")
+  expect sight(tab) == sights[0]
 }
 
 test "a hint gives the next move from where the player is now" {
