@@ -1,6 +1,7 @@
 import ./chase { Chase }
 import ./layout { Layout }
-import ./turn { moves_of }
+import ./screens { screens }
+import ./turn { moves_of, play_all }
 
 // The cheese rolls off the far end unless the chaser drops onto it as it turns full.
 const one_chance = Layout(:new_moon, "..@\n###\n>\n#####")
@@ -19,4 +20,54 @@ test "the last chance is the turn before the cheese got away" {
   var chase = Chase(one_chance.cliff, one_chance.start)
   for _ in 0..6 { expect chase.make(:wait) }
   expect last_chance(chase.cliff, chase.positions) == 2
+}
+
+// A plain model of the search, which takes every possible move at once until one is a catch.
+fn fewest_moves(cliff: Cliff, start: Position) -> Int? {
+  var reached: List<Position> = [start], seen = Set<Position>(), count = 0
+  while not reached.is_empty() {
+    if reached.any(position => position.outcome() == :caught) { return count }
+    var further = List<Position>()
+    for position in reached {
+      for move in Move.all {
+        if play(cliff, position, move) is some(after) and seen.add(after) { further.push(after) }
+      }
+    }
+
+    reached = further
+    count += 1
+  }
+
+  none
+}
+
+test "par is what the plain search finds too" {
+  set_time_limit(120s)
+  screen = screens[each(0..screens.size)]
+  expect fewest_moves(screen.layout.cliff, screen.layout.start) == screen.solution.size
+}
+
+type Detour = List<Move> where it.size <= 12
+
+test "after any detour, the hints agree with the plain search" (
+  depth: u8,
+  head_start: u8,
+  detour: Detour,
+) {
+  set_time_limit(120s)
+  screen = screens[Int(depth) % screens.size]
+  cliff = screen.layout.cliff
+  var chase = Chase(cliff, screen.layout.start)
+  for move in screen.solution[..Int(head_start) % screen.solution.size] + detour {
+    _ = chase.make(move)
+  }
+
+  route = shortest_catch(cliff, chase.now())
+  expect route?.size == fewest_moves(cliff, chase.now())
+  if route is some(moves) {
+    expect play_all(cliff, chase.now(), moves)?.outcome() == :caught
+  }
+
+  expect last_chance(cliff, chase.positions)
+    == chase.positions.find_last_where(position => fewest_moves(cliff, position) is not none)
 }
