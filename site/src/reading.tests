@@ -1,5 +1,7 @@
 // Helpers for the page tests, which play by the keyboard and read the picture back.
 import test_tabs { BrowserTab, css }
+import ./art/pixels { Color, Layer, Sprite }
+import ./rules/cliff { Spot }
 import ./rules/turn { Move, moves_of }
 
 pub fn press_moves(tab: BrowserTab, moves: [Move]) {
@@ -25,6 +27,22 @@ fn number_after(text: Str, prefix: Str) -> Int {
   (_, some(rest)) = text.cut_text(prefix) else panic("its place has another form")
   rest[..rest.bytes.skip(0, ascii_set("0123456789"))].to_int() else panic("that isn't a number")
 }
+
+// The sprite that a group of paths draws.
+pub fn picture(tab: BrowserTab, selector: Str) -> Sprite {
+  var layers = List<Layer>()
+  for color in Color.all {
+    target = css("{selector} > .fill-{color.name}")
+    if tab.is_visible(target) and tab.attribute(target, "d") is some(path) {
+      layers.push(Layer { color, path })
+    }
+  }
+
+  Sprite { layers }
+}
+
+// The part of a selector that picks what's fixed in this square.
+pub fn fixed_at(spot: Spot) -> Text { "[transform='translate({spot.x * 12} {spot.y * 12})']" }
 
 pub fn choose_screen(tab: BrowserTab, number: Int) {
   tab.click("Screens")

@@ -1,5 +1,9 @@
 import test_tabs { BrowserTab, css, open_tab }
-import ../reading { choose_screen, play, square }
+import ../art/looking { apparent_fate, pixels_of }
+import ../reading { choose_screen, fixed_at, picture, play, press_moves, square }
+import ../rules/chase { Chase }
+import ../rules/forecast { Fate }
+import ../rules/screens { screens }
 
 with test_tabs
 
@@ -48,5 +52,42 @@ test "the cheese on the cliff has the same shadow as the phase that the dial mar
     play(tab, ".")
     on_dial = tab.attribute(css(".dial [aria-current=true] .fill-mist"), "d")
     expect on_dial is not none and tab.attribute(shadowed_rind, "d") == on_dial
+  }
+}
+
+table what_happened(was_floor: Bool, is_floor: Bool) -> Fate {
+  true  | true  => :staying
+  true  | false => :vanishing
+  false | true  => :appearing
+  false | false => :absent
+}
+
+test "all the way down, each ledge's picture shows its shade, and what the next move does to it" {
+  set_time_limit(120s)
+  depth = each(0..screens.size)
+  cliff = screens[depth].layout.cliff
+  var chase = Chase(cliff, screens[depth].layout.start)
+  tab = open_tab("/")
+  tab.click("Mute")  // Without sound, this can run in the quicker simulated browser.
+  choose_screen(tab, depth + 1)
+  for move in screens[depth].solution {
+    phase = chase.now().cheese.phase
+    expect chase.make(move)
+    for shade in Shade.all {
+      ledges = all_spots.filter(spot => cliff.tile(spot) == :ledge(shade))
+      expect tab.count(css(".ledges.{shade.name} > g")) == ledges.size
+      first = ledges.first() else continue
+      drawn = picture(tab, ".ledges > {fixed_at(first)}")
+      expect pixels_of(drawn).values().has(:cream) == (shade == :pale)
+      expect apparent_fate(drawn) == what_happened(
+        cliff.has_floor_under(first.above(), phase),
+        cliff.has_floor_under(first.above(), chase.now().cheese.phase),
+      )
+
+      places = ledges.map(fixed_at).join(", ")
+      expect tab.count(css(".ledges > :is({places}) > [d='{drawn.layers[0].path}']")) == ledges.size
+    }
+
+    press_moves(tab, [move])
   }
 }

@@ -1,0 +1,19 @@
+import test_tabs { css, open_tab }
+import ../art/looking { apparent_fate }
+import ../reading { picture }
+import ../rules/forecast { Fate }
+
+test "each ledge in the rules is pictured as its words say" with test_tabs {
+  tab = open_tab("/")
+  tab.click("Rules")
+  rules = tab.texts(css(".help li"))
+  for (words, fate) in [
+    ("Pale ledges exist while it shines", Fate.staying),
+    ("Black ledges exist while it's dark", Fate.staying),
+    ("A cracked ledge vanishes", Fate.vanishing),
+    ("A checkered one appears", Fate.appearing),
+  ] {
+    index = rules.find_where(rule => rule.contains(words)) else panic("a rule is missing")
+    expect apparent_fate(picture(tab, ".help li:nth-child({index + 1}) g")) == fate
+  }
+}
