@@ -33,6 +33,7 @@ In each turn you move, then the cheese does, and then you and the stones drop as
 - You catch it by sharing its square while it's full. In any other phase, it's solid.
 - You can shove one stone and climb ropes, but can't jump. A move that can't be made takes no turn.
 - The chase is lost if you or the cheese drop off the screen, and undo takes that back too.
+  If you both do, it counts as your fall.
 
 Whether the cheese rolls or falls is settled before you move. That's why the warning on a ledge is
 right whichever move you choose.

@@ -18,10 +18,12 @@ pub fn is_cheese_falling(cliff: Cliff, position: Position) -> Bool {
 
 // A chaser grabs any rope in their square, and hangs on to a cheese that they've caught.
 pub fn is_chaser_falling(cliff: Cliff, position: Position) -> Bool {
-  position.outcome() == :chasing
-    and cliff.tile(position.chaser) != :rope
-    and not cliff.has_floor_under(position.chaser, position.cheese.phase)
-    and chaser_can_enter(position, position.chaser.below())
+  here = position.chaser
+  not here.is_off_bottom()
+    and here != position.cheese.spot
+    and cliff.tile(here) != :rope
+    and not cliff.has_floor_under(here, position.cheese.phase)
+    and (here.below().is_off_bottom() or chaser_can_enter(position, here.below()))
 }
 
 // A stone comes to rest on anything, even on a head.

@@ -89,3 +89,13 @@ test "the chase is over once the cheese has dropped off the screen" {
   expect after(:full, "@>\n#", ".".repeat(10))?.outcome() == :cheese_fell
   expect after(:full, "@>\n#", ".".repeat(11)) is none
 }
+
+test "the chaser still drops on the turn that the cheese leaves the screen" {
+  landed = after(:full, ".@>\n.#\n.\n#", ".".repeat(9) + "L")
+  expect landed?.chaser == Spot { x: 0, y: 2 } and landed?.outcome() == :cheese_fell
+}
+
+test "a chaser who rides the cheese off the screen goes with it" {
+  expect after(:new_moon, "@\n>", ".".repeat(8))?.chaser == Spot { x: 0, y: 8 }
+  expect after(:new_moon, "@\n>", ".".repeat(9))?.outcome() == :chaser_fell
+}
