@@ -1,6 +1,7 @@
 // What holds things up, and what happens when nothing does.
-import ./cliff { Cliff, Spot }
+import ./cliff { Cliff, Spot, rows }
 import ./position { Position }
+import ./rulebook { has_dropped, is_at_rest }
 
 // The chaser and the cheese are solid to each other, until it's full.
 pub fn cheese_can_enter(position: Position, spot: Spot) -> Bool {
@@ -38,6 +39,8 @@ fn is_stone_falling(cliff: Cliff, position: Position, stone: Spot) -> Bool {
 }
 
 pub fn is_settled(cliff: Cliff, position: Position) -> Bool {
+  claim if position.is_sound(cliff) { result == is_at_rest(cliff, position) }
+
   not is_chaser_falling(cliff, position)
     and position.stones.all(stone => not is_stone_falling(cliff, position, stone))
 }
@@ -47,8 +50,13 @@ pub fn settle(cliff: Cliff, edit position: Position) {
   claim is_settled(cliff, position)
   claim position.cheese == old position.cheese
   claim if (old position).is_sound(cliff) { position.is_sound(cliff) }
+  claim if (old position).is_sound(cliff) { has_dropped(cliff, old position, position) }
+  claim terminates
 
   loop {
+    decreases max(rows - position.chaser.y, 0)
+      + position.stones.sum(stone => max(rows - stone.y, 0))
+
     if is_chaser_falling(cliff, position) {
       position.chaser = position.chaser.below()
       continue

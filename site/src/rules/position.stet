@@ -18,13 +18,26 @@ pub fn Position.has_stone(self, spot: Spot) -> Bool {
   not spot.is_off_bottom() and @stones.has(spot)
 }
 
-// Nothing is inside rock, neither the chaser nor the cheese is inside a stone, and those two share
-// a square only if the cheese is full.
+// Nothing on the screen is inside rock or inside a stone, and the chaser and the cheese share a
+// square only if it's full.
 pub fn Position.is_sound(self, cliff: Cliff) -> Bool {
   cliff.tile(@chaser) != :rock
     and cliff.tile(@cheese.spot) != :rock
     and @stones.all(stone => cliff.tile(stone) != :rock)
     and not @has_stone(@chaser)
     and not @has_stone(@cheese.spot)
+    and are_apart(@stones)
     and (@outcome() != :caught or @cheese.phase == :full)
+}
+
+fn are_apart(stones: [Spot]) -> Bool {
+  claim result == every i in 0..stones.size {
+    every j in 0..i { stones[i].is_off_bottom() or stones[i] != stones[j] }
+  }
+
+  for i, stone in stones {
+    if not stone.is_off_bottom() and stones[..i].has(stone) { return false }
+  }
+
+  true
 }

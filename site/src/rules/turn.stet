@@ -2,6 +2,7 @@
 import ./cliff { Cliff, Side, Spot }
 import ./gravity { chaser_can_enter, cheese_can_enter, is_cheese_falling, is_settled, settle }
 import ./position { Cheese, Position }
+import ./rulebook
 
 pub type Move = wait | left | right | up | down
 
@@ -9,7 +10,9 @@ pub type Move = wait | left | right | up | down
 pub fn play(cliff: Cliff, before: Position, move: Move) -> Position? {
   claim if move == :wait { (result is none) == (before.outcome() != :chasing) }
   claim if result is some(after) { before.outcome() == :chasing and is_settled(cliff, after) }
-  claim if result is some(after) and before.is_sound(cliff) { after.is_sound(cliff) }
+  claim if result is some(after) and before.is_sound(cliff) {
+    after.is_sound(cliff) and rulebook.is_at_rest(cliff, after)
+  }
 
   // You must catch it full.
   claim if result is some(after) and after.outcome() == :caught { after.cheese.phase == :full }

@@ -1,0 +1,62 @@
+// The rules in README.md, as the claims on `play` and `settle` state them. None of this runs.
+// It calls nothing in turn.stet or gravity.stet, so that a slip there can't change the rules too.
+import ./cliff { Cliff, Spot }
+import ./position { Cheese, Position }
+
+// The chaser and each stone have gone straight down, if anywhere, and through nothing.
+pub spec fn has_dropped(cliff: Cliff, from: Position, to: Position) -> Bool {
+  to.cheese == from.cheese
+    and to.stones.size == from.stones.size
+    and is_clear_drop(cliff, from.cheese, from.chaser, to.chaser)
+    and passes_no_rope(cliff, from.chaser, to.chaser)
+    and every i in 0..from.stones.size {
+      is_clear_drop(cliff, from.cheese, from.stones[i], to.stones[i])
+        and stays_above(from.chaser, from.stones[i], to.chaser, to.stones[i])
+        and stays_above(from.stones[i], from.chaser, to.stones[i], to.chaser)
+        and every j in 0..from.stones.size {
+          stays_above(from.stones[i], from.stones[j], to.stones[i], to.stones[j])
+        }
+    }
+}
+
+spec fn is_clear_drop(cliff: Cliff, cheese: Cheese, from: Spot, to: Spot) -> Bool {
+  to.x == from.x and to.y >= from.y and every passed: Spot {
+    if passed.x == from.x and from.y <= passed.y < to.y {
+      not (passed.is_off_bottom()
+        or cliff.has_floor_under(passed, cheese.phase)
+        or passed == cheese.spot)
+    }
+  }
+}
+
+spec fn passes_no_rope(cliff: Cliff, from: Spot, to: Spot) -> Bool {
+  every passed: Spot {
+    if passed.x == from.x and from.y <= passed.y < to.y { cliff.tile(passed) != :rope }
+  }
+}
+
+// Of two things in one column, the upper one can't catch up until the lower has left the screen.
+spec fn stays_above(upper: Spot, lower: Spot, upper_after: Spot, lower_after: Spot) -> Bool {
+  upper.x != lower.x
+    or upper.y >= lower.y
+    or upper_after.y < lower_after.y
+    or lower_after.is_off_bottom()
+}
+
+// Neither the chaser nor any stone is left hanging in the air.
+pub spec fn is_at_rest(cliff: Cliff, position: Position) -> Bool {
+  has_a_grip = cliff.tile(position.chaser) == :rope or position.chaser == position.cheese.spot
+  (has_a_grip or has_landed(cliff, position, position.chaser))
+    and every stone in position.stones { has_landed(cliff, position, stone) }
+}
+
+spec fn has_landed(cliff: Cliff, position: Position, spot: Spot) -> Bool {
+  if spot.is_off_bottom() { return true }
+  under = spot.below()
+  if under.is_off_bottom() { return false }
+  cliff.has_floor_under(spot, position.cheese.phase)
+    or position.stones.has(under)
+    or under == position.chaser
+    or under == position.cheese.spot
+      and not (spot == position.chaser and position.cheese.phase == :full)
+}
