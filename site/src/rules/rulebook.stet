@@ -2,6 +2,49 @@
 // It calls nothing in turn.stet or gravity.stet, so that a slip there can't change the rules too.
 import ./cliff { Cliff, Spot }
 import ./position { Cheese, Position }
+import ./turn { Move }
+
+pub spec fn is_allowed(cliff: Cliff, before: Position, move: Move) -> Bool {
+  if before.outcome() != :chasing { return false }
+  target = step(before.chaser, move)
+  if cliff.tile(target) == :rock { return false }
+  if target == before.cheese.spot and before.cheese.phase != :full { return false }
+  if before.has_stone(target) {
+    beyond = step(target, move)
+    return move is :left | :right
+      and cliff.tile(beyond) != :rock
+      and not before.has_stone(beyond)
+      and beyond != before.cheese.spot
+  }
+
+  match move {
+    :wait | :left | :right => true
+    :up => cliff.tile(before.chaser) == :rope and cliff.tile(target) == :rope
+    :down => not cliff.has_floor_under(before.chaser, before.cheese.phase)
+  }
+}
+
+// The chaser takes one step, and so does a stone that was in the way. Nothing else has moved yet.
+pub spec fn after_step(before: Position, move: Move) -> Position {
+  chaser = step(before.chaser, move)
+  stones = before.stones.map(stone => if move is :left | :right and stone == chaser {
+    step(stone, move)
+  } else {
+    stone
+  })
+
+  Position { ..before, chaser, stones }
+}
+
+spec fn step(from: Spot, move: Move) -> Spot {
+  match move {
+    :wait => from
+    :left => from.beside(:left)
+    :right => from.beside(:right)
+    :up => from.above()
+    :down => from.below()
+  }
+}
 
 // The chaser and each stone have gone straight down, if anywhere, and through nothing.
 pub spec fn has_dropped(cliff: Cliff, from: Position, to: Position) -> Bool {

@@ -14,6 +14,16 @@ pub fn play(cliff: Cliff, before: Position, move: Move) -> Position? {
     after.is_sound(cliff) and rulebook.is_at_rest(cliff, after)
   }
 
+  // The chaser and the stones make one step and one shove, and then go straight down.
+  claim if before.is_sound(cliff) {
+    (result is not none) == rulebook.is_allowed(cliff, before, move)
+  }
+
+  claim if result is some(after) and before.is_sound(cliff) {
+    stepped = rulebook.after_step(before, move)
+    rulebook.has_dropped(cliff, Position { ..stepped, cheese: after.cheese }, after)
+  }
+
   // You must catch it full.
   claim if result is some(after) and after.outcome() == :caught { after.cheese.phase == :full }
 
