@@ -1,7 +1,7 @@
 // What holds things up, and what happens when nothing does.
 import ./cliff { Cliff, Spot, rows }
 import ./position { Position }
-import ./rulebook { has_dropped, is_at_rest }
+import ./rulebook { has_dropped, holds_cheese_up, is_at_rest }
 
 // The chaser and the cheese are solid to each other, until it's full.
 pub fn cheese_can_enter(position: Position, spot: Spot) -> Bool {
@@ -13,6 +13,8 @@ pub fn chaser_can_enter(position: Position, spot: Spot) -> Bool {
 }
 
 pub fn is_cheese_falling(cliff: Cliff, position: Position) -> Bool {
+  claim result == not holds_cheese_up(cliff, position)
+
   not cliff.has_floor_under(position.cheese.spot, position.cheese.phase)
     and cheese_can_enter(position, position.cheese.spot.below())
 }

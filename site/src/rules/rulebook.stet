@@ -1,6 +1,7 @@
 // The rules in README.md, as the claims on `play` and `settle` state them. None of this runs.
 // It calls nothing in turn.stet or gravity.stet, so that a slip there can't change the rules too.
 import ./cliff { Cliff, Spot }
+import ./phase { Phase }
 import ./position { Cheese, Position }
 import ./turn { Move }
 
@@ -44,6 +45,40 @@ spec fn step(from: Spot, move: Move) -> Spot {
     :up => from.above()
     :down => from.below()
   }
+}
+
+// Whether the cheese rolls or falls depends on the position before the step, and where it gets to
+// depends on the position after.
+pub spec fn next_cheese(cliff: Cliff, before: Position, move: Move) -> Cheese {
+  (cheese, stepped) = (before.cheese, after_step(before, move))
+  if stepped.chaser == cheese.spot { return cheese }
+  if not holds_cheese_up(cliff, before) {
+    if stops_cheese(cliff, stepped, cheese.spot.below(), cheese.phase) { return cheese }
+    return Cheese { ..cheese, spot: cheese.spot.below() }
+  }
+
+  phase = cheese.phase.next()
+  ahead = cheese.spot.beside(cheese.heading)
+  if not stops_cheese(cliff, stepped, ahead, phase) {
+    return Cheese { ..cheese, spot: ahead, phase }
+  }
+
+  heading = cheese.heading.opposite()
+  behind = cheese.spot.beside(heading)
+  spot = if stops_cheese(cliff, stepped, behind, phase) { cheese.spot } else { behind }
+  Cheese { spot, heading, phase }
+}
+
+pub spec fn holds_cheese_up(cliff: Cliff, position: Position) -> Bool {
+  (spot, phase) = (position.cheese.spot, position.cheese.phase)
+  cliff.has_floor_under(spot, phase) or stops_cheese(cliff, position, spot.below(), phase)
+}
+
+// Rock and stones keep the cheese out of a square, and so does the chaser unless it arrives full.
+spec fn stops_cheese(cliff: Cliff, position: Position, spot: Spot, phase: Phase) -> Bool {
+  cliff.tile(spot) == :rock
+    or position.has_stone(spot)
+    or (spot == position.chaser and phase != :full)
 }
 
 // The chaser and each stone have gone straight down, if anywhere, and through nothing.

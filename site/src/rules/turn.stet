@@ -27,6 +27,11 @@ pub fn play(cliff: Cliff, before: Position, move: Move) -> Position? {
   // You must catch it full.
   claim if result is some(after) and after.outcome() == :caught { after.cheese.phase == :full }
 
+  // It reverses only at something that's in its way, and hangs only on something that's under it.
+  claim if result is some(after) and before.is_sound(cliff) {
+    after.cheese == rulebook.next_cheese(cliff, before, move)
+  }
+
   // Falling leaves its phase unchanged, and takes it straight down by one square at most.
   claim if result is some(after) and is_cheese_falling(cliff, before) {
     after.cheese.phase == before.cheese.phase
