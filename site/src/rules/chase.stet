@@ -13,8 +13,11 @@ pub type Chase {
   claim @positions.size == @moves.size + 1 and 0 <= @turn <= @moves.size
   // Each position came from the one before it by the rules.
   claim every i in 0..@moves.size { play(@cliff, @positions[i], @moves[i]) == @positions[i + 1] }
+  // So the claims on `play` that start from a sound position cover every move of every chase.
+  claim every position in @positions { position.is_sound(@cliff) }
 
 pub fn Chase.new(cliff: Cliff, start: Position) -> Chase {
+  require start.is_sound(cliff)
   claim result.cliff == cliff and result.positions == [start]
 
   Chase { cliff, positions: [start], moves: [], turn: 0 }

@@ -1,5 +1,5 @@
 // Where everything that moves is, between two turns.
-import ./cliff { Cliff, Side, Spot }
+import ./cliff { Cliff, Side, Spot, rows }
 import ./phase { Phase }
 
 pub data Cheese { spot: Spot, heading: Side, phase: Phase }
@@ -8,6 +8,10 @@ pub data Position { chaser: Spot, cheese: Cheese, stones: List<Spot> }
 pub type Outcome = chasing | caught | chaser_fell | cheese_fell
 
 pub fn Position.outcome(self) -> Outcome {
+  claim (result == :chaser_fell) == (@chaser.y >= rows)
+  claim (result == :cheese_fell) == (@chaser.y < rows <= @cheese.spot.y)
+  claim (result == :caught) == (@chaser == @cheese.spot and @chaser.y < rows)
+
   if @chaser.is_off_bottom() { return :chaser_fell }
   if @cheese.spot.is_off_bottom() { return :cheese_fell }
   if @chaser == @cheese.spot { :caught } else { :chasing }

@@ -1,10 +1,15 @@
 // The proof that every screen can be won.
+import ./chase { Chase }
 import ./gravity { is_settled }
 import ./screens { Screen, screens }
-import ./turn { play_all }
 
 fn is_won_by_its_solution(screen: Screen) -> Bool {
-  end = play_all(screen.layout.cliff, screen.layout.start, screen.solution) else return false
+  var chase = Chase(screen.layout.cliff, screen.layout.start)
+  for move in screen.solution {
+    if not chase.make(move) { return false }
+  }
+
+  end = chase.now()
   end.outcome() == :caught and end.cheese.phase == :full
 }
 
@@ -13,7 +18,7 @@ fn starts_fairly(screen: Screen) -> Bool {
   start.outcome() == :chasing and start.is_sound(cliff) and is_settled(cliff, start)
 }
 
-// The build works these out, with the same `play` that the page calls for each move.
+// The build works these out, with the same `Chase.make` that the page calls for each move.
 const all_are_won: Bool = screens.all(is_won_by_its_solution)
 const all_start_fairly: Bool = screens.all(starts_fairly)
 

@@ -1,7 +1,7 @@
 import ./chase { Chase }
 import ./layout { Layout }
 import ./screens { screens }
-import ./turn { moves_of, play_all }
+import ./turn { moves_of }
 
 // The cheese rolls off the far end unless the chaser drops onto it as it turns full.
 const one_chance = Layout(:new_moon, "..@\n###\n>\n#####")
@@ -64,10 +64,11 @@ test "after any detour, the hints agree with the plain search" (
 
   route = shortest_catch(cliff, chase.now())
   expect route?.size == fewest_moves(cliff, chase.now())
-  if route is some(moves) {
-    expect play_all(cliff, chase.now(), moves)?.outcome() == :caught
-  }
-
   expect last_chance(cliff, chase.positions)
     == chase.positions.find_last_where(position => fewest_moves(cliff, position) is not none)
+
+  if route is some(moves) {
+    for move in moves { expect chase.make(move) }
+    expect chase.now().outcome() == :caught
+  }
 }

@@ -8,6 +8,7 @@ pub type Move = wait | left | right | up | down
 
 // The position after a move. It's none if the move can't be made, and then no time passes.
 pub fn play(cliff: Cliff, before: Position, move: Move) -> Position? {
+  claim terminates
   claim if move == :wait { (result is none) == (before.outcome() != :chasing) }
   claim if result is some(after) { before.outcome() == :chasing and is_settled(cliff, after) }
   claim if result is some(after) and before.is_sound(cliff) {
@@ -134,12 +135,4 @@ pub fn moves_of(letters: Str) -> List<Move> {
     'D' => :down
     else => panic("that letter isn't a move")
   })
-}
-
-// The position after all of the moves, or none if one of them can't be made.
-pub fn play_all(cliff: Cliff, start: Position, moves: [Move]) -> Position? {
-  var position = start
-  for move in moves { position = try play(cliff, position, move) }
-
-  position
 }

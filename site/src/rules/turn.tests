@@ -3,7 +3,10 @@ import ./phase { Phase }
 
 fn after(phase: Phase, picture: Str, letters: Str) -> Position? {
   drawn = Layout(phase, picture)
-  play_all(drawn.cliff, drawn.start, moves_of(letters))
+  var position = drawn.start
+  for move in moves_of(letters) { position = try play(drawn.cliff, position, move) }
+
+  position
 }
 
 fn pictured(phase: Phase, picture: Str) -> Position { Layout(phase, picture).start }
