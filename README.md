@@ -40,8 +40,6 @@ right whichever move you choose.
 
 ## What's proved
 
-The claims are in site/src/rules, and are about calls that return.
-
 - **Every screen can be won.** Each lists a solution, which the build plays through the same
   function that the page uses. The proof fails unless every one ends in a catch at full.
 - **The forecast is exact.** On any cliff and for any move, a ledge that's forecast to vanish,
@@ -49,28 +47,55 @@ The claims are in site/src/rules, and are about calls that return.
   the light changes is right too.
 - **Undo goes back any distance.** No move loses an earlier position, even if it's fatal. Going to
   any turn gives just the position that was there, and each follows from the last by the rules.
+  The page's Undo goes back one move until the start, Redo goes on one until the last, and Restart
+  goes to the start. None of those, nor a hint, changes the history.
+- **The cheese goes just where the rules say.** On a floor it turns one phase and rolls one square,
+  unless it's caught first. It reverses exactly when rock, a stone or you are in its way, and turns
+  on the spot exactly when it's blocked both ways. With no floor, it keeps its phase and heading and
+  drops one square, unless your move catches it or puts you or a stone under it.
+- **So do you and the stones.** A move is one step at most, and shoves one stone one square at most.
+  Then you and the stones go straight down, through nothing, until each has landed or left the
+  screen. A rope stops you, and not a stone. No stone is made or lost.
+- A move is refused exactly when the rules forbid it. Waiting is always allowed until the chase is
+  over, and no move is allowed after that. Every turn comes to an end.
 - A cheese is only ever caught full.
-- A falling cheese keeps its phase and heading, and goes down one square at most. Any other cheese
-  turns one phase, and either rolls one square or turns round on the spot, unless it's caught first.
 - A pale ledge is a floor exactly while the cheese shines, and a black one exactly while it's dark.
-- No turn puts anything inside rock, or puts you or the cheese inside a stone.
-- Waiting is always allowed until the chase is over, and no move is allowed after that.
+- In any chase, nothing on the screen is ever inside rock or inside a stone.
+
+### Where the proofs stop
+
+- They're about calls that return. That no move panics is tested, by making every move from every
+  position that can be reached on the fifteen screens.
+- Where things go is proved from any position in which nothing overlaps. Every screen is proved to
+  start that way, and every move to keep it so. It's also checked at run time as a chase begins.
+- The rules are stated apart from the code, in rules/rulebook.stet. But both use the same helpers
+  for which way is left or down, what's in a square and which phases shine. Those are only tested,
+  as is reading a screen from its picture.
+- The claims on the page's commands rely on Stet's experimental model of a page. Which key or button
+  gives which command is only tested. So is the page's handing of a screen and a move to the chase,
+  where it also calls the browser, to save and to beep.
+- No claim says what's drawn.
 
 ## What's only tested
 
-- When the cheese reverses or lands, which steps are allowed, shoving, ropes, and what holds you and
-  the stones up. That two stones never share a square is tried on random moves.
-- Hints, the cheese's trail, and that par is the fewest moves possible, by a search of each screen.
-- The page: that it draws the forecast and the pieces where the rules say, its controls, saving, the
-  earlier chasers and the ending. One test plays all fifteen screens by the keyboard.
+- Par and the hints, against a second, plainer search, and that doing what a hint says leads to a
+  catch. The cheese's trail is tried from every position that can be reached.
+- The picture, at each move of each screen's solution: that the ledges' pixels show what happens to
+  them next, that the pieces are in their squares, and that the earlier chasers show only in the
+  dark, facing the cheese.
+- That the eight colors differ, and that cracks and ledges stand out. This reads style.css, and not
+  the screen's own pixels.
+- Each key and each button that plays, that a held key makes one move, and that a chase of 32 moves
+  can be retraced from a fall.
+- Saving and the ending. One test plays all fifteen screens by the keyboard.
 
-No test checks the sound, the animation, or that a held key makes only one move.
+Nothing checks the sound, that Mute silences it, or the animation.
 
 ## The code
 
 | In site/src | What it has |
 |-|-|
-| rules/ | The game, with no page in it. Start at turn.stet. The levels are in screens.stet |
+| rules/ | The game, with no page in it. Start at turn.stet, whose claims refer to rulebook.stet. The levels are in screens.stet |
 | art/ | Pixel art in eight colors, traced into SVG paths |
 | game.stet, ending.stet, progress.stet | What the page knows and saves |
 | commands.stet, notices.stet, sound.stet | Its keys, its messages and its beeps |
