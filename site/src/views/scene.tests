@@ -91,3 +91,12 @@ test "all the way down, each ledge's picture shows its shade, and what the next 
     press_moves(tab, [move])
   }
 }
+
+test "a chaser who stands under a cracked ledge doesn't hide it" {
+  tab = open_tab("/")
+  choose_screen(tab, 7)
+  play(tab, ".LL...LLL...")
+  expect square(tab, ".chaser") == (2, 7)
+  expect tab.is_visible(css(".ledges.vanishing > {fixed_at(cliff.Spot { x: 2, y: 7 })}"))
+  expect tab.count(css(".chaser ~ .ledges.vanishing")) == 1  // An SVG paints later things on top.
+}
