@@ -1,3 +1,4 @@
+import ./exploring { all_routes }
 import ./layout { Layout }
 import ./screens { screens }
 
@@ -35,25 +36,11 @@ test "the trail ends when the cheese leaves the screen" {
   expect trail_of(:new_moon, "@>\n#").last() == (1, 10)
 }
 
-fn reachable(layout: Layout) -> List<Position> {
-  var found: List<Position> = [layout.start], seen = Set.of([layout.start]), next = 0
-  while next < found.size {
-    for move in Move.all {
-      after = play(layout.cliff, found[next], move) else continue
-      if seen.add(after) { found.push(after) }
-    }
-
-    next += 1
-  }
-
-  found
-}
-
 // This makes every move that a player ever could, so it also shows that none of them panics.
 test "from every position that a player can reach, the trail is where waiting takes the cheese" {
   set_time_limit(120s)
   layout = screens[each(0..screens.size)].layout
-  for start in reachable(layout) {
+  for start in all_routes(layout).map(route => route.end) {
     var position = copy start, has_turned_full = false
     for cheese in trail(layout.cliff, start) {
       expect not has_turned_full

@@ -2,6 +2,7 @@ import test_tabs { BrowserTab, css, open_tab }
 import ../art/looking { apparent_fate, pixels_of }
 import ../reading { choose_screen, fixed_at, picture, play, press_moves, square }
 import ../rules/chase { Chase }
+import ../rules/exploring { all_routes }
 import ../rules/forecast { Fate }
 import ../rules/screens { screens }
 
@@ -99,4 +100,42 @@ test "a chaser who stands under a cracked ledge doesn't hide it" {
   expect square(tab, ".chaser") == (2, 7)
   expect tab.is_visible(css(".ledges.vanishing > {fixed_at(cliff.Spot { x: 2, y: 7 })}"))
   expect tab.count(css(".chaser ~ .ledges.vanishing")) == 1  // An SVG paints later things on top.
+}
+
+// An SVG paints later things on top, and so does the page around it.
+const over_the_ledges = ".ledges ~ :not(.ledges) path, :has(.ledges) ~ *"
+
+fn is_a_ledge_covered(tab: BrowserTab) -> Bool {
+  if not tab.is_visible(css(over_the_ledges)) { return false }
+  covers = tab.bounding_boxes(css(over_the_ledges))
+  tab.bounding_boxes(css(".ledges > g")).any(box => covers.any(cover => cover.overlaps(box)))
+}
+
+// Each piece that's in a ledge's square, with how that ledge looks.
+fn meetings(cliff: Cliff, position: Position) -> List<Text> {
+  pieces = [("chaser", position.chaser), ("cheese", position.cheese.spot)]
+  (position.stones.map(spot => ("stone", spot)) + pieces).filter_map(((piece, spot)) => {
+    :ledge(shade) = cliff.tile(spot) else return none
+    "{piece} {shade.name} {forecast.fate_of(shade, cliff, position).name}"
+  })
+}
+
+test "nothing covers a ledge, for each piece and kind of ledge that can ever share a square" {
+  set_time_limit(120s)
+  tab = open_tab("/")
+  var tried = Set<Text>()
+  for depth, screen in screens {
+    for route in all_routes(screen.layout) {
+      if route.end.outcome() != :chasing { continue }
+      for meeting in meetings(screen.layout.cliff, route.end) {
+        if not tried.add(meeting) { continue }
+        choose_screen(tab, depth + 1)
+        tab.press("r")
+        press_moves(tab, route.moves)
+        expect not is_a_ledge_covered(tab)
+      }
+    }
+  }
+
+  expect tried.has("chaser pale vanishing") and tried.has("cheese pale staying")
 }
