@@ -30,9 +30,6 @@ pub view Scene(depth: Int, layout: Layout, position: Position) {
     }
   }
   <Ropes cliff={layout.cliff}/>
-  for shade in Shade.all {
-    <Ledges shade={shade} cliff={layout.cliff} position={position}/>
-  }
   <Trail cliff={layout.cliff} position={position}/>
   for i, stone in position.stones key i {
     <Moving spot={stone} class="stone"><Pixels sprite={props.stone}/></Moving>
@@ -50,6 +47,11 @@ pub view Scene(depth: Int, layout: Layout, position: Position) {
       <Pixels sprite={pose(layout.cliff, position)}/>
     </Facing>
   </Moving>
+
+  // These go on top, so that whatever is in a ledge's square can't hide its warning.
+  for shade in Shade.all {
+    <Ledges shade={shade} cliff={layout.cliff} position={position}/>
+  }
 }
 
 fn pose(cliff: Cliff, position: Position) -> Sprite {

@@ -2,6 +2,7 @@ import test_tabs { BrowserTab, css, open_tab }
 import ../art/looking { apparent_fate, pixels_of }
 import ../reading { choose_screen, fixed_at, picture, play, press_moves, square }
 import ../rules/chase { Chase }
+import ../rules/cliff { Spot }
 import ../rules/exploring { all_routes }
 import ../rules/forecast { Fate }
 import ../rules/screens { screens }
@@ -98,7 +99,7 @@ test "a chaser who stands under a cracked ledge doesn't hide it" {
   choose_screen(tab, 7)
   play(tab, ".LL...LLL...")
   expect square(tab, ".chaser") == (2, 7)
-  expect tab.is_visible(css(".ledges.vanishing > {fixed_at(cliff.Spot { x: 2, y: 7 })}"))
+  expect tab.is_visible(css(".ledges.vanishing > {fixed_at(Spot { x: 2, y: 7 })}"))
   expect tab.count(css(".chaser ~ .ledges.vanishing")) == 1  // An SVG paints later things on top.
 }
 
