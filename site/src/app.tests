@@ -104,3 +104,11 @@ test "clicking about at random breaks nothing" {
   set_time_limit(120s)
   open_tab("/").run_random_steps(80)
 }
+
+test "a small phone on its side shows the scene and the buttons together" {
+  tab = open_tab("/")
+  tab.resize(667, 375)
+  tab.click("Wait")
+  scene = tab.bounding_box(css(".stage"))
+  expect scene.y >= 0.0 and scene.y + scene.height <= 375.0
+}
