@@ -1,4 +1,4 @@
-import test_tabs { css, open_tab }
+import test_tabs { BoundingBox, css, open_blank_tab, open_tab }
 import ./reading { play, square }
 
 with test_tabs
@@ -111,4 +111,33 @@ test "a small phone on its side shows the scene and the buttons together" {
   tab.click("Wait")
   scene = tab.bounding_box(css(".stage"))
   expect scene.y >= 0.0 and scene.y + scene.height <= 375.0
+}
+
+fn is_in_window(box: BoundingBox, width: Int, height: Int) -> Bool {
+  box.x >= 0.0
+    and box.y >= 0.0
+    and box.x + box.width <= F64(width)
+    and box.y + box.height <= F64(height)
+}
+
+test "in a window of any shape, the whole scene shows while the buttons are in reach" {
+  set_time_limit(120s)
+  tab = open_blank_tab()
+  if each(false, true) { tab.add_touch_screen() }
+  tab.visit("/")
+  for short in [320, 375, 480, 680, 1024] {
+    for long in [480, 553, 640, 667, 700, 844, 1366] {
+      for (width, height) in [(short, long), (long, short)] {
+        tab.resize(width, height)
+        lowest = tab.bounding_box("Climb down")
+        tab.scroll_by(css("body"), 0.0, (lowest.y + lowest.height).ceil() - F64(height))
+        boxes = tab.bounding_boxes(css(".stage, .controls button"))
+        expect boxes.all(box => is_in_window(box, width, height))
+        expect not tab.overflows_horizontally(css("html, button"))
+
+        // A square of the cliff is still at least 18 pixels across.
+        expect boxes[0].width >= 14.0 * 18.0
+      }
+    }
+  }
 }
