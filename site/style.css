@@ -88,19 +88,42 @@ h1 svg { width: 114px }
 nav { display: flex; flex: 1; gap: 6px }
 nav button { flex: 1; padding-inline: 6px; font-size: 0.8rem }
 .lesson p { margin-top: 4px; font-size: 0.875rem }
-.play { display: grid; gap: 10px; align-content: start }
 
-@media (min-width: 700px) and (orientation: landscape) {
+.play {
+  display: grid;
+  grid-template-columns: minmax(0, 1fr);
+  gap: 10px;
+  align-content: start;
+  container-type: inline-size;
+}
+
+/* The scene leaves room for what's under it, so that it's in sight while the buttons are. */
+@media (orientation: portrait) {
+  .stage {
+    --under: 370px;
+    width: clamp(252px, (100svh - var(--under)) * 1.4, 100%);
+    margin-inline: auto;
+  }
+}
+
+@media (orientation: portrait) and (max-height: 680px) {
+  .stage { --under: 250px }
+  .dial { order: 1 }
+}
+
+@media (min-width: 480px) and (orientation: landscape) {
   main {
     --room: min(100vw - 380px, (100dvh - 116px) * 1.4);
-    grid-template: repeat(4, auto) 1fr / clamp(336px, round(down, var(--room), 168px), 1344px) 300px;
+    --least: min(336px, (100dvh - 100px) * 1.4);
+    --scene: clamp(var(--least), round(down, var(--room), 168px), 1344px);
+    grid-template: repeat(4, auto) 1fr / minmax(252px, var(--scene)) minmax(190px, 300px);
     place-content: center;
-    gap: 16px 28px;
+    gap: 16px min(2.5vw, 28px);
     max-width: none;
   }
 
   body { display: grid; align-content: center; min-height: 100dvh }
-  h1 svg { width: 285px }
+  h1 svg { width: 285px; max-width: 100% }
   .play { position: sticky; top: 10px; grid-area: 1 / 1 / -1; align-self: start }
 }
 
@@ -143,7 +166,7 @@ nav button { flex: 1; padding-inline: 6px; font-size: 0.8rem }
   z-index: 1;
 }
 
-.dial svg { width: 36px; margin: auto }
+.dial svg { width: min(36px, 90%); margin: auto }
 .dial p { display: grid; margin-top: 10px; font-size: 0.875rem }
 .dial b { color: var(--gold) }
 
@@ -197,7 +220,7 @@ nav button { flex: 1; padding-inline: 6px; font-size: 0.8rem }
   gap: 1ch;
   height: 2lh;
   color: var(--gold);
-  font-size: clamp(0.7rem, 3.1vw, 0.875rem);
+  font-size: clamp(0.7rem, 3.3cqi, 0.875rem);
   text-align: center;
 }
 

@@ -133,7 +133,7 @@ test "in a window of any shape, the whole scene shows while the buttons are in r
         tab.scroll_by(css("body"), 0.0, (lowest.y + lowest.height).ceil() - F64(height))
         boxes = tab.bounding_boxes(css(".stage, .controls button"))
         expect boxes.all(box => is_in_window(box, width, height))
-        expect not tab.overflows_horizontally(css("html, button"))
+        expect not tab.overflows_horizontally(css("html, .play, button"))
 
         // A square of the cliff is still at least 18 pixels across.
         expect boxes[0].width >= 14.0 * 18.0
