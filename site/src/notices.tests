@@ -1,5 +1,5 @@
 import test_tabs { css, open_tab }
-import ./reading { choose_screen }
+import ./reading { choose_screen, play }
 
 with test_tabs
 
@@ -24,4 +24,20 @@ test "pressing the buttons that the hints name ends in a catch, as soon as they 
   }
 
   expect named.size == 5
+}
+
+test "the open edge of the first screen isn't called rock" {
+  tab = open_tab("/")
+  play(tab, "LLLLL")
+  expect tab.texts(css(".notice")) == ["The cheese didn't go that way."]
+}
+
+test "a cracked ledge isn't called firm ground" {
+  tab = open_tab("/")
+  choose_screen(tab, 2)
+  play(tab, "R..R..D")
+  expect tab.is_visible("Pale ledges vanish next move!")
+  expect tab.texts(css(".notice")) == ["You can't climb down through a ledge."]
+  play(tab, ".")
+  expect tab.is_visible("You fell.")
 }
