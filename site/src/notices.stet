@@ -1,6 +1,6 @@
 // The line of words under the scene.
 import ./rules/chase { Chase }
-import ./rules/cliff { Spot }
+import ./rules/cliff { Spot, columns }
 import ./rules/turn { Move }
 
 pub type Notice =
@@ -35,9 +35,11 @@ fn refusal(chase: Chase, move: Move) -> Text {
   }
 
   if move == :down and chase.cliff.has_floor_under(position.chaser, position.cheese.phase) {
+    if chase.cliff.tile(target) != :rock { return "You can't climb down through a ledge." }
     return "You're on firm ground. To let a turn pass, wait."
   }
 
+  if target.x < 0 or target.x >= columns { return "The cheese didn't go that way." }
   if target == position.cheese.spot { return "It isn't full, so you can't get a grip on it." }
   if position.has_stone(target) { "That stone won't budge." } else { "That's solid rock." }
 }
