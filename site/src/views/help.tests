@@ -11,6 +11,7 @@ test "each ledge in the rules is pictured as its words say" with test_tabs {
     ("Pale ledges exist while it shines", Fate.staying),
     ("Black ledges exist while it's dark", Fate.staying),
     ("A cracked ledge vanishes", Fate.vanishing),
+    ("isn't there", Fate.absent),
     ("A checkered one appears", Fate.appearing),
   ] {
     index = rules.find_where(rule => rule.contains(words)) else panic("a rule is missing")
