@@ -18,3 +18,14 @@ test "each ledge in the rules is pictured as its words say" with test_tabs {
     expect apparent_fate(picture(tab, ".help li:nth-child({index + 1}) g")) == fate
   }
 }
+
+test "the rules picture every way that a ledge can look" with test_tabs {
+  tab = open_tab("/")
+  tab.click("Rules")
+  var pictured = List<Fate?>()
+  for number in 1..=tab.count(css(".help li")) {
+    pictured.push(apparent_fate(picture(tab, ".help li:nth-child({number}) g")))
+  }
+
+  expect Fate.all.all(fate => pictured.has(fate))
+}
