@@ -10,7 +10,7 @@ table shape(fate: Fate, rolls_left: Int) -> Str {
   :staying   | _ => one_dot
   :vanishing | _ => cracked
   :appearing | _ => gathering
-  :absent    | _ => dotted
+  :absent    | _ => outline
 }
 
 const three_dots = """
@@ -55,7 +55,7 @@ const gathering = """
   ..T.T.T.T.T.
   """
 
-const dotted = """
+const outline = """
   .TT..TT..TT.
   ............
   .U........U.

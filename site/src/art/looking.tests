@@ -21,7 +21,7 @@ pub fn pixels_of(sprite: Sprite) -> Map<(Int, Int), Color> {
 }
 
 // What the Rules dialog says that a ledge with this picture will do. A whole one stays, a cracked
-// one vanishes, a checkered one appears, and a dotted one isn't there.
+// one vanishes, a checkered one appears, and an outline isn't there.
 pub fn apparent_fate(ledge: Sprite) -> Fate? {
   pixels = pixels_of(ledge)
   widths = List.filled_by(5, row => pixels.count((place, _) => place.1 == row))

@@ -30,8 +30,8 @@ pub view Help(on.close) {
       <Rule sprite={ledge(:pale, :vanishing, 1)}>
         "A cracked ledge vanishes on your next move."
       </Rule>
+      <Rule sprite={ledge(:pale, :absent, 1)}>"A ledge that's only an outline isn't there."</Rule>
       <Rule sprite={ledge(:pale, :appearing, 1)}>
-        "A dotted ledge isn't there. "
         "A checkered one appears on your next move, in time to be stepped on."
       </Rule>
       <Rule sprite={people.standing}>
