@@ -1,5 +1,5 @@
 import test_tabs { BrowserTab, css, open_tab }
-import ../reading { choose_screen, play }
+import ../reading { choose_screen, play, press_moves }
 
 with test_tabs
 
@@ -58,4 +58,17 @@ test "the game can be played when its save is damaged and the storage is full" {
   play(tab, "RRRRRR..")
   tab.click("Go on down")
   expect tab.has_text(css(".lesson h2"), "Pale Ledges")
+}
+
+fn reach_the_bottom(tab: BrowserTab) {
+  choose_screen(tab, screens.size)
+  press_moves(tab, screens[screens.size - 1].solution)
+  tab.click("Go on down")
+}
+
+test "at the bottom, the map opens on The Bottom" {
+  tab = open_tab("/")
+  reach_the_bottom(tab)
+  tab.click("Screens")
+  expect tab.is_focused("The Bottom")
 }
