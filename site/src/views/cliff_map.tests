@@ -72,3 +72,33 @@ test "at the bottom, the map opens on The Bottom" {
   tab.click("Screens")
   expect tab.is_focused("The Bottom")
 }
+
+fn survives_a_look_at_the_map(tab: BrowserTab) -> Bool {
+  before = tab.screen()
+  for key in ["escape", "enter"] {
+    tab.click("Screens")
+    tab.press(key)
+  }
+
+  tab.click("Screens")
+  tab.click(css(".cliff-map [aria-current=true]"))
+  tab.screen() == before
+}
+
+test "wherever you are, closing the map or choosing that same place changes nothing" {
+  set_time_limit(120s)
+  tab = open_tab("/")
+  tab.click("Mute")  // Without sound, this can run in the quicker simulated browser.
+  for number in 1..=screens.size {
+    choose_screen(tab, number)
+    play(tab, ".")
+    expect survives_a_look_at_the_map(tab)
+  }
+
+  tab.click("Restart")
+  reach_the_bottom(tab)
+  for _ in 0..6 {
+    expect survives_a_look_at_the_map(tab)
+    play(tab, "R")
+  }
+}
