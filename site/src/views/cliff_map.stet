@@ -13,10 +13,11 @@ pub view CliffMap(on.close) {
     <header><h2>"The cliff"</h2><button on.click={on.close()}>"Close"</button></header>
     <ol>
       for depth, screen in screens key depth {
+        is_here = depth == game.depth and not ending.is_showing
         <li>
           <button
-            aria-current={depth == game.depth and not ending.is_showing}
-            autofocus={depth == game.depth}
+            aria-current={is_here}
+            autofocus={is_here}
             on.click={
               game.enter(depth)
               on.close()
@@ -34,8 +35,9 @@ pub view CliffMap(on.close) {
         <button
           disabled={not progress.has_reached_bottom}
           aria-current={ending.is_showing}
+          autofocus={ending.is_showing}
           on.click={
-            ending.begin()
+            if not ending.is_showing { ending.begin() }
             on.close()
           }
         >
