@@ -18,7 +18,14 @@ pub live position = @chase.now()
 pub live outcome = @position.outcome()
 
 fn chase_at(index: Int) -> Chase {
-  Chase(screens[index].layout.cliff, screens[index].layout.start)
+  (layout, bookmark) = (screens[index].layout, progress.bookmark(screens[index]))
+  Chase.replayed(layout.cliff, layout.start, bookmark.moves, bookmark.turn)
+}
+
+task keep_chase {
+  restart on @chase
+
+  if not @chase.moves.is_empty() { progress.record_chase(@screen, @chase) }
 }
 
 pub fn make(move: Move) {

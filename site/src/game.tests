@@ -1,3 +1,4 @@
+import random
 import test_tabs { BrowserTab, css, open_tab }
 import ./reading { choose_screen, play, press_moves, square }
 
@@ -20,7 +21,9 @@ test "a fall can still be undone after a reload, or a look at another screen" {
 }
 
 type Errand = make(Move) | undo | redo | restart | switch_screens | reload
-type Errands = List<Errand> where it.size <= 12
+
+const errands: List<Errand> =
+  Move.all.map(move => Errand.make(move)) + [:undo, :redo, :restart, :switch_screens, :reload]
 
 fn expect_to_show(tab: BrowserTab, model: Chase) {
   expect tab.texts(css(".turn")) == ["Move {model.turn}"]
@@ -35,13 +38,15 @@ fn expect_to_show(tab: BrowserTab, model: Chase) {
 // These two screens have falls near their starts, and take too many moves for a test to win.
 const long_depths = [8, 11]
 
-test "each screen keeps its own chase, whatever the player does in between" (errands: Errands) {
+test "each screen keeps its own chase, whatever the player does in between" {
   set_time_limit(120s)
+  var rng = random.new(each(0..4))
   var models = long_depths.map(i => Chase(screens[i].layout.cliff, screens[i].layout.start)), at = 0
   tab = open_tab("/")
   tab.click("Mute")  // Without sound, this can run in the quicker simulated browser.
   choose_screen(tab, long_depths[at] + 1)
-  for errand in errands + [:switch_screens, :reload, :switch_screens, :redo] {
+  for _ in 0..60 {
+    errand = errands[rng.below(errands.size)]
     match errand {
       :make(move) => press_moves(tab, [move])
       :undo => tab.press("z")
@@ -62,4 +67,62 @@ test "each screen keeps its own chase, whatever the player does in between" (err
 
     expect_to_show(tab, models[at])
   }
+}
+
+test "a screen that was left at its catch begins again" {
+  tab = open_tab("/")
+  play(tab, "RRRRRR..")
+  tab.click("Go on down")
+  choose_screen(tab, 1)
+  expect tab.is_visible("Move 0") and tab.is_disabled("Redo")
+}
+
+test "a damaged chase is taken up only as far as the rules allow" {
+  (saved, turn) = each(
+    (`{"moves": ["right", "up", "right"], "turn": 3}`, 1),
+    (`{"moves": ["right", "right"], "turn": -1}`, 2),
+    (`{"moves": ["fly"], "turn": 1}`, 0),
+  )
+
+  tab = open_tab("/")
+  tab.store(:local, "chases", `{"Over the Edge": ` + saved + "}")
+  tab.reload()
+  expect tab.is_visible("Move {turn}") and square(tab, ".chaser") == (4 + turn, 3)
+}
+
+test "two tabs play a screen apart, and the chase that changed last is kept" {
+  (first, second) = (open_tab("/"), open_tab("/"))
+  play(first, "RR")
+  play(second, "L")
+  play(first, "R")
+  expect first.is_visible("Move 3") and second.is_visible("Move 1")
+  choose_screen(second, 2)
+  play(second, "..")
+  choose_screen(second, 1)
+  choose_screen(first, 2)
+  expect first.is_visible("Move 2") and second.is_visible("Move 3")
+}
+
+test "while the storage is full, chases and records last as long as the tab does" {
+  tab = open_tab("/")
+  tab.set_storage_full(true)
+  play(tab, "RRRRRR..")
+  tab.click("Go on down")
+  play(tab, "..")
+  choose_screen(tab, 3)
+  play(tab, ".")
+  choose_screen(tab, 2)
+  expect tab.is_visible("Move 2")
+  tab.click("Screens")
+  expect tab.is_visible("★ 8 moves")
+}
+
+test "a move that was undone can still be redone after a reload" {
+  tab = open_tab("/")
+  play(tab, "R")
+  tab.press("z")
+  tab.reload()
+  expect square(tab, ".chaser") == (4, 3)
+  tab.click("Redo")
+  expect square(tab, ".chaser") == (5, 3)
 }

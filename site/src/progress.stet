@@ -1,7 +1,9 @@
 // What the browser remembers between visits.
 import json { Json }
 import storage
+import ./rules/chase { Chase }
 import ./rules/screens { Screen, screens }
+import ./rules/turn { Move }
 
 // Screens are saved by title, so that adding one doesn't move anybody's records.
 data Progress { last_screen: Text = "", fewest_moves: Map<Text, Int> = Map() }
@@ -23,6 +25,25 @@ pub fn record_catch(screen: Screen, moves: Int) {
   @saved.change(it => {
     edit fewest = it.fewest_moves.get_or_insert(screen.title, moves)
     fewest = min(fewest, moves)
+  })
+}
+
+pub data Bookmark { moves: List<Move> = [], turn: Int = 0 }
+Bookmark is Json
+
+// This is saved at every move, which is too often to say so if the storage is full.
+live bookmarks = storage.slot("chases", Map<Text, Bookmark>(), shows_notice: false)
+
+pub fn bookmark(screen: Screen) -> Bookmark { @bookmarks.value.get(screen.title) else Bookmark {} }
+
+// A chase that's been won isn't kept, so that its screen can be played again.
+pub fn record_chase(screen: Screen, chase: Chase) {
+  @bookmarks.change(it => {
+    it[screen.title] = if chase.now().outcome() == :caught {
+      Bookmark {}
+    } else {
+      Bookmark { moves: chase.moves, turn: chase.turn }
+    }
   })
 }
 

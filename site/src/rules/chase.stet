@@ -29,7 +29,7 @@ pub fn Chase.now(self) -> Position { @positions[@turn] }
 pub fn Chase.make(edit self, move: Move) -> Bool {
   claim result == (play(old @cliff, old @now(), move) is not none)
   claim if result {
-    @turn == old @turn + 1 and @moves[old @turn] == move
+    @turn == old @turn + 1 and @moves == (old @moves)[..old @turn] + [move]
   } else {
     identical(self, old self)
   }
@@ -63,4 +63,36 @@ pub fn Chase.go_to(edit self, turn: Int) {
   claim identical(self, Chase { ..old self, turn: @turn })
 
   if 0 <= turn <= @moves.size { @turn = turn }
+}
+
+// Rebuilds a chase from its moves. They may have been saved by another version or by hand, so it
+// stops at the first that the rules refuse.
+pub fn Chase.replayed(cliff: Cliff, start: Position, moves: [Move], turn: Int) -> Chase {
+  require start.is_sound(cliff)
+  claim result.cliff == cliff and result.positions[0] == start
+  claim every original: Chase {
+    if original.came_from(cliff, start, moves) {
+      result.has_history_of(original) and (original.turn != turn or result.turn == turn)
+    }
+  }
+
+  var chase = Chase(cliff, start)
+  for done, move in moves {
+    invariant chase.cliff == cliff and chase.positions[0] == start
+    invariant chase.turn == done and chase.moves == moves[..done]
+    invariant every original: Chase {
+      if original.came_from(cliff, start, moves) {
+        chase.positions == original.positions[..done + 1]
+      }
+    }
+
+    if not chase.make(move) { break }
+  }
+
+  chase.go_to(turn)
+  chase
+}
+
+spec fn Chase.came_from(self, cliff: Cliff, start: Position, moves: [Move]) -> Bool {
+  @cliff == cliff and @positions[0] == start and @moves == moves
 }

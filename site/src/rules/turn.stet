@@ -1,10 +1,12 @@
 // One turn: the chaser moves, then the cheese does, and then whatever is left unsupported drops.
+import json { Json }
 import ./cliff { Cliff, Side, Spot }
 import ./gravity { chaser_can_enter, cheese_can_enter, is_cheese_falling, is_settled, settle }
 import ./position { Cheese, Position }
 import ./rulebook
 
 pub type Move = wait | left | right | up | down
+pub Move is Json
 
 // The position after a move. It's none if the move can't be made, and then no time passes.
 pub fn play(cliff: Cliff, before: Position, move: Move) -> Position? {
