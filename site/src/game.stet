@@ -17,7 +17,14 @@ pub live screen = screens[@depth]
 pub live position = @chase.now()
 pub live outcome = @position.outcome()
 
+// The cliff and the start are the ones that solvable.stet proves can be won.
+spec fn is_on_screen(played: Chase, index: Int) -> Bool {
+  played.cliff == screens[index].layout.cliff and played.positions[0] == screens[index].layout.start
+}
+
 fn chase_at(index: Int) -> Chase {
+  claim is_on_screen(result, index)
+
   (layout, bookmark) = (screens[index].layout, progress.bookmark(screens[index]))
   Chase.replayed(layout.cliff, layout.start, bookmark.moves, bookmark.turn)
 }
@@ -28,16 +35,22 @@ task keep_chase {
   if not @chase.moves.is_empty() { progress.record_chase(@screen, @chase) }
 }
 
+// A proof can't follow the vars past a call to the browser, so the claims on this and on `enter` are
+// on the parts that change them.
 pub fn make(move: Move) {
-  if @outcome != :chasing { return }
-  if not @chase.make(move) {
-    @notice = :refused(move)
-    return
-  }
-
-  @notice = :nothing
+  if not take_turn(move) { return }
   if progress.has_sound { sound.announce(@position) }
   if @outcome == :caught { progress.record_catch(@screen, @chase.turn) }
+}
+
+fn take_turn(move: Move) -> Bool {
+  claim @chase.follows(old @chase, move)
+  claim result == (@chase.turn != old @chase.turn)
+
+  if @outcome != :chasing { return false }
+  is_made = @chase.make(move)
+  @notice = if is_made { :nothing } else { :refused(move) }
+  is_made
 }
 
 // Undoes or redoes moves, until `turn` of them stand.
@@ -69,10 +82,16 @@ pub fn enter(index: Int) {
 
   ending.leave()
   if index == @depth { return }
-  @depth = index
-  @chase = chase_at(index)
-  @notice = :nothing
+  set_up(index)
   progress.record_visit(@screen)
+}
+
+fn set_up(index: Int) {
+  claim @depth == index and is_on_screen(@chase, index)
+
+  @chase = chase_at(index)
+  @depth = index
+  @notice = :nothing
 }
 
 pub fn go_on_down() {

@@ -47,6 +47,14 @@ pub fn Chase.make(edit self, move: Move) -> Bool {
   true
 }
 
+// What `earlier` becomes when `move` is tried: the same if it's refused, and otherwise a turn on.
+pub spec fn Chase.follows(self, earlier: Chase, move: Move) -> Bool {
+  after = play(earlier.cliff, earlier.positions[earlier.turn], move) else return self == earlier
+  @cliff == earlier.cliff
+    and @turn == earlier.turn + 1
+    and @positions == earlier.positions[..earlier.turn + 1] + [after]
+}
+
 // The same screen and the same moves, however many of them are undone.
 pub spec fn Chase.has_history_of(self, other: Chase) -> Bool {
   @cliff == other.cliff and @positions == other.positions and @moves == other.moves
