@@ -35,8 +35,8 @@ task keep_chase {
   if not @chase.moves.is_empty() { progress.record_chase(@screen, @chase) }
 }
 
-// A proof can't follow the vars past a call to the browser, so the claims on this and on `enter` are
-// on the parts that change them.
+// A proof can't follow the vars past a call to the browser, so the claims on this and on `enter`
+// are on the parts that change them.
 pub fn make(move: Move) {
   if not take_turn(move) { return }
   if progress.has_sound { sound.announce(@position) }

@@ -1,6 +1,6 @@
 // The rules in README.md, as the claims on `play` and `settle` state them. None of this runs.
 // It calls nothing in turn.stet or gravity.stet, so that a slip there can't change the rules too.
-import ./cliff { Cliff, Spot }
+import ./cliff { Cliff, Side, Spot, columns, rows }
 import ./phase { Phase }
 import ./position { Cheese, Position }
 import ./turn { Move }
@@ -137,4 +137,28 @@ spec fn has_landed(cliff: Cliff, position: Position, spot: Spot) -> Bool {
     or under == position.chaser
     or under == position.cheese.spot
       and not (spot == position.chaser and position.cheese.phase == :full)
+}
+
+// The rules above share a few small helpers with the code, so these say what each of those means.
+pub proof fn directions_are_as_drawn(x: i16, y: i16) {
+  spec spot = Spot { x, y }
+  claim spot.beside(:left) == Spot { x: x - 1, y } and spot.beside(:right) == Spot { x: x + 1, y }
+  claim spot.above() == Spot { x, y: y - 1 } and spot.below() == Spot { x, y: y + 1 }
+  claim spot.is_off_bottom() == (y >= rows)
+  claim every side: Side { side.opposite() != side }
+}
+
+pub proof fn squares_are_as_drawn(cliff: Cliff, position: Position, spot: Spot) {
+  claim every i in 0..cliff.tiles.size {
+    cliff.tile(Spot { x: i % columns, y: i / columns }) == cliff.tiles[i]
+  }
+
+  claim if spot.x < 0 or spot.x >= columns or spot.y < 0 { cliff.tile(spot) == :rock }
+  claim if 0 <= spot.x < columns and spot.y >= rows { cliff.tile(spot) == :air }
+  claim position.has_stone(spot)
+    == any stone in position.stones { stone == spot and stone.y < rows }
+}
+
+pub proof fn it_shines_within_a_roll_of_full(phase: Phase) {
+  claim phase.shines == (phase.next() == :full or phase == :full or phase == Phase.full.next())
 }
