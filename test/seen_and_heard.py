@@ -1,0 +1,178 @@
+#!/usr/bin/env python3
+"""Checks what a page test can't: the built site's real pixels, notes and animations, in Chromium."""
+import functools, http.server, json, os, shutil, signal, subprocess, tempfile, threading, time
+
+KEYS = {"L": "ArrowLeft", "R": "ArrowRight", "U": "ArrowUp", ".": " "}
+
+# Keeps the pitch of each note that's started on a path to the speakers.
+LISTEN = """
+window.notes = [];
+const {connect} = AudioNode.prototype, {start} = OscillatorNode.prototype;
+const isHeard = node => node instanceof AudioDestinationNode || node.next && isHeard(node.next);
+AudioNode.prototype.connect = function (next) { this.next = next; return connect.call(this, next) };
+OscillatorNode.prototype.start = function (time) {
+  if (isHeard(this)) notes.push(this.frequency.value);
+  start.call(this, time);
+};
+"""
+
+# Lists the scene's pixels that are outside the palette, or aren't the color of the ledge that's there.
+WRONG_PIXELS = """async png => {
+  const shot = await createImageBitmap(new Blob([Uint8Array.from(atob(png), c => c.charCodeAt(0))]));
+  const pen = new OffscreenCanvas(shot.width, shot.height).getContext("2d");
+  pen.drawImage(shot, 0, 0);
+  const {data} = pen.getImageData(0, 0, shot.width, shot.height);
+  const scene = document.querySelector(".stage > svg"), wrong = [];
+  const hex = name => getComputedStyle(scene).getPropertyValue("--" + name);
+  const check = (matrix, point, allowed) => {
+    const {x, y} = point.matrixTransform(matrix), at = 4 * (Math.floor(y) * shot.width + Math.floor(x));
+    const seen = "#" + [...data.slice(at, at + 3)].map(n => n.toString(16).padStart(2, "0")).join("");
+    if (!allowed.includes(seen)) wrong.push([x, y, seen]);
+  };
+  const middles = (width, height) => Array.from({length: width * height},
+    (_, i) => new DOMPoint(i % width + 0.5, Math.floor(i / width) + 0.5));
+
+  const palette = "ink night slate mist cream gold ember teal".split(" ").map(hex);
+  const {width, height} = scene.viewBox.baseVal, whole = scene.getScreenCTM();
+  for (const point of middles(width, height)) check(whole, point, palette);
+  for (const path of scene.querySelectorAll(".ledges path")) {
+    const color = hex(path.classList[0].replace("fill-", ""));
+    for (const point of middles(12, 12)) {
+      if (path.isPointInFill(point)) check(path.getScreenCTM(), point, [color]);
+    }
+  }
+  return wrong.slice(0, 5);
+}"""
+
+
+class Tab:
+    """One tab, driven over Chromium's debugging pipe."""
+
+    def __init__(self, browser):
+        self.browser, self.unread, self.session = browser, b"", {}
+        target = self.call("Target.createTarget", url="about:blank")
+        self.session = self.call("Target.attachToTarget", flatten=True, **target)
+
+    def call(self, method, **params):
+        request = {"id": 1, "method": method, "params": params, **self.session}
+        self.browser.stdin.write(json.dumps(request).encode() + b"\0")
+        self.browser.stdin.flush()
+        while True:
+            while b"\0" not in self.unread:
+                more = self.browser.stdout.read1()
+                assert more, "Chromium has gone"
+                self.unread += more
+            message, self.unread = self.unread.split(b"\0", 1)
+            reply = json.loads(message)
+            if "id" in reply:
+                assert "error" not in reply and "exceptionDetails" not in reply["result"], reply
+                return reply["result"]
+
+    def run(self, script):
+        reply = self.call("Runtime.evaluate", expression=script, returnByValue=True, awaitPromise=True)
+        return reply["result"].get("value")
+
+    def shows(self, selector):
+        return self.run(f"document.querySelector({selector!r}) != null")
+
+    def wait_for_drawing(self):
+        self.run("new Promise(done => requestAnimationFrame(() => requestAnimationFrame(done)))")
+
+    def click(self, selector):
+        self.run(f"document.querySelector({selector!r}).click()")
+        self.wait_for_drawing()
+
+    def choose_screen(self, number):
+        self.click("nav button")
+        self.click(f".cliff-map li:nth-child({number}) button")
+        self.play("r")
+
+    def play(self, letters):
+        """Presses these keys, and returns the notes that they sounded."""
+        for letter in letters:
+            for kind in "keyDown", "keyUp":
+                self.call("Input.dispatchKeyEvent", type=kind, key=KEYS.get(letter, letter))
+        self.wait_for_drawing()
+        return self.run("notes.splice(0)")
+
+
+def check_sound(tab):
+    tab.choose_screen(3)
+    waning, waxing = tab.play("..."), tab.play("...")
+    assert waning[0] > waning[1] > waning[2] < waxing[0] < waxing[1] < waxing[2]
+    assert tab.play("Uzyr") == [], "only a move that's made has a note"
+    fall = tab.play("L")
+    assert len(fall) == 5 and fall == sorted(fall, reverse=True)
+    tab.choose_screen(1)
+    catch = tab.play("RRRRRR..")[7:]
+    assert len(catch) == 5 and catch == sorted(catch)
+
+    tab.click("nav button:last-child")
+    assert tab.play("rRRRRRR..") == [] and tab.shows(".verdict"), "Mute silences a catch"
+    tab.choose_screen(3)
+    assert tab.play("L") == [] and tab.shows(".lost"), "Mute silences a fall"
+    tab.click("nav button:last-child")
+    assert tab.play("zL") == fall
+
+
+def check_animation(tab):
+    trembling = """[...document.querySelectorAll(".ledges")]
+      .filter(ledges => ledges.getAnimations().length).map(ledges => ledges.classList.value)"""
+    tab.choose_screen(3)
+    assert tab.run(trembling) == []
+    tab.play(".")
+    assert tab.run(trembling) == ["ledges pale vanishing"]
+    reduce_motion(tab)
+    tab.play("r.")
+    assert tab.run(trembling) == []
+
+
+def reduce_motion(tab):
+    feature = {"name": "prefers-reduced-motion", "value": "reduce"}
+    tab.call("Emulation.setEmulatedMedia", features=[feature])
+
+
+def check_pixels(tab):
+    reduce_motion(tab)
+    screen_count = int(tab.run("document.querySelector('h2 small').textContent").split("/")[1])
+    for number in range(1, screen_count + 1):
+        tab.choose_screen(number)
+        for waits in range(4):  # That's enough for the light to change.
+            png = tab.call("Page.captureScreenshot")["data"]
+            wrong = tab.run(f"({WRONG_PIXELS})({png!r})")
+            assert wrong == [], f"screen {number}, after {waits} waits: {wrong}"
+            tab.play(".")
+
+
+class QuietHandler(http.server.SimpleHTTPRequestHandler):
+    def log_message(self, *_):
+        pass
+
+
+def main():
+    signal.alarm(240)  # Chromium ends with this script, once its pipe closes.
+    handler = functools.partial(QuietHandler, directory=os.environ["SITE"])
+    server = http.server.ThreadingHTTPServer(("127.0.0.1", 0), handler)
+    threading.Thread(target=server.serve_forever, daemon=True).start()
+    chromium = os.environ.get("CHROME") or os.environ.get("CHROME_PATH") or shutil.which("chromium")
+    assert chromium, "set CHROME_PATH"
+
+    with tempfile.TemporaryDirectory(ignore_cleanup_errors=True) as profile:
+        flags = ["--headless", "--mute-audio", "--remote-debugging-pipe", f"--user-data-dir={profile}"]
+        if os.geteuid() == 0:
+            flags.append("--no-sandbox")  # Chromium has no sandbox for root.
+        command = ["sh", "-c", 'exec "$@" 3<&0 4>&1 >/dev/null 2>&1', "sh", chromium, *flags]
+        with subprocess.Popen(command, stdin=subprocess.PIPE, stdout=subprocess.PIPE) as browser:
+            tab = Tab(browser)
+            size = {"width": 1000, "height": 600, "deviceScaleFactor": 1, "mobile": False}
+            tab.call("Emulation.setDeviceMetricsOverride", **size)
+            tab.call("Page.navigate", url=f"http://127.0.0.1:{server.server_port}/")
+            while not tab.shows(".stage"):
+                time.sleep(0.1)
+            tab.run(LISTEN)
+            check_sound(tab)
+            check_animation(tab)
+            check_pixels(tab)
+
+
+main()
