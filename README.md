@@ -9,7 +9,23 @@ been tried only in Chromium.
     stet run --watch    # serves it, and needs Node 22.15 or later
     stet prove          # proves the claims
     stet test           # runs the tests, most of the page's in Chromium
+    stet test --scripts # also looks at and listens to the built site, and needs Python 3.10
     stet release        # writes the site to site/dist
+
+## Questions for the owner
+
+The spec doesn't settle these.
+
+- **Should Space and the arrows play while a control has the focus?** They do, so that a click never
+  takes the keys away. But if you tab to Redo and press Space, or to the slider and press an arrow,
+  that's a move, and it replaces the moves that you'd undone. The control could have the key instead.
+- **Should a chase that's been won be kept?** Only its number of moves is, and the screen begins
+  again when you come back. Keeping it would let you review it, but you'd return to the catch's card.
+- **Should Undo take back a Restart?** Restart only rewinds, so Redo or the slider takes it back,
+  until your next move.
+- **Should the dial speak of ledges that the screen hasn't got?** It does, as in "Black ledges vanish
+  next move!" on a screen of pale ones. It could say that the pale ones appear.
+- **If you and the cheese drop off together, whose fall is it?** The card says "You fell."
 
 ## Playing
 
@@ -17,8 +33,10 @@ The arrows or WASD step and climb, and Space waits. Z undoes, Y redoes, R restar
 hint. There are buttons for all of those, and a slider that rewinds. Since Space waits, use Enter to
 press a button. Any screen can be chosen from Screens.
 
-The browser remembers your screen, your fewest moves on each, and whether you muted the sound. A
-chase starts afresh if you reload or leave its screen.
+The browser remembers your screen, your fewest moves on each, and whether you muted the sound. It
+also keeps each screen's chase, with its undo and redo, unless you leave or reload at the catch. If
+two tabs play one screen, the chase that changed last is kept. If the storage is full, a chase lasts
+only until the page is reloaded or closed.
 
 ## The rules
 
@@ -49,6 +67,9 @@ right whichever move you choose.
   any turn gives just the position that was there, and each follows from the last by the rules.
   The page's Undo goes back one move until the start, Redo goes on one until the last, and Restart
   goes to the start. None of those, nor a hint, changes the history.
+- **The page plays by those rules.** Its step for a move adds just that turn to the chase, and its
+  step for a screen gives a chase on that screen's cliff, from that screen's start. Replaying a
+  chase's moves gives back the same chase, and no saved moves can give one that breaks the rules.
 - **The cheese goes just where the rules say.** On a floor it turns one phase and rolls one square,
   unless it's caught first. It reverses exactly when rock, a stone or you are in its way, and turns
   on the spot exactly when it's blocked both ways. With no floor, it keeps its phase and heading and
@@ -68,28 +89,33 @@ right whichever move you choose.
   position that can be reached on the fifteen screens.
 - Where things go is proved from any position in which nothing overlaps. Every screen is proved to
   start that way, and every move to keep it so. It's also checked at run time as a chase begins.
-- The rules are stated apart from the code, in rules/rulebook.stet. But both use the same helpers
-  for which way is left or down, what's in a square and which phases shine. Those are only tested,
-  as is reading a screen from its picture.
+- The rules are stated apart from the code, in rules/rulebook.stet. Both use the same helpers for
+  which way is left or down, what's in a square and which phases shine, so those have claims of
+  their own. Reading a screen from its picture is only tested.
 - The claims on the page's commands rely on Stet's experimental model of a page. Which key or button
-  gives which command is only tested. So is the page's handing of a screen and a move to the chase,
-  where it also calls the browser, to save and to beep.
+  gives which command is only tested. So are the few lines that call the steps for a move and for a
+  screen, since they also call the browser, to save and to beep.
 - No claim says what's drawn.
 
 ## What's only tested
 
 - Par and the hints, against a second, plainer search, and that doing what a hint says leads to a
-  catch. The cheese's trail is tried from every position that can be reached.
+  catch. The cheese's trail, and the reason that's given for a refused move, are tried from every
+  position that can be reached.
 - The picture, at each move of each screen's solution: that the ledges' pixels show what happens to
   them next, that the pieces are in their squares, and that the earlier chasers show only in the
   dark, facing the cheese.
-- That the eight colors differ, and that cracks and ledges stand out. This reads style.css, and not
-  the screen's own pixels.
+- That the eight colors differ, and that cracks and ledges stand out. For four turns of each screen,
+  test/seen_and_heard.py checks that the scene's real pixels keep to those colors and show the ledges.
+- That no piece covers a ledge, and that the scene and the buttons fit together in windows from 320
+  by 480 up, either way round.
 - Each key and each button that plays, that a held key makes one move, and that a chase of 32 moves
   can be retraced from a fall.
-- Saving and the ending. One test plays all fifteen screens by the keyboard.
+- Saving, including each screen's chase, and the ending. One test plays all fifteen screens by the
+  keyboard.
+- The notes, that Mute silences them, and that only cracked ledges tremble.
 
-Nothing checks the sound, that Mute silences it, or the animation.
+Nothing checks the other animations.
 
 ## The code
 

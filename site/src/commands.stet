@@ -50,7 +50,7 @@ pub fn obey(order: Order) {
     }
   }
 
-  // Nothing but a new move can cost the player any of their history.
+  // No order but a new move can cost the player any of their history.
   claim order is :make(_) or game.chase.has_history_of(earlier)
 
   if ending.is_showing { obey_at_bottom(order) } else { obey_on_cliff(order) }
