@@ -86,7 +86,6 @@ pub fn Chase.replayed(cliff: Cliff, start: Position, moves: [Move], turn: Int) -
 
   var chase = Chase(cliff, start)
   for done, move in moves {
-    invariant chase.cliff == cliff and chase.positions[0] == start
     invariant chase.turn == done and chase.moves == moves[..done]
     invariant every original: Chase {
       if original.came_from(cliff, start, moves) {
