@@ -12,31 +12,29 @@ been tried only in Chromium.
     stet test --scripts # also looks at and listens to the built site, and needs Python 3.10
     stet release        # writes the site to site/dist
 
-## Questions for the owner
-
-The spec doesn't settle these.
-
-- **Should Space and the arrows play while a control has the focus?** They do, so that a click never
-  takes the keys away. But if you tab to Redo and press Space, or to the slider and press an arrow,
-  that's a move, and it replaces the moves that you'd undone. The control could have the key instead.
-- **Should a chase that's been won be kept?** Only its number of moves is, and the screen begins
-  again when you come back. Keeping it would let you review it, but you'd return to the catch's card.
-- **Should Undo take back a Restart?** Restart only rewinds, so Redo or the slider takes it back,
-  until your next move.
-- **Should the dial speak of ledges that the screen hasn't got?** It does, as in "Black ledges vanish
-  next move!" on a screen of pale ones. It could say that the pale ones appear.
-- **If you and the cheese drop off together, whose fall is it?** The card says "You fell."
-
 ## Playing
 
 The arrows or WASD step and climb, and Space waits. Z undoes, Y redoes, R restarts and H gives a
 hint. There are buttons for all of those, and a slider that rewinds. Since Space waits, use Enter to
-press a button. Any screen can be chosen from Screens.
+press a button. Any screen can be chosen from Screens, whose pictures show ropes as thin lines.
+
+Restart only rewinds, so Undo doesn't take it back. Redo or the slider does, until your next move.
+
+When a chase is lost, "Take it back" has the focus, and goes back one move. If the cheese can't be
+caught from there, the card also offers "Back to move N", the last move from which it can. Both only
+rewind, so Redo still leads to the fall.
+
+The dial speaks only of ledges that the screen has. It says when the solid ones vanish, or else when
+the others appear, or with no ledges at all, when the cheese is next full.
+
+The trail shows where the cheese goes if you only wait. If that would drop you off the screen, it
+goes on as if you were gone. It ends in a ring where the cheese next turns full, or falls into your
+arms. If the cheese would leave the screen first, it runs to the bottom and has no ring.
 
 The browser remembers your screen, your fewest moves on each, and whether you muted the sound. It
-also keeps each screen's chase, with its undo and redo, unless you leave or reload at the catch. If
-two tabs play one screen, the chase that changed last is kept. If the storage is full, a chase lasts
-only until the page is reloaded or closed.
+also keeps each screen's chase, with its undo and redo. A won chase isn't kept, so if you leave or
+reload at the catch, that screen begins again. If two tabs play one screen, the chase that changed
+last is kept. If the storage is full, a chase lasts only until the page is reloaded or closed.
 
 ## The rules
 
@@ -51,7 +49,7 @@ In each turn you move, then the cheese does, and then you and the stones drop as
 - You catch it by sharing its square while it's full. In any other phase, it's solid.
 - You can shove one stone and climb ropes, but can't jump. A move that can't be made takes no turn.
 - The chase is lost if you or the cheese drop off the screen, and undo takes that back too.
-  If you both do, it counts as your fall.
+  If you both do, the card says "You fell."
 
 Whether the cheese rolls or falls is settled before you move. That's why the warning on a ledge is
 right whichever move you choose.
