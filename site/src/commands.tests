@@ -1,5 +1,5 @@
 import test_tabs { BrowserTab, css, open_tab }
-import ./reading { choose_screen, play, square }
+import ./reading { choose_screen, play, square, tab_to }
 
 with test_tabs
 
@@ -70,4 +70,16 @@ test "the rules list each key beside what it does" {
     "Restart the screen R",
     "Hint H",
   ]
+}
+
+test "Redo takes Space, and the slider the arrows, once Tab has reached them" {
+  tab = open_tab("/")
+  play(tab, "RRR")
+  for _ in 0..2 { tab.press("z") }
+  tab_to(tab, "Redo")
+  tab.press("space")
+  expect tab.is_visible("Move 2") and square(tab, ".chaser") == (6, 3) and tab.is_enabled("Redo")
+  tab_to(tab, "Rewind")
+  tab.press("left")
+  expect tab.is_visible("Move 1") and tab.attribute("Rewind", "max") == "3"
 }

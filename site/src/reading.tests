@@ -48,3 +48,12 @@ pub fn choose_screen(tab: BrowserTab, number: Int) {
   tab.click("Screens")
   tab.click(css(".cliff-map li:nth-child({number}) button"))
 }
+
+pub fn tab_to(tab: BrowserTab, target: Str, key: Str = "tab") {
+  for _ in 0..40 {
+    tab.press(key)
+    if tab.is_focused(target) { return }
+  }
+
+  panic("Tab never gets there")
+}
