@@ -83,3 +83,130 @@ test "Redo takes Space, and the slider the arrows, once Tab has reached them" {
   tab.press("left")
   expect tab.is_visible("Move 1") and tab.attribute("Rewind", "max") == "3"
 }
+
+// A chase that can be undone, redone or played on, and whose hint offers to go back.
+fn open_midway(browser: Str = "tab") -> BrowserTab {
+  tab = open_tab("/", browser: browser)
+  tab.click("Mute")  // Without sound, this can run in the quicker simulated browser.
+  choose_screen(tab, 11)
+  play(tab, ".R..RR.")
+  for key in ["z", "z", "z", "z", "h"] { tab.press(key) }
+  tab
+}
+
+// How many moves stand, and how many there are with those that were undone.
+fn history(tab: BrowserTab) -> Text {
+  "{tab.value("Rewind")} of {tab.attribute("Rewind", "max") else panic("the slider has no end")}"
+}
+
+test "on each button that Tab reaches, Space does just what Enter does" {
+  set_time_limit(120s)
+  (spaced, entered) = (open_midway(), open_midway(browser: "other"))
+  (key, presses) = (each("tab", "shift+tab"), each(1..=7))
+  expect spaced.count(css("button, input")) == 2 * 7
+  for _ in 0..presses {
+    spaced.press(key)
+    entered.press(key)
+  }
+
+  if spaced.is_focused("Rewind") { return }
+  hold(spaced, "space", 2)
+  entered.press("enter")
+  expect spaced.screen() == entered.screen() and history(spaced) == history(entered)
+}
+
+test "on the slider that Tab reaches, each arrow only goes through the history" {
+  tab = open_midway()
+  tab_to(tab, "Rewind", key: each("tab", "shift+tab"))
+  for (key, turn) in [("left", 2), ("down", 1), ("z", 0), ("left", 0), ("right", 1), ("up", 2)] {
+    tab.press(key)
+    expect history(tab) == "{turn} of 7" and tab.is_visible("Move {turn}")
+  }
+}
+
+test "a key that the control has no use for still plays" {
+  (control, key) = each(("Redo", "left"), ("Rewind", "space"), ("Rewind", "a"))
+  tab = open_midway()
+  tab_to(tab, control)
+  tab.press(key)
+  expect history(tab) == "4 of 4"
+}
+
+test "one Space too many, on a button that it has disabled, loses no moves" {
+  (button, turn) = each(("Undo", 0), ("Restart", 0), ("Redo", 3))
+  tab = open_tab("/")
+  play(tab, "RRR")
+  tab.press("z")
+  tab_to(tab, button)
+  for _ in 0..4 { tab.press("space") }
+  expect history(tab) == "{turn} of 3"
+}
+
+type Release = click_scene | click_margin | click_control | close_dialog | letter
+
+test "a control's keys play again after a click, a dialog or a move" {
+  set_time_limit(120s)
+  (control, key, column) = each(("Hint", "space", 5), ("Rewind", "left", 4))
+  release = each(Release.all)
+  tab = open_tab("/")
+  play(tab, if release == :letter { "." } else { ".R" })
+  tab_to(tab, control)
+  match release {
+    :click_scene => tab.click(css(".stage"))
+    :click_margin => {
+      tab.point_at(css("body"), 2.0, 2.0)
+      tab.pointer_down()
+      tab.pointer_up()
+    }
+    :click_control => {
+      tab.click(control)
+      tab.press("y")  // A click in the middle of the slider undoes a move.
+    }
+    :close_dialog => {
+      tab_to(tab, "Rules", key: "shift+tab")
+      for step in ["space", "tab", "escape"] { tab.press(step) }
+    }
+    :letter => tab.press("d")
+  }
+
+  tab.press(key)
+  expect history(tab) == "3 of 3" and square(tab, ".chaser") == (column, 3)
+  expect tab.count(css("dialog")) == 0 and not tab.has_text(css(".notice"), "whispers")
+}
+
+test "an arrow takes Space back from a button, unless its move is refused" {
+  tab = open_midway()
+  tab_to(tab, "Undo")
+  play(tab, "U.")
+  expect history(tab) == "2 of 7"
+  play(tab, "L.")
+  expect history(tab) == "4 of 4"
+}
+
+test "Space waits after a click on Undo, and after choosing a screen by the keyboard" {
+  tab = open_tab("/")
+  play(tab, "RRR")
+  tab.click("Undo")
+  tab.press("space")
+  expect tab.is_visible("Move 3") and square(tab, ".chaser") == (6, 4) and tab.is_disabled("Redo")
+  tab_to(tab, "Screens", key: "shift+tab")
+  for key in ["enter", "tab", each("enter", "space"), "space"] { tab.press(key) }
+  expect tab.has_text(css(".lesson h2"), "Pale Ledges")
+  expect tab.is_visible("Move 1") and tab.count(css("dialog")) == 0
+}
+
+test "a card takes Space only once Tab has reached it, and gives it back as it goes" {
+  (number, letters, button, after) =
+    each((1, "RRRRRR.", "Go on down", "1 of 1"), (2, "R..R..", "Take it back", "6 of 6"))
+
+  tab = open_tab("/")
+  choose_screen(tab, number)
+  play(tab, letters)
+  tab_to(tab, "Wait")
+  for _ in 0..3 { tab.press("space") }
+  expect tab.is_focused(button)
+  for key in ["tab", "shift+tab", "space"] { tab.press(key) }
+  expect tab.count(css(".verdict")) == 0
+  for key in ["z", "space"] { tab.press(key) }
+  expect history(tab) == after
+}
