@@ -15,8 +15,13 @@ been tried only in Chromium.
 ## Playing
 
 The arrows or WASD step and climb, and Space waits. Z undoes, Y redoes, R restarts and H gives a
-hint. There are buttons for all of those, and a slider that rewinds. Since Space waits, use Enter to
-press a button. Any screen can be chosen from Screens, whose pictures show ropes as thin lines.
+hint. There are buttons for all of those, and a slider that rewinds. Any screen can be chosen from
+Screens, whose pictures show ropes as thin lines.
+
+A key does one thing. A button that you reach by Tab takes Space, and the slider takes the arrows.
+Those keys play again once you click, close a dialog, or move by an arrow or a letter, or the button
+goes away. An undo or a refused move doesn't count. A button that has just been disabled keeps Space,
+so one press too many on Undo loses nothing. A card that takes the focus by itself takes only Enter.
 
 Restart only rewinds, so Undo doesn't take it back. Redo or the slider does, until your next move.
 

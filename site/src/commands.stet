@@ -3,6 +3,7 @@ import widgets/shortcuts { Command }
 import ./ending
 import ./game
 import ./rules/turn { Move }
+import ./tabbing
 
 pub type Order = make(Move) | undo | redo | restart | hint
 
@@ -32,8 +33,13 @@ var listener = shortcuts.Listener()
 
 // A held key may run through the history, but it mustn't run the chaser off a ledge.
 pub fn press(event: KeyEvent) {
+  if tabbing.takes(event) { return }
   order = @listener.press(event, commands + alternatives) else return
-  if not event.repeat or order is :undo | :redo { obey(order) }
+  if event.repeat and order is not :undo | :redo { return }
+  earlier = (game.chase.turn, ending.pushes)
+  obey(order)
+  has_moved = order is :make(_) and (game.chase.turn, ending.pushes) != earlier
+  if has_moved and order != :make(:wait) { tabbing.release() }
 }
 
 pub fn obey(order: Order) {

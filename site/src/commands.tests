@@ -102,14 +102,18 @@ fn history(tab: BrowserTab) -> Text {
 test "on each button that Tab reaches, Space does just what Enter does" {
   set_time_limit(120s)
   (spaced, entered) = (open_midway(), open_midway(browser: "other"))
-  (key, presses) = (each("tab", "shift+tab"), each(1..=7))
-  expect spaced.count(css("button, input")) == 2 * 7
-  for _ in 0..presses {
-    spaced.press(key)
-    entered.press(key)
+  above: List<Text> = ["Screens", "Rules", "Unmute"]
+  below: List<Text> = [
+    "Back to move 1", "Undo", "Climb up", "Redo", "Step left", "Wait", "Step right", "Restart",
+    "Climb down", "Hint",
+  ]
+  expect spaced.count(css("button")) == above.size + below.size
+  button = each(above + below)
+  for tab in [spaced, entered] {
+    tab.focus("Rewind")
+    tab_to(tab, button, key: if above.has(button) { "shift+tab" } else { "tab" })
   }
 
-  if spaced.is_focused("Rewind") { return }
   hold(spaced, "space", 2)
   entered.press("enter")
   expect spaced.screen() == entered.screen() and history(spaced) == history(entered)
