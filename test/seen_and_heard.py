@@ -1,5 +1,5 @@
 #!/usr/bin/env python3
-"""Checks what a page test can't: the built site's real pixels, notes and animations, in Chromium."""
+"""Checks what a page test can't: the built site's pixels, notes, animations and other keyboards."""
 import functools, http.server, json, os, shutil, signal, subprocess, tempfile, threading, time
 
 KEYS = {"L": "ArrowLeft", "R": "ArrowRight", "U": "ArrowUp", ".": " "}
@@ -95,6 +95,23 @@ class Tab:
         self.wait_for_drawing()
         return self.run("notes.splice(0)")
 
+    def press(self, letter, place, modifiers=0):
+        """Types a letter by the key where a US keyboard has `place`, and returns what the page says."""
+        for kind in "keyDown", "keyUp":
+            self.call("Input.dispatchKeyEvent", type=kind, key=letter, code="Key" + place.upper(),
+                      modifiers=modifiers)
+        self.wait_for_drawing()
+        return self.run("""document.querySelector(".stage > svg").ariaLabel
+          + document.querySelector(".play").innerText""")
+
+
+def check_keyboards(tab):
+    tab.choose_screen(1)
+    assert "You are in column 6, row 4." in tab.press("в", "d")
+    assert "You are in column 5, row 4." in tab.press("я", "z")
+    tab.play("R")
+    assert "You are in column 5, row 4." in tab.press("z", "w"), "a French Z undoes"
+
 
 def check_sound(tab):
     tab.choose_screen(3)
@@ -171,6 +188,7 @@ def main():
                 time.sleep(0.1)
             tab.run(LISTEN)
             check_sound(tab)
+            check_keyboards(tab)
             check_animation(tab)
             check_pixels(tab)
 
