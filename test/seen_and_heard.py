@@ -4,6 +4,18 @@ import functools, http.server, json, os, shutil, signal, subprocess, tempfile, t
 
 KEYS = {"L": "ArrowLeft", "R": "ArrowRight", "U": "ArrowUp", ".": " "}
 
+# What the keys in these places of a US keyboard type in other alphabets. Q has no job.
+PLACES = "wasdzyrhq"
+ALPHABETS = {
+    "Russian": "цфывянкрй",
+    "Russian with Caps Lock": "ЦФЫВЯНКРЙ",
+    "Greek": "ςασδζυρη;",
+    "Arabic": "صشسيئغقاض",
+    "Thai": "ไฟหกผ\u0e31พ\u0e49ๆ",  # Here and in Hindi, some letters join the one before.
+    "Hindi": "\u0948\u094b\u0947\u094d\u0946ब\u0940प\u094c",
+}
+ALT, CTRL, SHIFT = 1, 2, 8
+
 # Keeps the pitch of each note that's started on a path to the speakers.
 LISTEN = """
 window.notes = [];
@@ -111,6 +123,24 @@ def check_keyboards(tab):
     assert "You are in column 5, row 4." in tab.press("я", "z")
     tab.play("R")
     assert "You are in column 5, row 4." in tab.press("z", "w"), "a French Z undoes"
+
+    def answer(letter, place, modifiers=0):
+        tab.play("rRs.z")  # On the rope, with a move to redo, every key has its own answer.
+        return tab.press(letter, place, modifiers)
+
+    tab.choose_screen(4)
+    usual = {place: answer(place, place) for place in PLACES}
+    assert len(set(usual.values())) == len(PLACES)
+    for name, letters in ALPHABETS.items():
+        for letter, place in zip(letters, PLACES, strict=True):
+            assert answer(letter, place) == usual[place], f"{name}, in {place}'s place"
+    for letter, place in zip(PLACES, PLACES[1:] + PLACES[0]):
+        assert answer(letter, place) == usual[letter], f"{letter} works wherever it is"
+    for other in ["é", "ı", "ß", "ẓ", ",", "№", "Dead"]:
+        assert answer(other, "r") == usual["q"], f"{other} isn't a letter of another alphabet"
+    for held in ALT, CTRL, SHIFT:
+        for letter, place in ("я", "z"), ("ц", "w"):
+            assert answer(letter, place, held) == answer(place, place, held)
 
 
 def check_sound(tab):
