@@ -18,6 +18,9 @@ The arrows or WASD step and climb, and Space waits. Z undoes, Y redoes, R restar
 hint. There are buttons for all of those, and a slider that rewinds. Any screen can be chosen from
 Screens, whose pictures show ropes as thin lines.
 
+A Latin letter works wherever it is on the keyboard. A letter of any other alphabet does what the key
+in its place on a US keyboard does.
+
 A key does one thing. A button that you reach by Tab takes Space, and the slider takes the arrows.
 Those keys play again once you click, close a dialog, or move by an arrow or a letter, or the button
 goes away. An undo or a refused move doesn't count. A button that has just been disabled keeps Space,

@@ -1,4 +1,5 @@
 // The keys, and what each one does.
+import browser
 import widgets/shortcuts { Command }
 import ./ending
 import ./game
@@ -34,12 +35,20 @@ var listener = shortcuts.Listener()
 // A held key may run through the history, but it mustn't run the chaser off a ledge.
 pub fn press(event: KeyEvent) {
   if tabbing.takes(event) { return }
-  order = @listener.press(event, commands + alternatives) else return
+  order = @listener.press(in_latin(event), commands + alternatives) else return
   if event.repeat and order is not :undo | :redo { return }
   earlier = (game.chase.turn, ending.pushes)
   obey(order)
   has_moved = order is :make(_) and (game.chase.turn, ending.pushes) != earlier
   if has_moved and order != :make(:wait) { tabbing.release() }
+}
+
+// A letter of another alphabet stands for the one in its place on a US keyboard. In Hindi and Thai,
+// some keys type a mark that joins the letter before, and those count too.
+fn in_latin(event: KeyEvent) -> KeyEvent {
+  place = event.code.strip_prefix("Key") else return event
+  other_letter = RegExp(`(?![\p{sc=Latin}\p{sc=Common}\p{sc=Inherited}])[\p{L}\p{M}]`, "u")
+  if other_letter.test(event.key) { KeyEvent { ..event, key: place.lower_ascii() } } else { event }
 }
 
 pub fn obey(order: Order) {
