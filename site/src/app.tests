@@ -141,3 +141,15 @@ test "in a window of any shape, the whole scene shows while the buttons are in r
     }
   }
 }
+
+test "the notice that a catch couldn't be saved doesn't move the scene or the buttons" {
+  tab = open_tab("/")
+  tab.resize(1280, 800)
+  tab.set_storage_full(true)
+  parts = css(".stage, .controls button")
+  before = tab.bounding_boxes(parts)
+  play(tab, "RRRRRR..")
+  expect tab.has_text(css("#notices"), "couldn't be saved") and tab.bounding_boxes(parts) == before
+  tab.click("Dismiss")
+  expect not tab.is_visible("Dismiss") and tab.bounding_boxes(parts) == before
+}
