@@ -191,6 +191,18 @@ def check_pixels(tab):
             tab.play(".")
 
 
+def check_notice(tab):
+    tab.run("""Storage.prototype.setItem = () => { throw new DOMException("", "QuotaExceededError") }""")
+    tab.click("nav button:last-child")
+
+    def colors(selector):
+        return tab.run(f"""["color", "backgroundColor"]
+          .map(name => getComputedStyle(document.querySelector({selector!r}))[name])""")
+
+    assert colors("#notices") == colors("main"), "the notice has the game's colors"
+    assert colors("#notices button") == colors("nav button")
+
+
 class QuietHandler(http.server.SimpleHTTPRequestHandler):
     def log_message(self, *_):
         pass
@@ -221,6 +233,7 @@ def main():
             check_keyboards(tab)
             check_animation(tab)
             check_pixels(tab)
+            check_notice(tab)
 
 
 main()
