@@ -42,7 +42,8 @@ arms. If the cheese would leave the screen first, it runs to the bottom and has 
 The browser remembers your screen, your fewest moves on each, and whether you muted the sound. It
 also keeps each screen's chase, with its undo and redo. A won chase isn't kept, so if you leave or
 reload at the catch, that screen begins again. If two tabs play one screen, the chase that changed
-last is kept. If the storage is full, a chase lasts only until the page is reloaded or closed.
+last is kept. If the storage is full, a chase lasts only until the page is reloaded or closed. The
+notice that says so lies over the foot of the window until it's dismissed, and moves nothing.
 
 ## The rules
 

@@ -260,6 +260,22 @@ nav button { flex: 1; padding-inline: 6px; font-size: 0.8rem }
   .keys { display: none }
 }
 
+/* Stet's notice that a save has failed. Its look would pad the body while that shows. */
+
+body { padding: 0 }
+
+#notices {
+  bottom: 6px;
+  padding: 6px 6px 6px 12px;
+  border: 3px solid var(--ember);
+  background: var(--ink);
+  box-shadow: none;
+  color: var(--cream);
+  font-size: clamp(0.75rem, 2vw, 0.875rem);
+}
+
+#notices button { flex: none; height: 32px; padding-inline: 12px; text-decoration: none }
+
 /* The dialogs. */
 
 dialog {
