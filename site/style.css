@@ -167,8 +167,13 @@ nav button { flex: 1; padding-inline: 6px; font-size: 0.8rem }
 }
 
 .dial svg { width: min(36px, 90%); margin: auto }
-.dial p { display: grid; margin-top: 10px; font-size: 0.875rem }
+.dial p { display: grid; margin-top: 10px; font-size: 0.875rem; container-type: inline-size }
 .dial b { color: var(--gold) }
+
+/* Where its longest words take two lines, so do the rest, or the buttons would move. */
+@container (width < 32ch) {
+  .dial span { min-height: 2lh }
+}
 
 /* The card at the end of a chase. */
 

@@ -42,18 +42,20 @@ test "earlier chasers show only in the dark, and all face the cheese" {
   expect tab.count(css(".eyes[transform='translate(1 -1)']")) == 2
 }
 
-test "the dial names the phase, and counts down to the change of light" {
+test "the dial names the phase, and with no ledges it counts down to full" {
   tab = open_tab("/")
-  play(tab, "...")
   for (phase, outlook) in [
-    ("New", "Black ledges vanish in 2 rolls."),
-    ("Waxing crescent", "Black ledges vanish next move!"),
-    ("Waxing gibbous", "Pale ledges hold as it falls."),
-    ("Waxing gibbous", "Pale ledges hold as it falls."),
-    ("Waxing gibbous", "Pale ledges vanish in 3 rolls."),
-    ("Full", "Pale ledges vanish in 2 rolls."),
-    ("Waning gibbous", "Pale ledges vanish next move!"),
-    ("Waning crescent", "Black ledges vanish in 3 rolls."),
+    ("Full", "Full again in 6 rolls."),
+    ("Waning gibbous", "Full in 5 rolls."),
+    ("Waning crescent", "Full in 4 rolls."),
+    ("New", "Full in 3 rolls."),
+    ("Waxing crescent", "Full in 2 rolls."),
+    ("Waxing gibbous", "It keeps its phase as it falls."),
+    ("Waxing gibbous", "It keeps its phase as it falls."),
+    ("Waxing gibbous", "Full next move!"),
+    ("Full", "Full again in 6 rolls."),
+    ("Waning gibbous", "Full in 5 rolls."),
+    ("Waning crescent", "Full in 4 rolls."),
   ] {
     expect tab.texts(css(".dial p > *")) == [phase, outlook]
     expect tab.attribute(css(".dial [aria-current=true] svg"), "aria-label") == phase

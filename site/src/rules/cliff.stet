@@ -42,6 +42,8 @@ pub fn Cliff.tile(self, spot: Spot) -> Tile {
   @tiles[spot.y * columns + spot.x]
 }
 
+pub fn Cliff.has_ledges(self, shade: Shade) -> Bool { @tiles.has(:ledge(shade)) }
+
 // Whether the cliff holds up something that's at `spot`.
 pub fn Cliff.has_floor_under(self, spot: Spot, phase: Phase) -> Bool {
   claim result == match @tile(spot.below()) {

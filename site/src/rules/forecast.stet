@@ -52,6 +52,82 @@ pub fn rolls_until_change(phase: Phase) -> Int {
   }
 }
 
+table rolls_until_full(phase: Phase) -> Int {
+  :full            => 6
+  :waning_gibbous  => 5
+  :waning_crescent => 4
+  :new_moon        => 3
+  :waxing_crescent => 2
+  :waxing_gibbous  => 1
+}
+
+// What the dial says is coming.
+pub type Outlook =
+  | over
+  | holds(shade: Shade)
+  | vanishes(shade: Shade, rolls: Int)
+  | keeps_phase
+  | appears(shade: Shade, rolls: Int)
+  | turns_full(rolls: Int)
+
+pub fn outlook(cliff: Cliff, position: Position) -> Outlook {
+  // It never names a shade of ledge that the screen hasn't got.
+  claim if result is :holds(shade) | :vanishes(shade, _) | :appears(shade, _) {
+    any tile in cliff.tiles { tile == :ledge(shade) }
+  }
+
+  // Nor does it keep quiet about a floor that could go.
+  claim if position.outcome() == :chasing
+      and cliff.tiles.has(:ledge(solid_shade(position.cheese.phase))) {
+    result is :holds(_) | :vanishes(_, _)
+  }
+
+  if position.outcome() != :chasing { return :over }
+  (phase, is_falling) = (position.cheese.phase, is_cheese_falling(cliff, position))
+  solid = solid_shade(phase)
+  if cliff.has_ledges(solid) {
+    return if is_falling { :holds(solid) } else { :vanishes(solid, rolls_until_change(phase)) }
+  }
+
+  if is_falling { return :keeps_phase }
+  other = if solid == :pale { Shade.black } else { Shade.pale }
+  if cliff.has_ledges(other) { return :appears(other, rolls_until_change(phase)) }
+  :turns_full(rolls_until_full(phase))
+}
+
+spec fn phase_after(phase: Phase, rolls: Int) -> Phase {
+  Phase.all[(Int(phase) + rolls).floor_mod(6)]
+}
+
+// What's promised happens on the very roll that's named, and no sooner. If that's the next, it
+// happens whichever move is made.
+pub proof fn outlook_comes_true(cliff: Cliff, before: Position, move: Move) {
+  spec phase = before.cheese.phase
+  claim match outlook(cliff, before) {
+    :over => before.outcome() != :chasing
+    :holds(shade) => solid_shade(phase) == shade and is_cheese_falling(cliff, before)
+    :keeps_phase => is_cheese_falling(cliff, before)
+    :vanishes(shade, rolls) => rolls > 0 and every done in 0..=rolls {
+      (solid_shade(phase_after(phase, done)) == shade) == (done < rolls)
+    }
+    :appears(shade, rolls) => rolls > 0 and every done in 0..=rolls {
+      (solid_shade(phase_after(phase, done)) == shade) == (done == rolls)
+    }
+    :turns_full(rolls) => rolls > 0
+      and every done in 1..=rolls { (phase_after(phase, done) == :full) == (done == rolls) }
+  }
+
+  claim if play(cliff, before, move) returns some(after) {
+    match outlook(cliff, before) {
+      :holds(_) | :keeps_phase => after.cheese.phase == phase
+      :vanishes(shade, 1) => solid_shade(after.cheese.phase) != shade
+      :appears(shade, 1) => solid_shade(after.cheese.phase) == shade
+      :turns_full(1) => after.cheese.phase == :full
+      else => after.cheese.phase == phase_after(phase, 1) or after.outcome() == :caught
+    }
+  }
+}
+
 // Where the cheese goes if the chaser only waits, until it next turns full or the chase ends.
 pub fn trail(cliff: Cliff, start: Position) -> List<Cheese> {
   var steps = List<Cheese>(), position = start

@@ -19,6 +19,12 @@ test "nothing is about to vanish while the cheese is falling" {
   expect fates(:waning_gibbous, "@>\n#.") == (:staying, :absent)
 }
 
+test "with only black ledges, the outlook in the light is that they appear, unless it's falling" {
+  (rolling, falling) = (Layout(:full, "@>\n##~"), Layout(:full, "@>\n#~"))
+  expect outlook(rolling.cliff, rolling.start) == :appears(:black, 2)
+  expect outlook(falling.cliff, falling.start) == :keeps_phase
+}
+
 fn trail_of(phase: Phase, picture: Str) -> List<(Int, Int)> {
   drawn = Layout(phase, picture)
   trail(drawn.cliff, drawn.start).map(cheese => (cheese.spot.x, cheese.spot.y))

@@ -1,9 +1,8 @@
 // The row of phases, and the forecast in words.
 import ../art/cheese { wheel }
 import ../art/pixels { tile_size }
-import ../rules/cliff { Cliff, solid_shade }
-import ../rules/forecast
-import ../rules/gravity { is_cheese_falling }
+import ../rules/cliff { Cliff, Shade, solid_shade }
+import ../rules/forecast { Outlook, outlook }
 import ../rules/phase { Phase }
 import ../rules/position { Position }
 import ./drawing { Pixels }
@@ -25,18 +24,28 @@ pub view Dial(cliff: Cliff, position: Position) {
       }
     </ol>
     <p aria-live="polite">
-      <b>{position.cheese.phase.label}</b><span>{outlook(cliff, position)}</span>
+      <b>{position.cheese.phase.label}</b><span>{words(outlook(cliff, position))}</span>
     </p>
   </section>
 }
 
-fn outlook(cliff: Cliff, position: Position) -> Text {
-  phase = position.cheese.phase
-  ledges = if solid_shade(phase) == :pale { "Pale ledges" } else { "Black ledges" }
-  if position.outcome() != :chasing { return "The chase is over." }
-  if is_cheese_falling(cliff, position) { return "{ledges} hold as it falls." }
-  match forecast.rolls_until_change(phase) {
-    1 => "{ledges} vanish next move!"
-    rolls => "{ledges} vanish in {rolls} rolls."
+fn words(coming: Outlook) -> Text {
+  match coming {
+    :over => "The chase is over."
+    :holds(shade) => "{ledges(shade)} hold as it falls."
+    :vanishes(shade, rolls) => "{ledges(shade)} vanish {how_soon(rolls)}"
+    :keeps_phase => "It keeps its phase as it falls."
+    :appears(shade, rolls) => "{ledges(shade)} appear {how_soon(rolls)}"
+    :turns_full(rolls) if rolls == cycle.size => "Full again {how_soon(rolls)}"
+    :turns_full(rolls) => "Full {how_soon(rolls)}"
   }
+}
+
+table ledges(shade: Shade) -> Str {
+  :pale  => "Pale ledges"
+  :black => "Black ledges"
+}
+
+fn how_soon(rolls: Int) -> Text {
+  if rolls == 1 { "next move!" } else { "in {rolls} rolls." }
 }
