@@ -1,5 +1,5 @@
 import test_tabs { BoundingBox, css, open_blank_tab, open_tab }
-import ./reading { play, square }
+import ./reading { choose_screen, play, square }
 
 with test_tabs
 
@@ -72,6 +72,22 @@ test "the ring marks where the cheese turns full, and the arrow shows its headin
   expect tab.count(css(".cheese .facing-right")) == 1
   play(tab, "...")
   expect tab.count(css(".cheese .facing-left")) == 1
+}
+
+test "the ring stays lit in mid-crossing, where waiting would drop you" {
+  (number, letters, ring) = each((2, "..RRRR", (9, 6)), (5, "...RR", (11, 8)))
+  tab = open_tab("/")
+  choose_screen(tab, number)
+  play(tab, letters)
+  expect square(tab, ".full-mark") == ring
+}
+
+test "a trail that runs off the bottom has no ring" {
+  tab = open_tab("/")
+  choose_screen(tab, 6)
+  expect tab.count(css(".full-mark")) == 1
+  play(tab, "..")
+  expect tab.count(css(".full-mark")) == 0 and tab.count(css(".crumb[transform$=' 108)']")) == 1
 }
 
 test "muting is remembered" {

@@ -128,14 +128,26 @@ pub proof fn outlook_comes_true(cliff: Cliff, before: Position, move: Move) {
   }
 }
 
-// Where the cheese goes if the chaser only waits, until it next turns full or the chase ends.
-pub fn trail(cliff: Cliff, start: Position) -> List<Cheese> {
+// There's no ring if the cheese leaves the screen first.
+pub data Trail { steps: List<Cheese>, ring: Spot? }
+
+// A chaser who waits here, in the rock beyond the screen's corner, is in nothing's way.
+const out_of_the_way = Spot { x: -1, y: -1 }
+
+// Where the cheese goes if the chaser only waits, until it next turns full or is caught. If that
+// drops the chaser off the screen, it goes on without them.
+pub fn trail(cliff: Cliff, start: Position) -> Trail {
   var steps = List<Cheese>(), position = start
   while play(cliff, position, :wait) is some(after) {
     steps.push(after.cheese)
-    if after.cheese.phase == :full and position.cheese.phase != :full { break }
+    has_turned_full = after.cheese.phase == :full and position.cheese.phase != :full
+    if has_turned_full or after.outcome() == :caught {
+      return Trail { steps, ring: after.cheese.spot }
+    }
+
     position = after
+    if position.chaser.is_off_bottom() { position.chaser = out_of_the_way }
   }
 
-  steps
+  Trail { steps, ring: none }
 }

@@ -43,7 +43,8 @@ pub view Help(on.close) {
       </Rule>
       <Rule sprite={props.rope}>"A rope holds you, but not the cheese or a stone."</Rule>
       <Rule sprite={props.full_mark}>
-        "The ring is where it will next turn full, if you only wait."
+        "The ring is where it will next turn full, if you only wait, even if you'd fall first. "
+        "If it would leave the screen before that, there's no ring."
       </Rule>
     </ul>
     <shortcuts.Sheet commands={commands}/>

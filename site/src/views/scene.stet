@@ -82,12 +82,10 @@ view Ledges(shade: Shade, cliff: Cliff, position: Position) {
 }
 
 view Trail(cliff: Cliff, position: Position) {
-  live steps = forecast.trail(cliff, position)
+  live trail = forecast.trail(cliff, position)
 
-  for i, cheese in @steps key i {
+  for i, cheese in @trail.steps key i {
     <Fixed spot={cheese.spot} sprite={props.crumb} class="crumb"/>
   }
-  if @steps.last() is some(cheese) and cheese.phase == :full {
-    <Fixed spot={cheese.spot} sprite={props.full_mark} class="full-mark"/>
-  }
+  if @trail.ring is some(spot) { <Fixed spot={spot} sprite={props.full_mark} class="full-mark"/> }
 }
