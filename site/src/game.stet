@@ -69,11 +69,14 @@ pub fn ask_for_hint() {
   @notice = match solver.shortest_catch(@chase.cliff, @position) {
     some(moves) if moves.is_empty() => :nothing
     some(moves) => :advised(moves[0], moves.size)
-    none => {
-      turn = solver.last_chance(@chase.cliff, @chase.positions[..@chase.turn])
-      :too_late(turn else panic("every screen can be won from its start"))
-    }
+    none => :too_late(last_chance())
   }
+}
+
+// The last of the moves that stand from which the cheese can be caught.
+pub fn last_chance() -> Int {
+  solver.last_chance(@chase.cliff, @chase.positions[..@chase.turn + 1])
+    else panic("every screen can be won from its start")
 }
 
 // Choosing the screen that's already in play leaves its chase as it is.

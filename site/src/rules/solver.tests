@@ -1,4 +1,5 @@
 import ./chase { Chase }
+import ./exploring { all_routes }
 import ./layout { Layout }
 import ./screens { screens }
 import ./turn { moves_of }
@@ -71,4 +72,45 @@ test "after any detour, the hints agree with the plain search" (
     for move in moves { expect chase.make(move) }
     expect chase.now().outcome() == :caught
   }
+}
+
+// Works back from the catches, where the search works forward.
+fn winnable(cliff: Cliff, positions: [Position]) -> Set<Position> {
+  var sources = Map<Position, List<Position>>()
+  for position in positions {
+    for move in Move.all {
+      after = play(cliff, position, move) else continue
+      sources.get_or_insert(after, []).push(position)
+    }
+  }
+
+  var found = Set<Position>(), waiting = positions.filter(end => end.outcome() == :caught)
+  while waiting.pop() is some(position) {
+    if found.add(position) and sources.get(position) is some(earlier) { waiting.extend(earlier) }
+  }
+
+  found
+}
+
+test "after every fatal move on the cliff, the last chance is the last move that could be won" {
+  set_time_limit(120s)
+  var fatal = 0, hopeless = 0
+  for screen in screens {
+    (cliff, routes) = (screen.layout.cliff, all_routes(screen.layout))
+    hopeful = winnable(cliff, routes.map(route => route.end))
+    for route in routes {
+      for move in Move.all {
+        after = play(cliff, route.end, move) else continue
+        if after.outcome() is :chasing | :caught { continue }
+        chase =
+          Chase.replayed(cliff, screen.layout.start, route.moves + [move], route.moves.size + 1)
+        turn = last_chance(cliff, chase.positions)
+        expect turn == chase.positions.find_last_where(position => hopeful.has(position))
+        fatal += 1
+        if turn != route.moves.size { hopeless += 1 }
+      }
+    }
+  }
+
+  expect (hopeless, fatal) == (1874, 3208)  // These are the owner's own counts.
 }

@@ -40,11 +40,18 @@ view Caught() {
 }
 
 view Lost(title: Str, detail: Str) {
+  live last_chance = game.last_chance()
+
   <div class="verdict lost" role="alert">
     <p><b>{title}</b><span>{detail}</span></p>
-    <button class="primary" autofocus on.click={game.go_to(game.chase.turn - 1)}>
-      "Take it back"
-    </button>
+    <div class="ways-back">
+      <button class="primary" autofocus on.click={game.go_to(game.chase.turn - 1)}>
+        "Take it back"
+      </button>
+      if @last_chance < game.chase.turn - 1 {
+        <button on.click={game.go_to(@last_chance)}>"Back to move {@last_chance}"</button>
+      }
+    </div>
   </div>
 }
 

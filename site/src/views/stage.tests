@@ -1,0 +1,70 @@
+import test_tabs { BoundingBox, css, open_blank_tab, open_tab }
+import ../reading { choose_screen, play }
+
+with test_tabs
+
+test "a fall in a hopeless chase offers one move back, or the last chance, and both can be redone" {
+  (keys, turn) = each(("enter", 6), ("tab space", 1))
+  tab = open_tab("/")
+  choose_screen(tab, 11)
+  play(tab, ".R..RR.")
+  expect tab.is_visible("You fell.") and tab.is_focused("Take it back")
+  expect tab.texts(css(".verdict button")) == ["Take it back", "Back to move 1"]
+  for key in keys.split(' ') { tab.press(key) }
+  for redone in turn..7 {
+    expect tab.is_visible("Move {redone}") and not tab.is_visible("You fell.")
+    tab.click("Redo")
+  }
+
+  expect tab.is_visible("You fell.") and tab.is_visible("Back to move 1")
+}
+
+test "each screen's card has its own last chance, which is the hint's, unless that's one move back" {
+  set_time_limit(120s)
+  tab = open_tab("/")
+  choose_screen(tab, 2)
+  play(tab, "RR")
+  choose_screen(tab, 6)
+  play(tab, ".".repeat(14))
+  tab.press("h")
+  expect tab.is_visible("It got away.")
+  expect tab.texts(css(".verdict button")) == ["Take it back", tab.texts(css(".notice button"))[0]]
+  choose_screen(tab, 2)
+  expect tab.is_visible("You fell.") and tab.texts(css(".verdict button")) == ["Take it back"]
+}
+
+fn is_inside(inner: BoundingBox, outer: BoundingBox) -> Bool {
+  inner.x >= outer.x
+    and inner.y >= outer.y
+    and inner.x + inner.width <= outer.x + outer.width
+    and inner.y + inner.height <= outer.y + outer.height
+}
+
+test "in a window of any shape, the card with both buttons fits in the scene" {
+  set_time_limit(120s)
+  tab = open_blank_tab()
+  if each(false, true) { tab.add_touch_screen() }
+
+  // The long dawdle makes the second button wide.
+  moves = `"wait", `.repeat(1203) + `"right", `.repeat(3) + `"wait"`
+  tab.store(:local, "progress", `{"last_screen": "Pale Ledges"}`)
+  tab.store(:local, "chases", `{"Pale Ledges": {"turn": -1, "moves": [` + moves + "]}}")
+  tab.visit("/")
+  expect tab.texts(css(".verdict button")) == ["Take it back", "Back to move 1205"]
+  if each(false, true) {
+    choose_screen(tab, 6)
+    play(tab, ".".repeat(14))
+    expect tab.is_visible("It got away.") and tab.count(css(".verdict button")) == 2
+  }
+
+  for short in [320, 375, 480, 680, 1024] {
+    for long in [480, 553, 640, 667, 700, 844, 1366] {
+      for (across, down) in [(short, long), (long, short)] {
+        tab.resize(across, down)
+        boxes = tab.bounding_boxes(css(".stage, .verdict, .verdict p, .verdict button"))
+        expect is_inside(boxes[1], boxes[0]) and boxes[2..].all(box => is_inside(box, boxes[1]))
+        expect not tab.overflows_horizontally(css(".verdict, .verdict p, .verdict button"))
+      }
+    }
+  }
+}
