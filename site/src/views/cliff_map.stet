@@ -1,10 +1,9 @@
 // A dialog that lists the screens, with the player's best on each.
 import widgets/dialog { Dialog }
-import ../art/thumbnail { thumbnail }
+import ../art/thumbnail { thumbnail, thumbnail_height, thumbnail_width }
 import ../ending
 import ../game
 import ../progress
-import ../rules/cliff { columns, rows }
 import ../rules/screens { Screen, screens }
 import ./drawing { Pixels }
 
@@ -23,7 +22,7 @@ pub view CliffMap(on.close) {
               on.close()
             }
           >
-            <svg viewBox="0 0 {columns} {rows}" aria-hidden="true">
+            <svg viewBox="0 0 {thumbnail_width} {thumbnail_height}" aria-hidden="true">
               <Pixels sprite={thumbnail(screen.layout)}/>
             </svg>
             <span>"{depth + 1}. {screen.title}"</span>

@@ -1,5 +1,7 @@
 import test_tabs { BrowserTab, css, open_tab }
-import ../reading { choose_screen, play, press_moves }
+import ../art/looking { pixels_of }
+import ../reading { choose_screen, picture, play, press_moves }
+import ../rules/cliff { Spot }
 
 with test_tabs
 
@@ -100,5 +102,23 @@ test "wherever you are, closing the map or choosing that same place changes noth
   for _ in 0..6 {
     expect survives_a_look_at_the_map(tab)
     play(tab, "R")
+  }
+}
+
+test "each picture shows its ropes as thin lines, in a color that nothing else has" {
+  tab = open_tab("/")
+  tab.click("Screens")
+  for depth, screen in screens {
+    frame = ".cliff-map li:nth-child({depth + 1}) svg"
+    pixels = pixels_of(picture(tab, "{frame} g"))
+    expect tab.attribute(css(frame), "viewBox") == "0 0 42 30" and pixels.size == 42 * 30
+    for (x, y), color in pixels {
+      is_rope = screen.layout.cliff.tile(Spot { x: x / 3, y: y / 3 }) == :rope
+      expect (color == :teal) == (is_rope and x % 3 == 1)
+      if is_rope { expect color is :teal | :night }
+      if depth + 1 == 4 {
+        expect is_rope == (x / 3 + 1 is 4 | 7 and 3 <= y / 3 + 1 <= 7)
+      }
+    }
   }
 }
