@@ -70,6 +70,9 @@ right whichever move you choose.
 - **The forecast is exact.** On any cliff and for any move, a ledge that's forecast to vanish,
   appear or stay as it is does so, and no other floor of the cliff changes. The count of rolls until
   the light changes is right too.
+- **The dial tells the truth.** It never names a shade of ledge that the screen hasn't got, and during
+  a chase it always names the solid shade if the screen has it. What it promises happens on just the
+  roll that it names, if the chase lasts that long. Putting that into words is only tested.
 - **Undo goes back any distance.** No move loses an earlier position, even if it's fatal. Going to
   any turn gives just the position that was there, and each follows from the last by the rules.
   The page's Undo goes back one move until the start, Redo goes on one until the last, and Restart
@@ -107,17 +110,23 @@ right whichever move you choose.
 ## What's only tested
 
 - Par and the hints, against a second, plainer search, and that doing what a hint says leads to a
-  catch. The cheese's trail, and the reason that's given for a refused move, are tried from every
-  position that can be reached.
+  catch. The cheese's trail and ring, and the reason that's given for a refused move, are tried from
+  every position that can be reached.
+- The N of "Back to move N", after each of the 3,208 fatal moves, each reached by a shortest route,
+  and after random detours.
 - The picture, at each move of each screen's solution: that the ledges' pixels show what happens to
   them next, that the pieces are in their squares, and that the earlier chasers show only in the
   dark, facing the cheese.
 - That the eight colors differ, and that cracks and ledges stand out. For four turns of each screen,
   test/seen_and_heard.py checks that the scene's real pixels keep to those colors and show the ledges.
 - That no piece covers a ledge, and that the scene and the buttons fit together in windows from 320
-  by 480 up, either way round.
+  by 480 up, either way round. That a lost chase's card fits in the scene there, and that the
+  "couldn't be saved" notice moves nothing.
+- The ropes in the pictures under Screens.
 - Each key and each button that plays, that a held key makes one move, and that a chase of 32 moves
   can be retraced from a fall.
+- That a key does one thing on each control that Tab reaches, and plays again afterward. The script
+  tries the letter keys in Russian, Greek, Arabic, Thai and Hindi.
 - Saving, including each screen's chase, and the ending. One test plays all fifteen screens by the
   keyboard.
 - The notes, that Mute silences them, and that only cracked ledges tremble.
