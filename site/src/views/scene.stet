@@ -87,5 +87,7 @@ view Trail(cliff: Cliff, position: Position) {
   for i, cheese in @trail.steps key i {
     <Fixed spot={cheese.spot} sprite={props.crumb} class="crumb"/>
   }
-  if @trail.ring is some(spot) { <Fixed spot={spot} sprite={props.full_mark} class="full-mark"/> }
+  if @trail.ring is some(spot) {
+    <Fixed spot={spot} sprite={props.full_mark} class="full-mark"/>
+  }
 }
