@@ -45,6 +45,51 @@ reload at the catch, that screen begins again. If two tabs play one screen, the 
 last is kept. If the storage is full, a chase lasts only until the page is reloaded or closed. The
 notice that says so lies over the foot of the window until it's dismissed, and moves nothing.
 
+## The workshop
+
+Screens also lists "Your screens", which you can play, edit, or delete after confirming. "New screen"
+opens the workshop on a bare floor. "Remix" opens it on a copy of the start of the screen in play.
+
+**Making.** Choose a tool, and click, touch or drag on the picture. Or move the cursor with the arrows
+or WASD, paint with Space or Enter, and choose tools with 1 to 9. Z undoes and Y redoes.
+
+- A square holds one thing. You and Cheese move that piece and leave air, and a drag of either changes
+  only the square where it ends. Painting over a piece is refused, and so is a fifth stone.
+- You set the cheese's phase and heading, and a title of up to 30 characters. A blank one shows as
+  "Untitled".
+- Undo and Redo cover every edit but the title's, even after Play, until you reload or edit another
+  screen. A drag is one edit, and one that changes nothing is none.
+- Every edit is saved, ready or not. If that fails, a notice says so.
+
+**The verdict** is "Checking…" until it's known, and then the first of these that applies:
+
+1. "You would fall at the start." That includes standing on a stone that would.
+2. "A stone would fall at the start." The cheese may.
+3. "It can be caught in N moves." N is the fewest, and is its par. Only then is the screen *ready*.
+4. "Too tangled to check." There are more than 200,000 positions, and no catch in the nearest 200,000.
+5. "It can't be caught."
+
+**Playing.** Play and "Copy link" need a ready screen, and choosing any other opens the workshop. A made
+screen plays like the fifteen, with Edit in place of "Go on down", and never counts toward the ending.
+A reload comes back to it if it's still ready. Deleting it returns you to the fifteen.
+
+Hints stop at 200,000 positions too. Past that, "The rock is silent.", and "Back to move N" is left out.
+
+Screens that share a title share nothing else. Renaming keeps a screen's best and chase. Any other edit
+starts them afresh, and undoing it brings them back.
+
+**Sharing.** A link holds the whole screen, and the workshop shows it as text too. Opening one checks
+its screen afresh. If it's ready, it's played, and added to Your screens unless one there is identical,
+title included. Otherwise, or if the link is damaged, the page says "That link has no screen that can
+be won.", saves nothing, and opens as usual.
+
+These must always hold:
+
+- No screen is played or shared unless it can be won in its par under the rules as played, whatever a
+  link or the browser's storage holds.
+- A link gives back exactly the screen that was shared.
+- Nothing done to one screen changes another, or another's best or chase.
+
 ## The rules
 
 In each turn you move, then the cheese does, and then you and the stones drop as far as you can.
