@@ -4,7 +4,6 @@ import ./notices { Notice }
 import ./progress
 import ./rules/chase { Chase }
 import ./rules/screens { screens }
-import ./rules/solver
 import ./rules/turn { Move }
 import ./sound
 
@@ -62,21 +61,10 @@ pub fn go_to(turn: Int) {
   @notice = :nothing
 }
 
-// The hint is the next move of a shortest catch, or else how far there is to undo.
 pub fn ask_for_hint() {
   claim @chase == old @chase
 
-  @notice = match solver.shortest_catch(@chase.cliff, @position) {
-    some(moves) if moves.is_empty() => :nothing
-    some(moves) => :advised(moves[0], moves.size)
-    none => :too_late(last_chance())
-  }
-}
-
-// The last of the moves that stand from which the cheese can be caught.
-pub fn last_chance() -> Int {
-  solver.last_chance(@chase.cliff, @chase.positions[..@chase.turn + 1])
-    else panic("every screen can be won from its start")
+  @notice = notices.hint(@chase)
 }
 
 // Choosing the screen that's already in play leaves its chase as it is.

@@ -1,13 +1,30 @@
 // The line of words under the scene.
 import ./rules/chase { Chase }
 import ./rules/cliff { Spot, columns }
+import ./rules/solver
 import ./rules/turn { Move }
 
 pub type Notice =
   | nothing
   | refused(Move)
   | advised(move: Move, moves_left: Int)
-  | too_late(last_chance: Int)
+  | too_late(last_chance: Int?)
+  | silent
+
+// The hint is the next move of a shortest catch, or else how far there is to undo.
+pub fn hint(chase: Chase) -> Notice {
+  match solver.shortest_catch(chase.cliff, chase.now()) {
+    :route(moves) if moves.is_empty() => :nothing
+    :route(moves) => :advised(moves[0], moves.size)
+    :hopeless => :too_late(last_chance(chase))
+    :tangled => :silent
+  }
+}
+
+// The last of the moves that stand from which the cheese can be caught, if that's known.
+pub fn last_chance(chase: Chase) -> Int? {
+  solver.last_chance(chase.cliff, chase.positions[..chase.turn + 1])
+}
 
 pub fn Notice.words(self, chase: Chase) -> Text {
   match self {
@@ -15,6 +32,7 @@ pub fn Notice.words(self, chase: Chase) -> Text {
     :refused(move) => refusal(chase, move)
     :advised(move, moves_left) => "The rock whispers: “{advice(move)}.” You can catch it in {moves_left.with_noun("move", "moves")}."
     :too_late(_) => "The rock whispers: “We tried that too.” It can't be caught from here."
+    :silent => "The rock is silent."
   }
 }
 

@@ -8,12 +8,12 @@ import ./turn { moves_of }
 const one_chance = Layout(:new_moon, "..@\n###\n>\n#####")
 
 test "the shortest catch is found" {
-  expect shortest_catch(one_chance.cliff, one_chance.start) == moves_of("..R")
+  expect shortest_catch(one_chance.cliff, one_chance.start) == :route(moves_of("..R"))
 }
 
 test "there's no catch if the cheese is walled off" {
   walled = Layout(:new_moon, "@.#>.#\n######")
-  expect shortest_catch(walled.cliff, walled.start) is none
+  expect shortest_catch(walled.cliff, walled.start) == :hopeless
   expect last_chance(walled.cliff, [walled.start]) is none
 }
 
@@ -63,7 +63,12 @@ test "after any detour, the hints agree with the plain search" (
     _ = chase.make(move)
   }
 
-  route = shortest_catch(cliff, chase.now())
+  route = match shortest_catch(cliff, chase.now()) {
+    :route(moves) => some(moves)
+    :hopeless => none
+    :tangled => panic("none of the fifteen is that large")
+  }
+
   expect route?.size == fewest_moves(cliff, chase.now())
   expect last_chance(cliff, chase.positions)
     == chase.positions.find_last_where(position => fewest_moves(cliff, position) is not none)
@@ -113,4 +118,36 @@ test "after every fatal move on the cliff, the last chance is the last move that
   }
 
   expect (hopeless, fatal) == (1874, 3208)  // These are the owner's own counts.
+}
+
+test "a catch is found just if it's among the nearest positions that the limit allows" {
+  set_time_limit(120s)
+  layout = screens[each(0..screens.size)].layout
+  routes = all_routes(layout)
+  passed = routes.find_where(route => route.end.outcome() == :caught) else panic("it has no catch")
+  expect shortest_catch(layout.cliff, layout.start, limit: passed) == :tangled
+  expect shortest_catch(layout.cliff, layout.start, limit: passed + 1)
+    == :route(routes[passed].moves)
+}
+
+test "a search is only called hopeless once it has seen every position" {
+  walled = Layout(:new_moon, "@.#>.#\n######")
+  count = all_routes(walled).size
+  expect shortest_catch(walled.cliff, walled.start, limit: count) == :hopeless
+  expect shortest_catch(walled.cliff, walled.start, limit: count - 1) == :tangled
+}
+
+test "under any limit, the last chance is right or left out, and is only left out if it has to be" {
+  set_time_limit(120s)
+  layout = screens[10].layout
+  chase = Chase.replayed(layout.cliff, layout.start, moves_of(".R..RR."), 7)
+  var answers = Set<Int?>()
+  for limit in 1..2000 by 37 {
+    turn = last_chance(chase.cliff, chase.positions, limit)
+    answers.add(turn)
+    expect turn == 1
+      or chase.positions[1..].any(from => shortest_catch(chase.cliff, from, limit) == :tangled)
+  }
+
+  expect answers == Set.of([none, some(1)])
 }

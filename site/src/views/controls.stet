@@ -41,7 +41,7 @@ pub view Timeline() {
   </div>
   <p class="notice" role="status">
     <span>{game.notice.words(game.chase)}</span>
-    if game.notice is :too_late(turn) {
+    if game.notice is :too_late(some(turn)) {
       <button class="small" on.click={game.go_to(turn)}>"Back to move {turn}"</button>
     }
   </p>

@@ -1,6 +1,7 @@
 // The frame round the scene, and the card that covers it when a chase ends.
 import ../art/scenery { height, width }
 import ../game
+import ../notices
 import ../rules/position { Position }
 import ./scene { Scene }
 
@@ -40,7 +41,7 @@ view Caught() {
 }
 
 view Lost(title: Str, detail: Str) {
-  live last_chance = game.last_chance()
+  live last_chance = notices.last_chance(game.chase)
 
   <div class="verdict lost" role="alert">
     <p><b>{title}</b><span>{detail}</span></p>
@@ -48,8 +49,8 @@ view Lost(title: Str, detail: Str) {
       <button class="primary" autofocus on.click={game.go_to(game.chase.turn - 1)}>
         "Take it back"
       </button>
-      if @last_chance < game.chase.turn - 1 {
-        <button on.click={game.go_to(@last_chance)}>"Back to move {@last_chance}"</button>
+      if @last_chance is some(turn) and turn < game.chase.turn - 1 {
+        <button on.click={game.go_to(turn)}>"Back to move {turn}"</button>
       }
     </div>
   </div>
