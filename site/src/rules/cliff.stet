@@ -20,6 +20,7 @@ pub fn Spot.beside(self, side: Side) -> Spot { Spot { x: @x + side.step, y: @y }
 pub fn Spot.above(self) -> Spot { Spot { x: @x, y: @y - 1 } }
 pub fn Spot.below(self) -> Spot { Spot { x: @x, y: @y + 1 } }
 pub fn Spot.is_off_bottom(self) -> Bool { @y >= rows }
+pub fn Spot.is_on_screen(self) -> Bool { 0 <= @x < columns and 0 <= @y < rows }
 
 pub type Shade = pale | black
 
