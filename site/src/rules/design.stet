@@ -121,6 +121,9 @@ fn Design.find(self, piece: Thing) -> Int {
 }
 
 fn Design.spots_with(self, thing: Thing) -> List<Spot> {
+  claim result.size == @squares.count(other => other == thing)
+  claim every i in 0..@squares.size { @squares[i] != thing or result.has(spot_of(i)) }
+
   var spots = List<Spot>()
   for i, other in @squares {
     if other == thing { spots.push(spot_of(i)) }
@@ -129,7 +132,25 @@ fn Design.spots_with(self, thing: Thing) -> List<Spot> {
   spots
 }
 
+// The cliff and the start have just what was painted, where it was painted.
+pub spec fn Design.depicts(self, cliff: Cliff, start: Position) -> Bool {
+  cliff.tiles == @squares.map(thing => thing.tile)
+    and start.cheese.phase == @phase
+    and start.cheese.heading == @heading
+    and start.stones.size == @squares.count(thing => thing == :stone)
+    and every i in 0..@squares.size {
+      match @squares[i] {
+        :chaser => start.chaser == spot_of(i)
+        :cheese => start.cheese.spot == spot_of(i)
+        :stone => start.stones.has(spot_of(i))
+        else => true
+      }
+    }
+}
+
 pub fn Design.layout(self) -> Layout {
+  claim @depicts(result.cliff, result.start)
+
   cheese = Cheese { spot: spot_of(@find(:cheese)), heading: @heading, phase: @phase }
   Layout {
     cliff: Cliff { tiles: @squares.map(thing => thing.tile) },

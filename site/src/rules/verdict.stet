@@ -1,0 +1,45 @@
+// Whether a design can be won, and in how many moves.
+import ./chase { Chase }
+import ./design { Design }
+import ./gravity { settle }
+import ./rulebook
+import ./solver
+
+// A design, with a chase that wins it. Only `judge` makes one, and none is ever saved or sent. So
+// code that asks for a Ready can't be given a screen on the word of a link or of the storage.
+pub type Ready { pub readonly design: Design, pub readonly par: Int, win: Chase }
+  claim @design.depicts(@win.cliff, @win.positions[0])
+  claim rulebook.is_at_rest(@win.cliff, @win.positions[0])
+  claim @par == @win.moves.size and @win.positions[@par].outcome() == :caught
+
+pub type Verdict = chaser_would_fall | stone_would_fall | ready(Ready) | tangled | hopeless
+
+pub fn judge(design: Design, limit: Int = solver.max_positions) -> Verdict {
+  claim if result is :ready(ready) { ready.design == design }
+
+  layout = design.layout()
+  var settled = copy layout.start
+  settle(layout.cliff, edit settled)
+  if settled.chaser != layout.start.chaser { return :chaser_would_fall }
+  if settled.stones != layout.start.stones { return :stone_would_fall }
+  match solver.shortest_catch(layout.cliff, layout.start, limit) {
+    :route(moves) => {
+      win = Chase.replayed(layout.cliff, layout.start, moves, moves.size)
+      par = win.moves.size
+      if win.positions[par].outcome() != :caught { panic("the search's route doesn't win") }
+      :ready(Ready { design, par, win })
+    }
+    :tangled => :tangled
+    :hopeless => :hopeless
+  }
+}
+
+pub fn Verdict.words(self) -> Text {
+  match self {
+    :chaser_would_fall => "You would fall at the start."
+    :stone_would_fall => "A stone would fall at the start."
+    :ready(ready) => "It can be caught in {ready.par.with_noun("move", "moves")}."
+    :tangled => "Too tangled to check."
+    :hopeless => "It can't be caught."
+  }
+}
