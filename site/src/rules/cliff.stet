@@ -1,4 +1,5 @@
 // The parts of a screen that never move: its rock, ropes and ledges.
+import json { Json }
 import ./phase { Phase }
 
 pub const columns = 14
@@ -11,6 +12,8 @@ pub table Side | step: Int {
   left         | -1
   right        | 1
 }
+
+pub Side is Json
 
 pub fn Side.opposite(self) -> Side {
   if self == :left { :right } else { :left }

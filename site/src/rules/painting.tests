@@ -1,7 +1,11 @@
 // Helpers for the tests that make screens.
+import codec
+import crc
+import json
 import ./cliff { Side, Spot, all_spots }
 import ./design { Design, Thing, bare_floor }
 import ./phase { Phase }
+import ./sketch { Sketch }
 
 // The square in this column and row, counted from 1 as a player would.
 pub fn at(column: Int, row: Int) -> Spot { Spot { x: column - 1, y: row - 1 } }
@@ -23,4 +27,10 @@ pub fn painted(dabs: [Dab]) -> Design {
   }
 
   made
+}
+
+// A well-formed link's text, made by hand, for a screen that needn't be ready.
+pub fn forged_link(sketch: Sketch) -> Text {
+  written = json.encode(sketch)
+  "{codec.base64_url(written)}.{crc.crc32(0, written)}"
 }

@@ -1,4 +1,5 @@
 // The cheese's six phases. It shines while more than half of it shows, and is dark otherwise.
+import json { Json }
 
 pub table Phase   | label: Str        | shines: Bool {
   new_moon        | "New"             | false
@@ -8,6 +9,8 @@ pub table Phase   | label: Str        | shines: Bool {
   waning_gibbous  | "Waning gibbous"  | true
   waning_crescent | "Waning crescent" | false
 }
+
+pub Phase is Json
 
 pub fn Phase.next(self) -> Phase {
   claim Int(result) == (Int(self) + 1) % 6
