@@ -300,7 +300,7 @@ dialog header { display: flex; align-items: center; justify-content: space-betwe
 
 .cliff-map { width: 56rem; max-width: calc(100vw - 20px) }
 
-.cliff-map ol {
+.cliff-map ol, .shelf {
   display: grid;
   grid-template-columns: repeat(auto-fill, minmax(min(9rem, 40%), 1fr));
   gap: 10px;
@@ -310,7 +310,7 @@ dialog header { display: flex; align-items: center; justify-content: space-betwe
 
 .cliff-map li { display: grid; margin: 0 }
 
-.cliff-map li button {
+.cliff-map li button, .shelf .choice {
   display: flex;
   flex-direction: column;
   justify-content: start;
@@ -326,6 +326,18 @@ dialog header { display: flex; align-items: center; justify-content: space-betwe
 .cliff-map small { margin-top: auto; color: var(--mist); font-size: inherit }
 .cliff-map li:last-child { grid-column: 1 / -1 }
 .cliff-map .won { color: var(--gold) }
+
+.your-screens { display: grid; gap: 10px; outline: none }
+.your-screens header { flex-wrap: wrap; justify-content: start; gap: 6px }
+.your-screens h2 { flex: 1 0 10rem }
+.your-screens p { color: var(--mist); font-size: 0.8rem }
+.shelf article { display: grid; grid-template: 1fr auto / auto auto; gap: 4px }
+.shelf button { min-width: 0; padding-inline: 4px; font-size: 0.75rem }
+.shelf .choice { grid-column: 1 / -1; overflow-wrap: anywhere }
+
+.confirm h2 { overflow-wrap: anywhere }
+.confirm p { margin-top: 8px; color: var(--mist) }
+.confirm .danger { box-shadow: inset 0 -3px var(--ember) }
 
 .help { width: 52rem; max-width: calc(100vw - 20px); font-size: 0.85rem }
 

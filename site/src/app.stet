@@ -1,4 +1,5 @@
 // The Cheese Has Phases: a puzzle about chasing a cheese down a night cliff.
+import widgets/dialog
 import ./commands
 import ./ending
 import ./game
@@ -30,6 +31,7 @@ view Page() {
     if ending.is_showing { <Bottom/> } else { <Puzzle/> }
     if @is_map_open { <CliffMap on.close={@is_map_open = false}/> }
     if @is_help_open { <Help on.close={@is_help_open = false}/> }
+    <dialog.ConfirmDialog/>
   </main>
 }
 

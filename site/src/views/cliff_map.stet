@@ -1,11 +1,11 @@
 // A dialog that lists the screens, with the player's best on each.
 import widgets/dialog { Dialog }
-import ../art/thumbnail { thumbnail, thumbnail_height, thumbnail_width }
 import ../ending
 import ../game
 import ../progress
 import ../rules/screens { Screen, screens }
-import ./drawing { Pixels }
+import ./drawing { Thumbnail }
+import ./your_screens { YourScreens }
 
 pub view CliffMap(on.close) {
   <Dialog class="cliff-map" aria-label="The cliff" on.close={on.close()}>
@@ -22,9 +22,7 @@ pub view CliffMap(on.close) {
               on.close()
             }
           >
-            <svg viewBox="0 0 {thumbnail_width} {thumbnail_height}" aria-hidden="true">
-              <Pixels sprite={thumbnail(screen.layout)}/>
-            </svg>
+            <Thumbnail layout={screen.layout}/>
             <span>"{depth + 1}. {screen.title}"</span>
             <small class.won={progress.best(screen) is not none}>{standing(screen)}</small>
           </button>
@@ -44,6 +42,7 @@ pub view CliffMap(on.close) {
         </button>
       </li>
     </ol>
+    <YourScreens/>
   </Dialog>
 }
 

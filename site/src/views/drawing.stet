@@ -1,6 +1,8 @@
 // Ways to put a sprite on the screen.
 import ../art/pixels { Sprite, tile_size }
+import ../art/thumbnail { thumbnail, thumbnail_height, thumbnail_width }
 import ../rules/cliff { Side, Spot }
+import ../rules/layout { Layout }
 
 // Draws a sprite with its top left corner at x and y.
 pub view Pixels(sprite: Sprite, x: Int = 0, y: Int = 0, ...g) {
@@ -28,4 +30,10 @@ pub view Moving(spot: Spot, children: view(), ...g) {
 // Sprites are drawn facing right, so this mirrors one within its square.
 pub view Facing(side: Side, children: view()) {
   <g class="facing-{side.name}">children()</g>
+}
+
+pub view Thumbnail(layout: Layout) {
+  <svg viewBox="0 0 {thumbnail_width} {thumbnail_height}" aria-hidden="true">
+    <Pixels sprite={thumbnail(layout)}/>
+  </svg>
 }

@@ -1,0 +1,54 @@
+// The screens that the player has made or been sent, which the browser remembers.
+import json { Json }
+import page
+import storage
+import ./rules/design { Design }
+import ./rules/sketch { Draft, Sketch, Title }
+
+pub type Id = Text where not it.has('/')
+
+// Each edit makes a new revision, even if it paints what was there before. Only Undo and Redo bring
+// an earlier one back.
+pub data Version { revision: Text, design: Design }
+
+pub fn Version.new(design: Design) -> Version { Version { revision: page.uuid(), design } }
+
+pub data Made { key id: Id, title: Title, version: Version }
+
+pub fn Made.draft(self) -> Draft { Draft { title: @title, design: @version.design } }
+
+data Entry is Json { revision: Text, sketch: Sketch }
+
+live saved = storage.slot("screens", Map<Text, Entry>(), from_text: read_entries)
+
+// Each entry is read by itself, so that a damaged one doesn't take the others with it.
+fn read_entries(text: Str) -> Map<Text, Entry>? {
+  var entries = Map<Text, Entry>()
+  for id, written in try json.try_decode<Map<Text, json.RawJson>>(text) {
+    if json.try_decode<Entry>(written.text()) is some(entry) { entries[id] = entry }
+  }
+
+  entries
+}
+
+pub live all: List<Made> = @saved.value.keys().filter_map(id => find(id))
+
+pub fn find(id: Str) -> Made? {
+  entry = try @saved.value.get(id)
+  draft = try entry.sketch.draft()
+  version = Version { revision: entry.revision, design: draft.design }
+  Made { id: try Id.of(id), title: draft.title, version }
+}
+
+pub fn add(draft: Draft) -> Made {
+  made = Made { id: page.uuid(), title: draft.title, version: Version(draft.design) }
+  save(made)
+  made
+}
+
+pub fn save(made: Made) {
+  entry = Entry { revision: made.version.revision, sketch: made.draft().sketch() }
+  @saved.change(it => it[made.id] = entry)
+}
+
+pub fn remove(id: Id) { @saved.change(it => it.retain((other, _) => other != id)) }

@@ -1,0 +1,54 @@
+// The part of the Screens dialog that lists what the player has made or been sent.
+import widgets/dialog
+import ../game
+import ../rules/design { Design, bare_floor }
+import ../rules/sketch { Draft, shown_title }
+import ../shelf { Made }
+import ./drawing { Thumbnail }
+
+pub view YourScreens() {
+  <section class="your-screens" aria-label="Your screens" tabindex="-1">
+    <header>
+      <h2>"Your screens"</h2>
+      <button on.click={_ = shelf.add(Draft { title: "", design: bare_floor })}>
+        "New screen"
+      </button>
+      <button
+        on.click={_ =
+          shelf.add(Draft { title: game.screen.title, design: Design.copied(game.screen.layout) })}
+      >
+        "Remix"
+      </button>
+    </header>
+    if shelf.all.is_empty() {
+      <p>"None yet. Start from a bare floor, or remix the screen in play."</p>
+    }
+    <div class="shelf">
+      for made in shelf.all { <Card made={made}/> }
+    </div>
+  </section>
+}
+
+view Card(made: Made) {
+  live title = shown_title(made.title)
+
+  <article>
+    <button class="choice">
+      <Thumbnail layout={made.version.design.layout()}/>
+      <span>{@title}</span>
+    </button>
+    <button aria-label="Delete {@title}" on.click={ask_to_delete(made)}>"Delete"</button>
+  </article>
+}
+
+action ask_to_delete(made: Made) {
+  skip if running
+
+  is_sure = await dialog.confirm(
+    "Delete “{shown_title(made.title)}”?",
+    detail: "Its best and its chase go with it. This can't be undone.",
+    accept: "Delete",
+    is_destructive: true,
+  )
+  if is_sure { shelf.remove(made.id) }
+}
