@@ -355,6 +355,30 @@ dialog header { display: flex; align-items: center; justify-content: space-betwe
 .help kbd { color: var(--cream) }
 .help kbd kbd { border: 0; background: var(--slate) }
 
+/* The workshop. Nothing in it changes size with an edit, or the picture would move under a drag. */
+
+.board { cursor: crosshair; touch-action: none; user-select: none }
+.board g { animation: none; transition: none; pointer-events: none }
+button .swatch { flex: none; width: 24px; height: 24px; background: var(--night) }
+.tools { display: grid; grid-template-columns: repeat(3, minmax(0, 1fr)); gap: 4px; container-type: inline-size }
+
+.tools button {
+  justify-content: start;
+  gap: 5px;
+  height: 40px;
+  padding: 0 0 2px 6px;
+  font-size: 0.7rem;
+  line-height: 1.1;
+  text-align: start;
+  white-space: normal;
+}
+
+@container (width < 270px) {
+  .tools button { flex-direction: column; gap: 2px; height: 58px; padding: 4px 0 0; text-align: center }
+}
+
+button[aria-pressed="true"] { background: var(--slate); box-shadow: inset 0 0 0 3px var(--gold) }
+
 /* The ending. */
 
 .risen .moving { transition: translate 120ms steps(4), transform 2400ms steps(60) 500ms }

@@ -4,6 +4,7 @@ import ./commands
 import ./ending
 import ./game
 import ./rules/screens { screens }
+import ./views/bench { Bench }
 import ./views/bottom { Bottom }
 import ./views/cliff_map { CliffMap }
 import ./views/controls { Controls, Timeline }
@@ -12,12 +13,13 @@ import ./views/help { Help }
 import ./views/logo { Logo }
 import ./views/stage { Stage }
 import ./progress
+import ./workshop
 
 view Page() {
   var is_map_open = false
   var is_help_open = false
 
-  <main class="dark" on.keydown={commands.press(event)}>
+  <main class="dark" on.keydown={if not workshop.is_open { commands.press(event) }}>
     <header>
       <Logo/>
       <nav>
@@ -28,7 +30,13 @@ view Page() {
         </button>
       </nav>
     </header>
-    if ending.is_showing { <Bottom/> } else { <Puzzle/> }
+    if workshop.made is some(made) {
+      <Bench made={made} key={made.id}/>
+    } else if ending.is_showing {
+      <Bottom/>
+    } else {
+      <Puzzle/>
+    }
     if @is_map_open { <CliffMap on.close={@is_map_open = false}/> }
     if @is_help_open { <Help on.close={@is_help_open = false}/> }
     <dialog.ConfirmDialog/>

@@ -71,7 +71,6 @@ pub fn ask_for_hint() {
 pub fn enter(index: Int) {
   claim if index == old @depth { @chase == old @chase }
 
-  ending.leave()
   if index == @depth { return }
   set_up(index)
   progress.record_visit(@screen)

@@ -1,5 +1,8 @@
 // Helpers for the page tests of the workshop and of the screens that it makes.
+import json { Json }
 import test_tabs { BrowserTab, css }
+import ./rules/design { Design }
+import ./rules/sketch { Sketch }
 
 // Each of Your screens, as the list has it.
 pub fn listed(tab: BrowserTab) -> List<Text> {
@@ -19,5 +22,28 @@ pub fn delete_made(tab: BrowserTab, number: Int) {
 pub fn start(tab: BrowserTab, button: Str = "New screen") {
   tab.click("Screens")
   tab.click(button)
-  tab.click("Close")
+}
+
+pub fn board() -> Text { css(".board > svg") }
+
+// Drags a tool through these columns and rows, which are counted from 1.
+pub fn drag(tab: BrowserTab, tool: Str, squares: [(Int, Int)]) {
+  tab.click(tool)
+  for i, (column, row) in squares {
+    tab.point_at(board(), F64(column * 12 - 6), F64(row * 12 - 6))
+    if i == 0 { tab.pointer_down() }
+  }
+
+  tab.pointer_up()
+}
+
+pub fn dab(tab: BrowserTab, tool: Str, column: Int, row: Int) { drag(tab, tool, [(column, row)]) }
+
+data Stored is Json { sketch: Sketch }
+
+// The first of Your screens, as the storage has it.
+pub fn saved_design(tab: BrowserTab) -> Design {
+  text = tab.stored(:local, "screens") else panic("nothing was saved")
+  entries = json.try_decode<Map<Text, Stored>>(text) else panic("it has another form")
+  entries.values()[0].sketch.draft()?.design else panic("it isn't a screen")
 }

@@ -31,6 +31,7 @@ fn read_entries(text: Str) -> Map<Text, Entry>? {
   entries
 }
 
+pub live has_failed = @saved.has_failed
 pub live all: List<Made> = @saved.value.keys().filter_map(id => find(id))
 
 pub fn find(id: Str) -> Made? {

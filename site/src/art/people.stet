@@ -107,3 +107,19 @@ pub const eyes: Sprite = sprite("""
   ........
   ....g.g.
   """)
+
+// The workshop's rock is always lit, which would hide someone who had no dark around them.
+pub const watcher_in_niche: Sprite = sprite("""
+  kkkkmmmmkkkk
+  kkmmmmmmmmkk
+  kkkknnnnnkkk
+  kkkkngngnkkk
+  kkkknnnnnkkk
+  kkkkksmmkkkk
+  kkkkssssssmk
+  kkkksssskkkk
+  kkkksmsskkkk
+  kkkssssskkkk
+  kkkkskkskkkk
+  kkkkssksskkk
+  """)

@@ -5,6 +5,9 @@ import ./pixels { Bitmap, Color, Sprite, noise, tile_size }
 pub const width: Int = columns * tile_size
 pub const height: Int = rows * tile_size
 
+// A made screen has the scenery of the first depth that the village is out of sight from.
+pub const made_depth = 1
+
 // Stars over the far side of the gorge, which hides more of them on each screen down.
 pub fn backdrop(depth: Int) -> Sprite {
   Bitmap

@@ -2,6 +2,7 @@
 import widgets/dialog { Dialog }
 import ../ending
 import ../game
+import ../places
 import ../progress
 import ../rules/screens { Screen, screens }
 import ./drawing { Thumbnail }
@@ -12,13 +13,13 @@ pub view CliffMap(on.close) {
     <header><h2>"The cliff"</h2><button on.click={on.close()}>"Close"</button></header>
     <ol>
       for depth, screen in screens key depth {
-        is_here = depth == game.depth and not ending.is_showing
+        is_here = depth == game.depth and places.is_playing
         <li>
           <button
             aria-current={is_here}
             autofocus={is_here}
             on.click={
-              game.enter(depth)
+              places.go_to_cliff(depth)
               on.close()
             }
           >
@@ -34,7 +35,7 @@ pub view CliffMap(on.close) {
           aria-current={ending.is_showing}
           autofocus={ending.is_showing}
           on.click={
-            if not ending.is_showing { ending.begin() }
+            places.go_to_bottom()
             on.close()
           }
         >
@@ -42,7 +43,7 @@ pub view CliffMap(on.close) {
         </button>
       </li>
     </ol>
-    <YourScreens/>
+    <YourScreens on.close={on.close()}/>
   </Dialog>
 }
 

@@ -63,7 +63,7 @@ fn pose(cliff: Cliff, position: Position) -> Sprite {
   if position.chaser.x % 2 == 0 { people.standing } else { people.striding }
 }
 
-view Ropes(cliff: Cliff) {
+pub view Ropes(cliff: Cliff) {
   for i, spot in all_spots.filter(square => cliff.tile(square) == :rope) key i {
     <Fixed spot={spot} sprite={props.rope} class="rope"/>
     if cliff.tile(spot.above()) != :rope { <Fixed spot={spot} sprite={props.piton}/> }

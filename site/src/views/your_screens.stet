@@ -1,21 +1,27 @@
 // The part of the Screens dialog that lists what the player has made or been sent.
 import widgets/dialog
-import ../game
-import ../rules/design { Design, bare_floor }
-import ../rules/sketch { Draft, shown_title }
+import ../places
+import ../rules/sketch { shown_title }
 import ../shelf { Made }
 import ./drawing { Thumbnail }
 
-pub view YourScreens() {
+pub view YourScreens(on.close) {
   <section class="your-screens" aria-label="Your screens" tabindex="-1">
     <header>
       <h2>"Your screens"</h2>
-      <button on.click={_ = shelf.add(Draft { title: "", design: bare_floor })}>
+      <button
+        on.click={
+          places.start_new()
+          on.close()
+        }
+      >
         "New screen"
       </button>
       <button
-        on.click={_ =
-          shelf.add(Draft { title: game.screen.title, design: Design.copied(game.screen.layout) })}
+        on.click={
+          places.remix()
+          on.close()
+        }
       >
         "Remix"
       </button>
@@ -24,18 +30,27 @@ pub view YourScreens() {
       <p>"None yet. Start from a bare floor, or remix the screen in play."</p>
     }
     <div class="shelf">
-      for made in shelf.all { <Card made={made}/> }
+      for made in shelf.all { <Card made={made} on.close={on.close()}/> }
     </div>
   </section>
 }
 
-view Card(made: Made) {
+view Card(made: Made, on.close) {
   live title = shown_title(made.title)
 
   <article>
     <button class="choice">
       <Thumbnail layout={made.version.design.layout()}/>
       <span>{@title}</span>
+    </button>
+    <button
+      aria-label="Edit {@title}"
+      on.click={
+        places.go_to_workshop(made.id)
+        on.close()
+      }
+    >
+      "Edit"
     </button>
     <button aria-label="Delete {@title}" on.click={ask_to_delete(made)}>"Delete"</button>
   </article>

@@ -1,0 +1,99 @@
+import test_tabs { css, open_blank_tab, open_tab }
+import ../making { board, delete_made, dab, drag, saved_design, start }
+import ../reading { picture, square }
+import ../rules/design { bare_floor }
+import ../rules/painting { at }
+
+with test_tabs
+
+test "each tool paints its own thing, which shows whatever the light" {
+  tab = open_tab("/")
+  start(tab)
+  for i, (tool, selector) in [
+    ("Pale ledge", ".pale_ledge"), ("Black ledge", ".black_ledge"), ("Rope", ".rope"),
+    ("Earlier chaser", ".watcher"), ("Stone", ".stone"), ("You", ".chaser"), ("Cheese", ".cheese"),
+  ] {
+    dab(tab, tool, 14 - 2 * i, i + 1)
+    expect square(tab, selector) == (13 - 2 * i, i)
+      and tab.attribute(tool, "aria-pressed") == "true"
+  }
+
+  dab(tab, "Rock", 14, 1)
+  dab(tab, "Air", 12, 2)
+  expect tab.count(css(".pale_ledge, .black_ledge")) == 0
+  cliff = saved_design(tab).layout().cliff
+  expect [at(14, 1), at(12, 2), at(8, 4)].map(spot => cliff.tile(spot)) == [:rock, :air, :rock]
+  expect picture(tab, ".rock") == scenery.rock(cliff, scenery.made_depth, true)
+}
+
+test "a drag paints round a piece, stops at four stones, and says why" {
+  tab = open_tab("/")
+  start(tab)
+  drag(tab, "Rope", [(1, 9), (3, 9)])
+  expect tab.count(css(".rope")) == 2 and square(tab, ".chaser") == (1, 8)
+  expect tab.is_visible("You're standing there. Move yourself first.")
+  dab(tab, "You", 13, 9)
+  expect tab.is_visible("The cheese is there. Move it first.")
+  drag(tab, "Stone", [(5, 9), (9, 9)])
+  expect tab.count(css(".stone")) == 4 and tab.is_visible("A screen can have only four stones.")
+  dab(tab, "Air", 5, 9)
+  expect not tab.is_visible("A screen can have only four stones.")
+}
+
+test "a piece that's dragged spares what it passes over" {
+  tab = open_tab("/")
+  start(tab)
+  drag(tab, "You", [(2, 10), (12, 10), (13, 9), (14, 9)])
+  var moved = bare_floor
+  expect moved.paint(at(14, 9), :chaser) is none and saved_design(tab) == moved
+  expect not tab.is_visible("The cheese is there. Move it first.")
+}
+
+test "a drag paints nothing while it's outside the picture, nor does a hover or a right click" {
+  tab = open_tab("/")
+  start(tab)
+  drag(tab, "Rope", [(13, 2), (16, 2), (16, 5), (14, 5)])
+  tab.point_at(board(), 80.0, 30.0)
+  tab.right_click(board())
+  expect tab.count(css(".rope")) == 3
+}
+
+test "a finger paints without scrolling the page, and a second one is ignored" {
+  tab = open_blank_tab()
+  tab.add_touch_screen()
+  tab.resize(320, 480)
+  tab.visit("/")
+  start(tab)
+  tab.tap("Rope")
+  tab.finger_down(board(), 54.0, 90.0)
+  tab.finger_down(board(), 126.0, 30.0, finger: 2)
+  tab.finger_up(finger: 2)
+  tab.finger_move(board(), 54.0, 18.0)
+  if each(true, false) { tab.finger_up() } else { tab.cancel_touch() }
+  expect tab.count(css(".rope")) == 7
+  tab.finger_down(board(), 6.0, 6.0)
+  tab.finger_up()
+  expect tab.count(css(".rope")) == 8
+}
+
+test "an edit that can't be saved says so until one can be, and then none is lost" {
+  tab = open_tab("/")
+  start(tab)
+  tab.set_storage_full(true)
+  dab(tab, "Stone", 5, 5)
+  expect tab.has_text(css("#notices"), "couldn't be saved")
+  tab.click("Dismiss")
+  dab(tab, "Stone", 6, 5)
+  expect tab.has_text(css(".notice"), "couldn't be saved") and tab.count(css(".stone")) == 2
+  tab.set_storage_full(false)
+  dab(tab, "Stone", 7, 5)
+  expect not tab.has_text(css(".notice"), "couldn't be saved")
+  expect saved_design(tab).layout().start.stones.size == 3
+}
+
+test "deleting the screen that's being edited, in any tab, returns you to the fifteen" {
+  (first, second) = (open_tab("/"), open_tab("/"))
+  start(first)
+  delete_made(each(first, second), 1)
+  expect first.texts(css(".lesson h2")) == ["1/15 Over the Edge"]
+}
