@@ -87,6 +87,7 @@ main > header {
 h1 svg { width: 114px }
 nav { display: flex; flex: 1; gap: 6px }
 nav button { flex: 1; padding-inline: 6px; font-size: 0.8rem }
+.lesson h2 { overflow-wrap: anywhere }
 .lesson p { margin-top: 4px; font-size: 0.875rem }
 
 .play {
@@ -376,6 +377,21 @@ button .swatch { flex: none; width: 24px; height: 24px; background: var(--night)
 @container (width < 270px) {
   .tools button { flex-direction: column; gap: 2px; height: 58px; padding: 4px 0 0; text-align: center }
 }
+
+.cheese-settings { display: flex; flex-wrap: wrap; gap: 4px; container-type: inline-size }
+.cheese-settings p { width: 100%; color: var(--mist); font-size: 0.75rem }
+.cheese-settings button { flex: 1; height: 40px; padding: 0 }
+
+@container (width < 270px) {
+  .cheese-settings p { height: 2lh }
+  .cheese-settings button { flex-basis: 21% }
+}
+
+.finishing { display: grid; grid-template-columns: 1fr 1fr; gap: 6px; align-content: start }
+.finishing button { height: 40px; padding: 0 }
+.finishing label { grid-column: 1 / -1; grid-template-columns: 5ch minmax(0, 1fr); align-items: center; gap: 1ch }
+.finishing input { border: 2px solid var(--slate); background: var(--ink); box-shadow: none; color: var(--cream) }
+.finishing input::placeholder { color: var(--mist) }
 
 button[aria-pressed="true"] { background: var(--slate); box-shadow: inset 0 0 0 3px var(--gold) }
 

@@ -1,7 +1,10 @@
 // The screen that's being edited, and what its maker can do to it. Each edit goes straight to the
 // shelf, so there's no copy here to lose.
-import ./rules/cliff { Spot }
+import extra/undo { History }
+import ./rules/cliff { Side, Spot }
 import ./rules/design { Design, Refusal, Thing, squares_toward }
+import ./rules/phase { Phase }
+import ./rules/sketch { max_title_chars }
 import ./shelf { Id, Made, Version }
 
 // A click or a drag that's under way.
@@ -12,11 +15,29 @@ pub var tool = Thing.rock
 pub var refusal: Refusal? = none
 var last_opened: Id? = none
 var stroke: Stroke? = none
+var history = History<Version>.new(max_steps: 1 << 48)  // That's more than a list can hold.
+
+// The revision that the history leads up to.
+var known_revision: Text? = none
 
 pub live made: Made? = if @is_open and @last_opened is some(id) { shelf.find(id) } else { none }
+pub live can_undo = @history.can_undo()
+pub live can_redo = @history.can_redo()
+
+// If another tab has edited this screen, Undo mustn't erase its work.
+task follow_other_tabs {
+  restart on @made
+
+  current = @made else return
+  if current.version.revision == @known_revision { return }
+  @known_revision = current.version.revision
+  @stroke = none
+  @history.clear()
+}
 
 pub fn open(id: Id) {
   end_stroke()
+  if id != @last_opened { @history.clear() }
   @last_opened = id
   @is_open = true
   @refusal = none
@@ -33,10 +54,8 @@ pub fn pick_up(thing: Thing) {
 }
 
 pub fn begin_stroke(spot: Spot) {
-  end_stroke()
-  current = @made else return
+  current = begin_edit() else return
   @stroke = Stroke { before: current.version, last: spot }
-  @refusal = none
   paint([spot])
 }
 
@@ -46,7 +65,10 @@ pub fn drag_to(spot: Spot) {
   paint(squares_toward(so_far.last, spot))
 }
 
-pub fn end_stroke() { @stroke = none }
+pub fn end_stroke() {
+  (some(ended), some(current)) = (@stroke.take(), @made) else return
+  if current.version != ended.before { @history.record(ended.before) }
+}
 
 fn paint(spots: [Spot]) {
   (some(current), some(so_far)) = (@made, @stroke) else return
@@ -67,4 +89,41 @@ fn paint(spots: [Spot]) {
   save(current, if painted == so_far.before.design { so_far.before } else { Version(painted) })
 }
 
-fn save(current: Made, version: Version) { shelf.save(Made { ..current, version }) }
+pub fn set_cheese(phase: Phase, heading: Side) {
+  current = begin_edit() else return
+  var turned = copy current.version.design
+  turned.phase = phase
+  turned.heading = heading
+  if turned == current.version.design { return }
+  @history.record(current.version)
+  save(current, Version(turned))
+}
+
+pub fn undo_edit() {
+  current = begin_edit() else return
+  var version = copy current.version
+  if @history.undo(edit version) { save(current, version) }
+}
+
+pub fn redo_edit() {
+  current = begin_edit() else return
+  var version = copy current.version
+  if @history.redo(edit version) { save(current, version) }
+}
+
+pub fn rename(title: Str) {
+  current = @made else return
+  shelf.save(Made { ..current, title: title.first_chars(max_title_chars) })
+}
+
+// A key can come in the middle of a drag, and ends it.
+fn begin_edit() -> Made? {
+  end_stroke()
+  @refusal = none
+  @made
+}
+
+fn save(current: Made, version: Version) {
+  @known_revision = version.revision
+  shelf.save(Made { ..current, version })
+}

@@ -1,13 +1,20 @@
 // The workshop: the picture, and the tools beside it.
+import ../art/cheese { wheel }
 import ../art/pixels { Sprite }
 import ../art/things
-import ../rules/design { Refusal, Thing }
+import ../rules/cliff { Side }
+import ../rules/design { Design, Refusal, Thing }
+import ../rules/phase { Phase }
+import ../rules/sketch { max_title_chars, shown_title }
 import ../shelf { Made }
 import ../workshop
 import ./board { Board }
 import ./drawing { Pixels }
 
 pub view Bench(made: Made) {
+  <section class="lesson">
+    <h2><small>"Workshop "</small>{shown_title(made.title)}</h2>
+  </section>
   <div class="play">
     <Board design={made.version.design}/>
     <p class="notice" role="status">
@@ -27,6 +34,51 @@ pub view Bench(made: Made) {
       </button>
     }
   </section>
+  <CheeseSettings design={made.version.design}/>
+  <section class="finishing" aria-label="Controls">
+    <button disabled={not workshop.can_undo} on.click={workshop.undo_edit()}>"Undo"</button>
+    <button disabled={not workshop.can_redo} on.click={workshop.redo_edit()}>"Redo"</button>
+    <TitleField title={made.title}/>
+  </section>
+}
+
+view CheeseSettings(design: Design) {
+  <section class="cheese-settings" aria-label="The cheese's phase and heading">
+    <p>"{design.phase.label}, heading {design.heading.name}"</p>
+    for phase in Phase.all {
+      <button
+        aria-label={if phase == :new_moon { "New moon" } else { phase.label }}
+        aria-pressed={phase == design.phase}
+        on.click={workshop.set_cheese(phase, design.heading)}
+      >
+        <Swatch sprite={wheel(phase, 0)}/>
+      </button>
+    }
+    for heading in Side.all {
+      <button
+        aria-label="Heading {heading.name}"
+        aria-pressed={heading == design.heading}
+        on.click={workshop.set_cheese(design.phase, heading)}
+      >
+        if heading == :left { "◄" } else { "►" }
+      </button>
+    }
+  </section>
+}
+
+view TitleField(title: Str) {
+  <label>
+    "Title"
+
+    // A browser counts an emoji as two, so it's only given a limit once the title is full.
+    <input
+      placeholder="Untitled"
+      autocomplete="off"
+      maxlength={if title.char_count() == max_title_chars { title.utf16_size() }}
+      value={title}
+      on.input={workshop.rename(value)}
+    />
+  </label>
 }
 
 view Swatch(sprite: Sprite) {
