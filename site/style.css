@@ -359,6 +359,8 @@ dialog header { display: flex; align-items: center; justify-content: space-betwe
 /* The workshop. Nothing in it changes size with an edit, or the picture would move under a drag. */
 
 .board { cursor: crosshair; touch-action: none; user-select: none }
+.board:focus-visible { outline: 3px solid var(--cream); outline-offset: 0 }
+.board:not(:focus) .cursor { opacity: 0 }
 .board g { animation: none; transition: none; pointer-events: none }
 button .swatch { flex: none; width: 24px; height: 24px; background: var(--night) }
 .tools { display: grid; grid-template-columns: repeat(3, minmax(0, 1fr)); gap: 4px; container-type: inline-size }

@@ -14,12 +14,13 @@ import ./views/logo { Logo }
 import ./views/stage { Stage }
 import ./progress
 import ./workshop
+import ./workshop_keys
 
 view Page() {
   var is_map_open = false
   var is_help_open = false
 
-  <main class="dark" on.keydown={if not workshop.is_open { commands.press(event) }}>
+  <main class="dark" on.keydown={press(event)}>
     <header>
       <Logo/>
       <nav>
@@ -41,6 +42,10 @@ view Page() {
     if @is_help_open { <Help on.close={@is_help_open = false}/> }
     <dialog.ConfirmDialog/>
   </main>
+}
+
+fn press(event: KeyEvent) {
+  if workshop.is_open { workshop_keys.press(event) } else { commands.press(event) }
 }
 
 view Puzzle() {

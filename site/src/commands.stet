@@ -45,7 +45,7 @@ pub fn press(event: KeyEvent) {
 
 // A letter of another alphabet stands for the one in its place on a US keyboard. In Hindi and Thai,
 // some keys type a mark that joins the letter before, and those count too.
-fn in_latin(event: KeyEvent) -> KeyEvent {
+pub fn in_latin(event: KeyEvent) -> KeyEvent {
   place = event.code.strip_prefix("Key") else return event
   other_letter = RegExp(`(?![\p{sc=Latin}\p{sc=Common}\p{sc=Inherited}])[\p{L}\p{M}]`, "u")
   if other_letter.test(event.key) { KeyEvent { ..event, key: place.lower_ascii() } } else { event }

@@ -1,7 +1,7 @@
 // The screen that's being edited, and what its maker can do to it. Each edit goes straight to the
 // shelf, so there's no copy here to lose.
 import extra/undo { History }
-import ./rules/cliff { Side, Spot }
+import ./rules/cliff { Side, Spot, columns, rows }
 import ./rules/design { Design, Refusal, Thing, squares_toward }
 import ./rules/phase { Phase }
 import ./rules/sketch { max_title_chars }
@@ -12,6 +12,7 @@ data Stroke { before: Version, last: Spot }
 
 pub var is_open = false
 pub var tool = Thing.rock
+pub var cursor = Spot { x: columns / 2, y: rows / 2 }
 pub var refusal: Refusal? = none
 var last_opened: Id? = none
 var stroke: Stroke? = none
@@ -53,6 +54,15 @@ pub fn pick_up(thing: Thing) {
   @tool = thing
 }
 
+pub fn move_cursor(spot: Spot) {
+  if spot.is_on_screen() { @cursor = spot }
+}
+
+pub fn paint_at_cursor() {
+  begin_stroke(@cursor)
+  end_stroke()
+}
+
 pub fn begin_stroke(spot: Spot) {
   current = begin_edit() else return
   @stroke = Stroke { before: current.version, last: spot }
@@ -74,6 +84,8 @@ fn paint(spots: [Spot]) {
   (some(current), some(so_far)) = (@made, @stroke) else return
   var painted = current.version.design
   for spot in spots.filter(square => square.is_on_screen()) {
+    @cursor = spot
+
     // A piece is carried, and doesn't wipe out the squares that it passes over.
     var attempt = if @tool.is_piece() { so_far.before.design } else { painted }
     if attempt.paint(spot, @tool) is some(reason) {

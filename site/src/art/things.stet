@@ -42,3 +42,18 @@ pub const grid: Sprite = Bitmap
     if x > 0 and y > 0 and x % tile_size == 0 and y % tile_size == 0 { :mist } else { none }
   })
   .traced()
+
+pub const cursor: Sprite = sprite("""
+  ggggk..kgggg
+  gkkk....kkkg
+  gk........kg
+  gk........kg
+  k..........k
+  ............
+  ............
+  k..........k
+  gk........kg
+  gk........kg
+  gkkk....kkkg
+  ggggk..kgggg
+  """)

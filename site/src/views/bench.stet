@@ -33,6 +33,7 @@ pub view Bench(made: Made) {
         {thing.label}
       </button>
     }
+    <p class="keys">"Arrows move · Space paints · 1–9 pick"</p>
   </section>
   <CheeseSettings design={made.version.design}/>
   <section class="finishing" aria-label="Controls">

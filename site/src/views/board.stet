@@ -25,18 +25,31 @@ pub view Board(design: Design) {
     workshop.end_stroke()
   }
 
-  <div class="stage board">
+  <div
+    class="stage board"
+    id="board"
+    role="application"
+    aria-label="Your screen"
+    aria-describedby="cursor-place"
+    tabindex="0"
+    autofocus
+    on.keydown.space.prevent={if not event.repeat { workshop.paint_at_cursor() }}
+    on.keydown.enter={if not event.repeat { workshop.paint_at_cursor() }}
+  >
     <svg
       viewBox="0 0 {width} {height}"
-      role="img"
-      aria-label="Your screen"
+      aria-hidden="true"
       on.pointerdown={press(event)}
       on.pointermove={if @held_pointer == event.id { workshop.drag_to(square_under(event)) }}
       on.pointerup={lift(event)}
       on.pointercancel={lift(event)}
     >
       <Picture design={design}/>
+      <Fixed spot={workshop.cursor} sprite={things.cursor} class="cursor"/>
     </svg>
+    <p id="cursor-place" class="sr-only" aria-live="polite">
+      "Column {workshop.cursor.x + 1}, row {workshop.cursor.y + 1}: {design.at(workshop.cursor).label}"
+    </p>
   </div>
 }
 
