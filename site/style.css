@@ -362,6 +362,8 @@ dialog header { display: flex; align-items: center; justify-content: space-betwe
 .board:focus-visible { outline: 3px solid var(--cream); outline-offset: 0 }
 .board:not(:focus) .cursor { opacity: 0 }
 .board g { animation: none; transition: none; pointer-events: none }
+.judgment { height: 24px; color: var(--ember); font-size: clamp(0.75rem, 4.5cqi, 1rem); font-weight: bold; text-align: center }
+.judgment.ready { color: var(--teal) }
 button .swatch { flex: none; width: 24px; height: 24px; background: var(--night) }
 .tools { display: grid; grid-template-columns: repeat(3, minmax(0, 1fr)); gap: 4px; container-type: inline-size }
 

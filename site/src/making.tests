@@ -1,6 +1,6 @@
 // Helpers for the page tests of the workshop and of the screens that it makes.
 import json { Json }
-import test_tabs { BrowserTab, css }
+import test_tabs { BrowserTab, css, wait }
 import ./rules/design { Design }
 import ./rules/sketch { Sketch }
 
@@ -38,6 +38,23 @@ pub fn drag(tab: BrowserTab, tool: Str, squares: [(Int, Int)]) {
 }
 
 pub fn dab(tab: BrowserTab, tool: Str, column: Int, row: Int) { drag(tab, tool, [(column, row)]) }
+
+// The verdict once it's known. In a test, any search takes 10 ms.
+pub fn verdict(tab: BrowserTab) -> Text {
+  wait(20ms)
+  tab.texts(css(".judgment"))[0]
+}
+
+// From here, a step left leads to over a million positions, and none of them is a catch.
+pub fn make_stone_yard(tab: BrowserTab) {
+  start(tab)
+  dab(tab, "You", 2, 1)
+  dab(tab, "Cheese", 13, 2)
+  drag(tab, "Rock", [(2, 2), (2, 3), (14, 3)])
+  for row in [6, 9] { drag(tab, "Rock", [(1, row), (14, row)]) }
+  for column in [1, 7, 14] { drag(tab, "Rope", [(column, 5), (column, 8)]) }
+  for (column, row) in [(4, 5), (11, 5), (4, 8), (11, 8)] { dab(tab, "Stone", column, row) }
+}
 
 data Stored is Json { sketch: Sketch }
 

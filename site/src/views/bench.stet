@@ -2,6 +2,7 @@
 import ../art/cheese { wheel }
 import ../art/pixels { Sprite }
 import ../art/things
+import ../checks { KeepChecked }
 import ../rules/cliff { Side }
 import ../rules/design { Design, Refusal, Thing }
 import ../rules/phase { Phase }
@@ -12,11 +13,17 @@ import ./board { Board }
 import ./drawing { Pixels }
 
 pub view Bench(made: Made) {
+  live verdict = checks.known(made)
+
+  <KeepChecked made={made}/>
   <section class="lesson">
     <h2><small>"Workshop "</small>{shown_title(made.title)}</h2>
   </section>
   <div class="play">
     <Board design={made.version.design}/>
+    <p class="judgment" class.ready={@verdict is some(:ready(_))} role="status">
+      {@verdict?.words() else "Checking…"}
+    </p>
     <p class="notice" role="status">
       if workshop.refusal is some(reason) {
         {words(reason)}
