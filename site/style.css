@@ -88,6 +88,8 @@ h1 svg { width: 114px }
 nav { display: flex; flex: 1; gap: 6px }
 nav button { flex: 1; padding-inline: 6px; font-size: 0.8rem }
 .lesson h2 { overflow-wrap: anywhere }
+.lesson.made { display: grid; grid-template: minmax(32px, auto) / minmax(0, 1fr) 64px; align-items: center; gap: 8px }
+.lesson button { height: 32px; min-height: 0; padding: 0 }
 .lesson p { margin-top: 4px; font-size: 0.875rem }
 
 .play {
@@ -131,6 +133,7 @@ nav button { flex: 1; padding-inline: 6px; font-size: 0.8rem }
 /* The scene. Inside its SVG, a px is one of the picture's own pixels. */
 
 .stage { position: relative; outline: 3px solid var(--night) }
+.waiting { display: grid; place-content: center; aspect-ratio: 1.4; color: var(--gold) }
 .stage > svg { width: 100% }
 .descending { animation: descend 500ms steps(10) }
 .moving { transition: translate 120ms steps(4), transform 120ms steps(4) }

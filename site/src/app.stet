@@ -3,7 +3,9 @@ import widgets/dialog
 import ./commands
 import ./ending
 import ./game
+import ./places
 import ./rules/screens { screens }
+import ./rules/sketch { shown_title }
 import ./views/bench { Bench }
 import ./views/bottom { Bottom }
 import ./views/cliff_map { CliffMap }
@@ -31,7 +33,9 @@ view Page() {
         </button>
       </nav>
     </header>
-    if workshop.made is some(made) {
+    if places.is_waiting {
+      <div class="play"><p class="stage waiting" role="status">"Checking…"</p></div>
+    } else if workshop.made is some(made) {
       <Bench made={made} key={made.id}/>
     } else if ending.is_showing {
       <Bottom/>
@@ -45,14 +49,28 @@ view Page() {
 }
 
 fn press(event: KeyEvent) {
+  if places.is_waiting { return }
   if workshop.is_open { workshop_keys.press(event) } else { commands.press(event) }
 }
 
 view Puzzle() {
-  <section class="lesson">
-    <h2><small>"{game.depth + 1}/{screens.size} "</small>{game.screen.title}</h2>
-    <p>{game.screen.lesson}</p>
-  </section>
+  match game.course {
+    :cliff(depth) => {
+      <section class="lesson">
+        <h2><small>"{depth + 1}/{screens.size} "</small>{screens[depth].title}</h2>
+        <p>{screens[depth].lesson}</p>
+      </section>
+    }
+    :made(made, _) => {
+      <section class="lesson made">
+        <h2>{shown_title(made.title)}</h2>
+        // At a catch, the card has this button.
+        if game.outcome != :caught {
+          <button on.click={places.go_to_workshop(made.id)}>"Edit"</button>
+        }
+      </section>
+    }
+  }
   <div class="play"><Stage/><Timeline/></div>
   <Dial cliff={game.chase.cliff} position={game.position}/>
   <Controls/>

@@ -1,4 +1,5 @@
 // The game that's being played, and what the player can do to it.
+import ./course { Course }
 import ./ending
 import ./notices { Notice }
 import ./progress
@@ -7,31 +8,34 @@ import ./rules/screens { screens }
 import ./rules/turn { Move }
 import ./sound
 
-// How many screens down the player is.
-pub var depth: Int = progress.last_depth
-pub var chase = chase_at(progress.last_depth)
+pub var course = Course.cliff(progress.last_depth)
+pub var chase = chase_on(:cliff(progress.last_depth))
 pub var notice = Notice.nothing
 
-pub live screen = screens[@depth]
+pub live layout = @course.layout()
 pub live position = @chase.now()
 pub live outcome = @position.outcome()
 
-// The cliff and the start are the ones that solvable.stet proves can be won.
-spec fn is_on_screen(played: Chase, index: Int) -> Bool {
-  played.cliff == screens[index].layout.cliff and played.positions[0] == screens[index].layout.start
+// The cliff and the start are ones that solvable.stet or a Ready proves can be won.
+spec fn is_on_screen(played: Chase, screen: Course) -> Bool {
+  (cliff, start) = (played.cliff, played.positions[0])
+  match screen {
+    :cliff(depth) => cliff == screens[depth].layout.cliff and start == screens[depth].layout.start
+    :made(_, ready) => ready.is_won_from(cliff, start, screen.par())
+  }
 }
 
-fn chase_at(index: Int) -> Chase {
-  claim is_on_screen(result, index)
+fn chase_on(screen: Course) -> Chase {
+  claim is_on_screen(result, screen)
 
-  (layout, bookmark) = (screens[index].layout, progress.bookmark(screens[index]))
-  Chase.replayed(layout.cliff, layout.start, bookmark.moves, bookmark.turn)
+  (laid_out, bookmark) = (screen.layout(), progress.bookmark(screen.key()))
+  Chase.replayed(laid_out.cliff, laid_out.start, bookmark.moves, bookmark.turn)
 }
 
 task keep_chase {
   restart on @chase
 
-  if not @chase.moves.is_empty() { progress.record_chase(@screen, @chase) }
+  if not @chase.moves.is_empty() { progress.record_chase(@course.key(), @chase) }
 }
 
 // A proof can't follow the vars past a call to the browser, so the claims on this and on `enter`
@@ -39,7 +43,7 @@ task keep_chase {
 pub fn make(move: Move) {
   if not take_turn(move) { return }
   if progress.has_sound { sound.announce(@position) }
-  if @outcome == :caught { progress.record_catch(@screen, @chase.turn) }
+  if @outcome == :caught { progress.record_catch(@course.key(), @chase.turn) }
 }
 
 fn take_turn(move: Move) -> Bool {
@@ -68,22 +72,27 @@ pub fn ask_for_hint() {
 }
 
 // Choosing the screen that's already in play leaves its chase as it is.
-pub fn enter(index: Int) {
-  claim if index == old @depth { @chase == old @chase }
+pub fn enter(screen: Course) {
+  claim if screen == old @course { @chase == old @chase }
 
-  if index == @depth { return }
-  set_up(index)
-  progress.record_visit(@screen)
+  if screen == @course { return }
+  set_up(screen)
+  if screen is :cliff(depth) { progress.record_visit(screens[depth]) }
 }
 
-fn set_up(index: Int) {
-  claim @depth == index and is_on_screen(@chase, index)
+fn set_up(screen: Course) {
+  claim @course == screen and is_on_screen(@chase, screen)
 
-  @chase = chase_at(index)
-  @depth = index
+  @chase = chase_on(screen)
+  @course = screen
   @notice = :nothing
 }
 
-pub fn go_on_down() {
-  if @depth + 1 < screens.size { enter(@depth + 1) } else { ending.begin() }
+// Going to the workshop is leaving, so a chase that's been won begins again.
+pub fn set_aside() {
+  if @outcome == :caught { set_up(@course) } else { @notice = :nothing }
+}
+
+pub fn go_on_down(depth: Int) {
+  if depth + 1 < screens.size { enter(:cliff(depth + 1)) } else { ending.begin() }
 }

@@ -1,21 +1,62 @@
 // Takes the player between the chase, the workshop and the bottom.
+import ./checks
+import ./course { Course }
 import ./ending
 import ./game
+import ./progress
 import ./rules/design { Design, bare_floor }
 import ./rules/sketch { Draft }
-import ./shelf { Id }
+import ./shelf { Id, Made }
 import ./workshop
 
-pub live is_playing = not (workshop.is_open or ending.is_showing)
+// A made screen that's to be played if it's ready. Either it was chosen from the list, or it was in
+// play before a reload.
+data Request { id: Text, was_chosen: Bool }
+
+var request: Request? = progress.last_made.map(id => Request { id, was_chosen: false })
+
+live requested: Made? = if @request is some(request) { shelf.find(request.id) } else { none }
+
+pub live is_waiting = @request is not none
+pub live is_playing = not (@is_waiting or workshop.is_open or ending.is_showing)
+
+// The made screen that's being edited or played.
+pub live current_id: Id? = if @is_playing { game.course.made_id() } else { workshop.made?.id }
 
 fn leave() {
+  @request = none
   workshop.close()
   ending.leave()
 }
 
-pub fn go_to_cliff(depth: Int) {
+pub fn play(course: Course) {
   leave()
-  game.enter(depth)
+  enter(course)
+}
+
+fn enter(course: Course) {
+  game.enter(course)
+  progress.record_last_made(course.made_id())
+}
+
+pub fn choose(id: Id) {
+  leave()
+  @request = Request { id, was_chosen: true }
+}
+
+task answer_request {
+  restart on @request, @requested
+
+  asked = @request else return
+  made = @requested else return play(:cliff(progress.last_depth))
+  match await checks.verdict_on(made) {
+    :ready(ready) => play(:made(made, ready))
+    else => if asked.was_chosen {
+      go_to_workshop(made.id)
+    } else {
+      play(:cliff(progress.last_depth))
+    }
+  }
 }
 
 pub fn go_to_bottom() {
@@ -26,21 +67,31 @@ pub fn go_to_bottom() {
 
 pub fn go_to_workshop(id: Id) {
   leave()
+  game.set_aside()
   workshop.open(id)
 }
 
-pub fn start_new() { go_to_workshop(shelf.add(Draft { title: "", design: bare_floor }).id) }
+pub fn start_new() {
+  go_to_workshop(shelf.add(Draft { title: "", design: bare_floor }).id)
+}
 
-// In the workshop, the screen in play is the one that's being edited.
+// A screen that's being edited or checked counts as the one in play.
 pub fn remix() {
   original = workshop.made?.draft()
-    else Draft { title: game.screen.title, design: Design.copied(game.screen.layout) }
+    else @requested?.draft()
+    else Draft { title: game.course.title(), design: Design.copied(game.layout) }
   go_to_workshop(shelf.add(original).id)
 }
 
-// It may have been deleted in another tab.
-task leave_deleted_screen {
+// These two also see a screen that's deleted in another tab.
+task leave_deleted_edit {
   run while workshop.is_open and workshop.made is none
 
-  leave()
+  play(:cliff(progress.last_depth))
+}
+
+task leave_deleted_chase {
+  run while game.course.made_id() is some(id) and shelf.find(id) is none
+
+  enter(:cliff(progress.last_depth))
 }

@@ -5,25 +5,31 @@ import ./rules/chase { Chase }
 import ./rules/screens { Screen, screens }
 import ./rules/turn { Move }
 
-// Screens are saved by title, so that adding one doesn't move anybody's records.
-data Progress { last_screen: Text = "", fewest_moves: Map<Text, Int> = Map() }
+// The fifteen's keys are their titles, so that adding one doesn't move anybody's records.
+// `last_screen` is always one of them, and `last_made` is the id of a made screen that's in play.
+data Progress { last_screen: Text = "", fewest_moves: Map<Text, Int> = Map(), last_made: Text? = none }
 Progress is Json
 
 live saved = storage.slot("progress", Progress {})
 
 pub live last_depth = screens.find_where(screen => screen.title == @saved.value.last_screen) else 0
+pub live last_made = @saved.value.last_made
 
-pub live caught_count = screens.count(screen => best(screen) is not none)
-pub live par_count = screens.count(screen => best(screen) == screen.solution.size)
-pub live has_reached_bottom = best(screens[screens.size - 1]) is not none
+pub live caught_count = screens.count(screen => best(screen.title) is not none)
+pub live par_count = screens.count(screen => best(screen.title) == screen.solution.size)
+pub live has_reached_bottom = best(screens[screens.size - 1].title) is not none
 
-pub fn best(screen: Screen) -> Int? { @saved.value.fewest_moves.get(screen.title) }
+pub fn best(key: Str) -> Int? { @saved.value.fewest_moves.get(key) }
 
 pub fn record_visit(screen: Screen) { @saved.change(it => it.last_screen = screen.title) }
 
-pub fn record_catch(screen: Screen, moves: Int) {
+pub fn record_last_made(id: Text?) {
+  if id != @last_made { @saved.change(it => it.last_made = id) }
+}
+
+pub fn record_catch(key: Str, moves: Int) {
   @saved.change(it => {
-    edit fewest = it.fewest_moves.get_or_insert(screen.title, moves)
+    edit fewest = it.fewest_moves.get_or_insert(key, moves)
     fewest = min(fewest, moves)
   })
 }
@@ -34,18 +40,31 @@ Bookmark is Json
 // This is saved at every move, which is too often to say so if the storage is full.
 live bookmarks = storage.slot("chases", Map<Text, Bookmark>(), shows_notice: false)
 
-pub fn bookmark(screen: Screen) -> Bookmark { @bookmarks.value.get(screen.title) else Bookmark {} }
+pub fn bookmark(key: Str) -> Bookmark { @bookmarks.value.get(key) else Bookmark {} }
 
 // A chase that's been won isn't kept, so that its screen can be played again.
-pub fn record_chase(screen: Screen, chase: Chase) {
+pub fn record_chase(key: Str, chase: Chase) {
   @bookmarks.change(it => {
-    it[screen.title] = if chase.now().outcome() == :caught {
+    it[key] = if chase.now().outcome() == :caught {
       Bookmark {}
     } else {
       Bookmark { moves: chase.moves, turn: chase.turn }
     }
   })
 }
+
+// Drops the bests and the chases whose keys start with `prefix`, apart from `kept`.
+pub fn forget(prefix: Str, kept: Text? = none) {
+  if @saved.value.fewest_moves.any((key, _) => is_dropped(key, prefix, kept)) {
+    @saved.change(it => it.fewest_moves.retain((key, _) => not is_dropped(key, prefix, kept)))
+  }
+
+  if @bookmarks.value.any((key, _) => is_dropped(key, prefix, kept)) {
+    @bookmarks.change(it => it.retain((key, _) => not is_dropped(key, prefix, kept)))
+  }
+}
+
+fn is_dropped(key: Str, prefix: Str, kept: Text?) -> Bool { key.starts_with(prefix) and key != kept }
 
 live sound_setting = storage.slot("sound", true)
 

@@ -2,7 +2,9 @@
 import json { Json }
 import page
 import storage
+import ./progress
 import ./rules/design { Design }
+import ./rules/screens { screens }
 import ./rules/sketch { Draft, Sketch, Title }
 
 pub type Id = Text where not it.has('/')
@@ -16,6 +18,23 @@ pub fn Version.new(design: Design) -> Version { Version { revision: page.uuid(),
 pub data Made { key id: Id, title: Title, version: Version }
 
 pub fn Made.draft(self) -> Draft { Draft { title: @title, design: @version.design } }
+
+// A best and a chase belong to one revision of one screen, whatever its title. The design counts
+// too, since a change by hand in the storage makes no new revision.
+pub fn Made.key(self) -> Text {
+  written = @draft().sketch()
+  "{key_prefix(@id)}{@version.revision}/{written.phase.name}/{written.heading.name}/{written.squares}"
+}
+
+fn key_prefix(id: Id) -> Text { "made/{id}/" }
+
+// So no two screens share a key, and forgetting one's records leaves every other's.
+pub proof fn keys_are_apart(made: Made, id: Id) {
+  claim made.key().starts_with(key_prefix(id)) == (made.id == id)
+  claim no_title_is_a_key
+}
+
+const no_title_is_a_key: Bool = screens.all(screen => not screen.title.starts_with("made/"))
 
 data Entry is Json { revision: Text, sketch: Sketch }
 
@@ -52,4 +71,9 @@ pub fn save(made: Made) {
   @saved.change(it => it[made.id] = entry)
 }
 
-pub fn remove(id: Id) { @saved.change(it => it.retain((other, _) => other != id)) }
+pub fn remove(id: Id) {
+  @saved.change(it => it.retain((other, _) => other != id))
+  progress.forget(key_prefix(id))
+}
+
+pub fn forget_other_revisions(made: Made) { progress.forget(key_prefix(made.id), kept: made.key()) }

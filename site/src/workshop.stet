@@ -77,7 +77,7 @@ pub fn drag_to(spot: Spot) {
 
 pub fn end_stroke() {
   (some(ended), some(current)) = (@stroke.take(), @made) else return
-  if current.version != ended.before { @history.record(ended.before) }
+  if current.version != ended.before { remember(Made { ..current, version: ended.before }) }
 }
 
 fn paint(spots: [Spot]) {
@@ -107,7 +107,7 @@ pub fn set_cheese(phase: Phase, heading: Side) {
   turned.phase = phase
   turned.heading = heading
   if turned == current.version.design { return }
-  @history.record(current.version)
+  remember(current)
   save(current, Version(turned))
 }
 
@@ -133,6 +133,12 @@ fn begin_edit() -> Made? {
   end_stroke()
   @refusal = none
   @made
+}
+
+// Once a new history begins, no Undo can reach the records of an earlier one's revisions.
+fn remember(before: Made) {
+  if not (@can_undo or @can_redo) { shelf.forget_other_revisions(before) }
+  @history.record(before.version)
 }
 
 fn save(current: Made, version: Version) {

@@ -1,16 +1,28 @@
 // Whether a design can be won, and in how many moves.
 import ./chase { Chase }
+import ./cliff { Cliff }
 import ./design { Design }
 import ./gravity { settle }
+import ./layout { Layout }
+import ./position { Position }
 import ./rulebook
 import ./solver
 
 // A design, with a chase that wins it. Only `judge` makes one, and none is ever saved or sent. So
 // code that asks for a Ready can't be given a screen on the word of a link or of the storage.
-pub type Ready { pub readonly design: Design, pub readonly par: Int, win: Chase }
-  claim @design.depicts(@win.cliff, @win.positions[0])
-  claim rulebook.is_at_rest(@win.cliff, @win.positions[0])
+pub type Ready { pub readonly design: Design, pub readonly layout: Layout, pub readonly par: Int, win: Chase }
+  claim @design.depicts(@layout.cliff, @layout.start)
+  claim rulebook.is_at_rest(@layout.cliff, @layout.start)
+  claim @win.cliff == @layout.cliff and @win.positions[0] == @layout.start
   claim @par == @win.moves.size and @win.positions[@par].outcome() == :caught
+
+// A Chase only has moves that the rules allow, so this is a win under the rules as played.
+pub spec fn Ready.is_won_from(self, cliff: Cliff, start: Position, moves: Int) -> Bool {
+  @win.cliff == cliff
+    and @win.positions[0] == start
+    and @win.moves.size == moves
+    and @win.positions[moves].outcome() == :caught
+}
 
 pub type Verdict = chaser_would_fall | stone_would_fall | ready(Ready) | tangled | hopeless
 
@@ -27,7 +39,7 @@ pub fn judge(design: Design, limit: Int = solver.max_positions) -> Verdict {
       win = Chase.replayed(layout.cliff, layout.start, moves, moves.size)
       par = win.moves.size
       if win.positions[par].outcome() != :caught { panic("the search's route doesn't win") }
-      :ready(Ready { design, par, win })
+      :ready(Ready { design, layout, par, win })
     }
     :tangled => :tangled
     :hopeless => :hopeless

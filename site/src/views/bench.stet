@@ -3,10 +3,12 @@ import ../art/cheese { wheel }
 import ../art/pixels { Sprite }
 import ../art/things
 import ../checks { KeepChecked }
+import ../places
 import ../rules/cliff { Side }
 import ../rules/design { Design, Refusal, Thing }
 import ../rules/phase { Phase }
 import ../rules/sketch { max_title_chars, shown_title }
+import ../rules/verdict { Ready }
 import ../shelf { Made }
 import ../workshop
 import ./board { Board }
@@ -14,6 +16,7 @@ import ./drawing { Pixels }
 
 pub view Bench(made: Made) {
   live verdict = checks.known(made)
+  live ready: Ready? = if @verdict is some(:ready(ready)) { ready } else { none }
 
   <KeepChecked made={made}/>
   <section class="lesson">
@@ -21,7 +24,7 @@ pub view Bench(made: Made) {
   </section>
   <div class="play">
     <Board design={made.version.design}/>
-    <p class="judgment" class.ready={@verdict is some(:ready(_))} role="status">
+    <p class="judgment" class.ready={@ready is not none} role="status">
       {@verdict?.words() else "Checking…"}
     </p>
     <p class="notice" role="status">
@@ -46,6 +49,13 @@ pub view Bench(made: Made) {
   <section class="finishing" aria-label="Controls">
     <button disabled={not workshop.can_undo} on.click={workshop.undo_edit()}>"Undo"</button>
     <button disabled={not workshop.can_redo} on.click={workshop.redo_edit()}>"Redo"</button>
+    <button
+      class="primary"
+      disabled={@ready is none}
+      on.click={if @ready is some(ready) { places.play(:made(made, ready)) }}
+    >
+      "Play"
+    </button>
     <TitleField title={made.title}/>
   </section>
 }

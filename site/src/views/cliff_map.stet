@@ -4,8 +4,9 @@ import ../ending
 import ../game
 import ../places
 import ../progress
-import ../rules/screens { Screen, screens }
+import ../rules/screens { screens }
 import ./drawing { Thumbnail }
+import ./standing { Standing }
 import ./your_screens { YourScreens }
 
 pub view CliffMap(on.close) {
@@ -13,19 +14,19 @@ pub view CliffMap(on.close) {
     <header><h2>"The cliff"</h2><button on.click={on.close()}>"Close"</button></header>
     <ol>
       for depth, screen in screens key depth {
-        is_here = depth == game.depth and places.is_playing
+        is_here = game.course == :cliff(depth) and places.is_playing
         <li>
           <button
             aria-current={is_here}
             autofocus={is_here}
             on.click={
-              places.go_to_cliff(depth)
+              places.play(:cliff(depth))
               on.close()
             }
           >
             <Thumbnail layout={screen.layout}/>
             <span>"{depth + 1}. {screen.title}"</span>
-            <small class.won={progress.best(screen) is not none}>{standing(screen)}</small>
+            <Standing course={:cliff(depth)}/>
           </button>
         </li>
       }
@@ -45,10 +46,4 @@ pub view CliffMap(on.close) {
     </ol>
     <YourScreens on.close={on.close()}/>
   </Dialog>
-}
-
-fn standing(screen: Screen) -> Text {
-  moves = progress.best(screen) else return "Not caught yet"
-  par = screen.solution.size
-  if moves == par { "★ {moves} moves" } else { "{moves} moves, par {par}" }
 }

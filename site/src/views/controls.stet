@@ -37,7 +37,7 @@ pub view Timeline() {
       value={game.chase.turn}
       on.input={game.go_to(value)}
     />
-    <span>"Par {game.screen.solution.size}"</span>
+    <span>"Par {game.course.par()}"</span>
   </div>
   <p class="notice" role="status">
     <span>{game.notice.words(game.chase)}</span>

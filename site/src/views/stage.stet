@@ -1,15 +1,18 @@
 // The frame round the scene, and the card that covers it when a chase ends.
-import ../art/scenery { height, width }
+import ../art/scenery { height, made_depth, width }
 import ../game
 import ../notices
+import ../places
 import ../rules/position { Position }
 import ./scene { Scene }
 
 pub view Stage() {
+  live depth = if game.course is :cliff(number) { number } else { made_depth }
+
   <div class="stage">
     <svg viewBox="0 0 {width} {height}" role="img" aria-label={description(game.position)}>
-      <g class="descending" key={game.depth}>
-        <Scene depth={game.depth} layout={game.screen.layout} position={game.position}/>
+      <g class="descending" key={game.course.key()}>
+        <Scene depth={@depth} layout={game.layout} position={game.position}/>
       </g>
     </svg>
     match game.outcome {
@@ -23,20 +26,23 @@ pub view Stage() {
 
 view Caught() {
   live moves = game.chase.turn
-  live par = game.screen.solution.size
+  live par = game.course.par()
 
   <div class="verdict" class.low={game.position.chaser.y < 4} role="alert">
     <p>
       <b>"Caught it full!"</b>
       <span>
         if @moves == @par {
-          "{@moves} moves. There's no shorter way. ★"
+          "{@moves.with_noun("move", "moves")}. There's no shorter way. ★"
         } else {
           "{@moves} moves. It can be done in {@par}."
         }
       </span>
     </p>
-    <button class="primary" autofocus on.click={game.go_on_down()}>"Go on down"</button>
+    match game.course {
+      :cliff(depth) => <button class="primary" autofocus on.click={game.go_on_down(depth)}>"Go on down"</button>
+      :made(made, _) => <button class="primary" autofocus on.click={places.go_to_workshop(made.id)}>"Edit"</button>
+    }
   </div>
 }
 

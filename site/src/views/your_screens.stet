@@ -1,9 +1,11 @@
 // The part of the Screens dialog that lists what the player has made or been sent.
 import widgets/dialog
+import ../checks { KeepChecked }
 import ../places
 import ../rules/sketch { shown_title }
 import ../shelf { Made }
 import ./drawing { Thumbnail }
+import ./standing { MadeStanding }
 
 pub view YourScreens(on.close) {
   <section class="your-screens" aria-label="Your screens" tabindex="-1">
@@ -37,11 +39,22 @@ pub view YourScreens(on.close) {
 
 view Card(made: Made, on.close) {
   live title = shown_title(made.title)
+  live is_here = made.id == places.current_id
 
   <article>
-    <button class="choice">
+    <KeepChecked made={made}/>
+    <button
+      class="choice"
+      aria-current={@is_here}
+      autofocus={@is_here}
+      on.click={
+        places.choose(made.id)
+        on.close()
+      }
+    >
       <Thumbnail layout={made.version.design.layout()}/>
       <span>{@title}</span>
+      <MadeStanding made={made}/>
     </button>
     <button
       aria-label="Edit {@title}"

@@ -11,7 +11,7 @@ test "a remix is listed with the title and the picture of its original, even aft
   start(tab, "Remix")
   start(tab)
   tab.reload()
-  expect listed(tab) == ["The Trapdoor", "Untitled"]
+  expect listed(tab) == ["The Trapdoor Not caught yet", "Untitled Not caught yet"]
   tab.click("Screens")
   expect picture(tab, ".shelf > :first-child g") == picture(tab, ".cliff-map li:nth-child(12) g")
 }
@@ -24,7 +24,7 @@ test "a screen is only deleted once that's confirmed" {
   expect listed(tab).size == 2
   delete_made(tab, 1)
   tab.reload()
-  expect listed(tab) == ["Untitled"]
+  expect listed(tab) == ["Untitled Not caught yet"]
 }
 
 test "a screen that's damaged in the storage takes no other with it" {
@@ -35,5 +35,5 @@ test "a screen that's damaged in the storage takes no other with it" {
   tab.store(:local, "screens", saved.replace(`"Over the Edge"`, each("7", "\"{"a".repeat(31)}\"")))
   tab.reload()
   start(tab)
-  expect listed(tab) == ["Untitled", "Untitled"]
+  expect listed(tab) == ["Untitled Not caught yet", "Untitled Not caught yet"]
 }

@@ -1,0 +1,141 @@
+import test_tabs { css, wait }
+import ./making {
+  choose_made, dab, delete_made, drag, heading, listed, open_muted, play_made, start, verdict,
+}
+import ./reading { choose_screen, square }
+
+with test_tabs
+
+test "a screen that isn't ready is saved, can't be played, and opens in the workshop" {
+  tab = open_muted()
+  start(tab)
+  dab(tab, "Pale ledge", 2, 10)
+  expect verdict(tab) == "It can be caught in 6 moves." and tab.is_enabled("Play")
+  dab(tab, "Stone", 5, 5)
+  expect tab.is_disabled("Play") and verdict(tab) == "A stone would fall at the start."
+  tab.click("New moon")
+  dab(tab, "Rock", 2, 9)
+  expect verdict(tab) == "You would fall at the start." and tab.is_disabled("Play")
+  tab.click("Undo")
+  expect verdict(tab) == "A stone would fall at the start."
+  tab.click("Redo")
+  tab.reload()
+  expect listed(tab) == ["Untitled Not ready"]
+  choose_made(tab, 1)
+  expect verdict(tab) == "You would fall at the start."
+  expect square(tab, ".stone") == (4, 4) and square(tab, ".pale_ledge") == (1, 9)
+}
+
+test "a made screen plays like the fifteen, and its best follows its edits but not its title" {
+  tab = open_muted()
+  start(tab)
+  drag(tab, "Pale ledge", [(4, 10), (6, 10)])
+  expect verdict(tab) == "It can be caught in 18 moves."
+  tab.click("Play")
+  expect tab.is_visible("Pale ledges vanish in 2 rolls.") and square(tab, ".full-mark") == (6, 8)
+  reading.play(tab, "......RR")
+  wait(20ms)
+  expect tab.is_visible("You fell.")
+  tab.click("Back to move 3")
+  reading.play(tab, "RRRRR........RR")
+  expect tab.is_visible("18 moves. There's no shorter way. ★")
+  expect tab.texts(css(".verdict button")) == ["Edit"]
+  tab.click("Edit")
+  tab.type("Title", "Wry Hazards")
+  expect listed(tab) == ["Wry Hazards ★ 18 moves"]
+  tab.click("Undo")
+  expect tab.count(css(".pale_ledge")) == 0 and verdict(tab) == "It can be caught in 6 moves."
+  expect listed(tab) == ["Wry Hazards Not caught yet"]
+  tab.click("Redo")
+  expect listed(tab) == ["Wry Hazards ★ 18 moves"]
+}
+
+test "a remix shares only its title with the original, and doesn't open The Bottom" {
+  tab = open_muted()
+  start(tab, "Remix")
+  expect tab.value("Title") == "Over the Edge" and verdict(tab) == "It can be caught in 8 moves."
+  tab.click("New moon")
+  expect verdict(tab) == "It can be caught in 3 moves."
+  tab.click("Play")
+  reading.play(tab, "RRR")
+  choose_screen(tab, 1)
+  expect tab.is_visible("Par 8") and tab.is_visible("Move 0")
+  choose_screen(tab, 15)
+  start(tab, "Remix")
+  play_made(tab)
+  reading.play(tab, "...LLRRRLLLLLL")
+  expect listed(tab) == ["Over the Edge ★ 3 moves", "The Leap ★ 14 moves"]
+  tab.click("Screens")
+  expect tab.count(css("li small", text: "Not caught yet")) == 15 and tab.is_disabled("The Bottom")
+  for button in ["Close", "Edit", "Full"] { tab.click(button) }
+  expect verdict(tab) == "It can't be caught."
+}
+
+test "a remix of a made screen is of its start, whether it's being played or edited" {
+  tab = open_muted()
+  start(tab)
+  tab.type("Title", "Mine")
+  tab.click("New moon")
+  if each(true, false) {
+    play_made(tab)
+    reading.play(tab, "RR")
+  }
+
+  start(tab, "Remix")
+  expect verdict(tab) == "It can be caught in 9 moves." and tab.is_disabled("Undo")
+  expect listed(tab) == ["Mine Not caught yet", "Mine Not caught yet"]
+}
+
+test "a catch in one move is worded so, and the screen begins again after Edit" {
+  tab = open_muted()
+  start(tab)
+  dab(tab, "Cheese", 3, 9)
+  play_made(tab)
+  reading.play(tab, "R")
+  expect tab.is_visible("1 move. There's no shorter way. ★")
+    and listed(tab) == ["Untitled ★ 1 move"]
+  tab.click("Edit")
+  play_made(tab)
+  expect tab.is_visible("Move 0")
+}
+
+test "a reload comes back to a made screen, until deleting it returns you to the fifteen" {
+  tab = open_muted()
+  choose_screen(tab, 3)
+  start(tab)
+  play_made(tab)
+  reading.play(tab, "R.")
+  tab.reload()
+  expect tab.is_visible("Checking…")
+  reading.play(tab, ".")
+  wait(20ms)
+  expect heading(tab) == "Untitled" and tab.is_visible("Move 2")
+  delete_made(tab, 1)
+  expect heading(tab) == "3/15 Black Ledges" and tab.is_visible("Move 0")
+}
+
+test "a screen that's still being checked doesn't open once you've gone elsewhere" {
+  tab = open_muted()
+  start(tab)
+  play_made(tab)
+  tab.reload()
+  expect tab.is_visible("Checking…")
+  choose_screen(tab, 1)
+  for _ in 0..2 {
+    wait(1s)
+    expect heading(tab) == "1/15 Over the Edge"
+    tab.reload()
+  }
+}
+
+test "a screen that's walled off by hand in the storage isn't played, even if it was in play" {
+  tab = open_muted()
+  start(tab)
+  play_made(tab)
+  saved = tab.stored(:local, "screens") else panic("nothing was saved")
+  tab.store(:local, "screens", saved.replace("@.....", "@....#"))
+  tab.reload()
+  expect listed(tab) == ["Untitled Not ready"] and heading(tab) == "1/15 Over the Edge"
+  choose_made(tab, 1)
+  expect verdict(tab) == "It can't be caught." and tab.is_disabled("Play")
+}
