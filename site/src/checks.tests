@@ -1,6 +1,6 @@
 import test_tabs { css, open_tab, wait }
-import ./making { dab, make_stone_yard, start, verdict }
-import ./reading { picture }
+import ./making { choose_made, dab, drag, make_stone_yard, open_muted, play_made, start, verdict }
+import ./reading { choose_screen, picture, play }
 
 with test_tabs
 
@@ -43,4 +43,62 @@ test "a long search says that it's checking, and its answer never comes after an
   tab.click("Undo")
   expect picture(tab, ".rock") == rock
   always(() => tab.is_visible("It can be caught in 6 moves."), () => wait(1m))
+}
+
+test "past the limit the rock is silent, and doesn't say so after an undo" {
+  set_time_limit(120s)
+  tab = open_muted()
+  make_stone_yard(tab)
+  dab(tab, "Stone", 9, 8)
+  expect tab.is_visible("A screen can have only four stones.")
+  play_made(tab)
+  play(tab, ".RRRRR")
+  expect tab.is_visible("6 moves. There's no shorter way. ★")
+  for key in ["r", "left", "h"] { tab.press(key) }
+  expect tab.is_visible("The rock is thinking…")
+  wait(20ms)
+  expect tab.texts(css(".notice")) == ["The rock is silent."]
+  for key in ["h", "z"] { tab.press(key) }
+  always(() => not tab.has_text(css(".play"), "rock"), () => wait(1m))
+  expect tab.is_visible("Move 0")
+}
+
+test "past the limit, a fall's card leaves out its way back" {
+  set_time_limit(120s)
+  tab = open_muted()
+  make_stone_yard(tab)
+  drag(tab, "Air", [(1, 9), (1, 10)])
+  play_made(tab)
+  play(tab, "LDDDD")
+  wait(1s)
+  expect tab.is_visible("You fell.") and tab.texts(css(".verdict button")) == ["Take it back"]
+}
+
+test "a made screen's hint gives the next move, or the way back" {
+  tab = open_muted()
+  start(tab)
+  drag(tab, "Pale ledge", [(4, 10), (6, 10)])
+  play_made(tab)
+  tab.click("Hint")
+  wait(20ms)
+  expect tab.is_visible("The rock whispers: “Wait.” You can catch it in 18 moves.")
+  play(tab, "......RR")
+  tab.click("Hint")
+  wait(20ms)
+  expect tab.texts(css(".notice button")) == ["Back to move 3"]
+}
+
+test "no hint comes once you've moved, or gone elsewhere" {
+  tab = open_muted()
+  for _ in 0..2 { start(tab) }
+  play_made(tab)
+  tab.press("h")
+  match each(0..4) {
+    0 => play(tab, "R")
+    1 => choose_screen(tab, 1)
+    2 => choose_made(tab, 1)
+    else => for button in ["Edit", "Play"] { tab.click(button) }
+  }
+
+  always(() => not tab.has_text(css(".play"), "rock"), () => wait(1s))
 }

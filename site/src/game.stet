@@ -1,4 +1,5 @@
 // The game that's being played, and what the player can do to it.
+import ./checks { in_background }
 import ./course { Course }
 import ./ending
 import ./notices { Notice }
@@ -65,10 +66,25 @@ pub fn go_to(turn: Int) {
   @notice = :nothing
 }
 
+// The fifteen have a few thousand positions at most, so they're searched on the spot.
 pub fn ask_for_hint() {
   claim @chase == old @chase
 
-  @notice = notices.hint(@chase)
+  @notice = if @course is :cliff(_) { notices.hint(@chase) } else { :pondering }
+}
+
+// Whatever changes the chase replaces the notice, and so stops this.
+task ponder {
+  run while @notice == :pondering
+
+  asked = @chase
+  @notice = await in_background(() => notices.hint(asked))
+}
+
+pub fn last_chance() -> Int? {
+  lost = @chase
+  if @course is :cliff(_) { return notices.last_chance(lost) }
+  await in_background(() => notices.last_chance(lost))
 }
 
 // Choosing the screen that's already in play leaves its chase as it is.

@@ -7,6 +7,7 @@ import ./rules/turn { Move }
 pub type Notice =
   | nothing
   | refused(Move)
+  | pondering
   | advised(move: Move, moves_left: Int)
   | too_late(last_chance: Int?)
   | silent
@@ -30,6 +31,7 @@ pub fn Notice.words(self, chase: Chase) -> Text {
   match self {
     :nothing => ""
     :refused(move) => refusal(chase, move)
+    :pondering => "The rock is thinking…"
     :advised(move, moves_left) => "The rock whispers: “{advice(move)}.” You can catch it in {moves_left.with_noun("move", "moves")}."
     :too_late(_) => "The rock whispers: “We tried that too.” It can't be caught from here."
     :silent => "The rock is silent."

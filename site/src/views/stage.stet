@@ -1,7 +1,6 @@
 // The frame round the scene, and the card that covers it when a chase ends.
 import ../art/scenery { height, made_depth, width }
 import ../game
-import ../notices
 import ../places
 import ../rules/position { Position }
 import ./scene { Scene }
@@ -40,14 +39,25 @@ view Caught() {
       </span>
     </p>
     match game.course {
-      :cliff(depth) => <button class="primary" autofocus on.click={game.go_on_down(depth)}>"Go on down"</button>
-      :made(made, _) => <button class="primary" autofocus on.click={places.go_to_workshop(made.id)}>"Edit"</button>
+      :cliff(depth) => <button class="primary" autofocus on.click={game.go_on_down(depth)}>
+        "Go on down"
+      </button>
+      :made(made, _) => <button class="primary" autofocus on.click={places.go_to_workshop(made.id)}>
+        "Edit"
+      </button>
     }
   </div>
 }
 
 view Lost(title: Str, detail: Str) {
-  live last_chance = notices.last_chance(game.chase)
+  var last_chance: Int? = none
+
+  task look_back {
+    restart on game.chase
+
+    @last_chance = none
+    @last_chance = await game.last_chance()
+  }
 
   <div class="verdict lost" role="alert">
     <p><b>{title}</b><span>{detail}</span></p>
