@@ -270,12 +270,13 @@ nav button { flex: 1; padding-inline: 6px; font-size: 0.8rem }
   .keys { display: none }
 }
 
-/* Stet's notice that a save has failed. Its look would pad the body while that shows. */
+/* Stet's notice that a save has failed, and its toast for a bad link. Its look would pad the body. */
 
 body { padding: 0 }
 
-#notices {
-  bottom: 6px;
+#notices { bottom: 6px }
+
+#notices, .toast {
   padding: 6px 6px 6px 12px;
   border: 3px solid var(--ember);
   background: var(--ink);
@@ -333,7 +334,8 @@ dialog header { display: flex; align-items: center; justify-content: space-betwe
 
 .your-screens { display: grid; gap: 10px; outline: none }
 .your-screens header { flex-wrap: wrap; justify-content: start; gap: 6px }
-.your-screens h2 { flex: 1 0 10rem }
+.your-screens h2 { flex: 1 0 auto }
+.your-screens header div { display: flex; gap: 6px }
 .your-screens p { color: var(--mist); font-size: 0.8rem }
 .shelf article { display: grid; grid-template: 1fr auto / auto auto; gap: 4px }
 .shelf button { min-width: 0; padding-inline: 4px; font-size: 0.75rem }
@@ -397,7 +399,7 @@ button .swatch { flex: none; width: 24px; height: 24px; background: var(--night)
 .finishing { display: grid; grid-template-columns: 1fr 1fr; gap: 6px; align-content: start }
 .finishing button { height: 40px; padding: 0 }
 .finishing label { grid-column: 1 / -1; grid-template-columns: 5ch minmax(0, 1fr); align-items: center; gap: 1ch }
-.finishing input { border: 2px solid var(--slate); background: var(--ink); box-shadow: none; color: var(--cream) }
+.finishing input { grid-column: 2; border: 2px solid var(--slate); background: var(--ink); box-shadow: none; color: var(--cream) }
 .finishing input::placeholder { color: var(--mist) }
 
 button[aria-pressed="true"] { background: var(--slate); box-shadow: inset 0 0 0 3px var(--gold) }

@@ -1,5 +1,6 @@
 // The Cheese Has Phases: a puzzle about chasing a cheese down a night cliff.
 import widgets/dialog
+import widgets/toasts
 import ./commands
 import ./ending
 import ./game
@@ -45,6 +46,7 @@ view Page() {
     if @is_map_open { <CliffMap on.close={@is_map_open = false}/> }
     if @is_help_open { <Help on.close={@is_help_open = false}/> }
     <dialog.ConfirmDialog/>
+    <toasts.ToastList/>
   </main>
 }
 

@@ -1,5 +1,5 @@
-import test_tabs { BoundingBox, css, open_blank_tab, open_tab }
-import ./reading { choose_screen, play, square }
+import test_tabs { css, open_blank_tab, open_tab }
+import ./reading { choose_screen, is_in_window, play, square }
 
 with test_tabs
 
@@ -129,13 +129,6 @@ test "a small phone on its side shows the scene and the buttons together" {
   tab.click("Wait")
   scene = tab.bounding_box(css(".stage"))
   expect scene.y >= 0.0 and scene.y + scene.height <= 375.0
-}
-
-fn is_in_window(box: BoundingBox, width: Int, height: Int) -> Bool {
-  box.x >= 0.0
-    and box.y >= 0.0
-    and box.x + box.width <= F64(width)
-    and box.y + box.height <= F64(height)
 }
 
 test "in a window of any shape, the whole scene shows while the buttons are in reach" {

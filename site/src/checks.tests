@@ -35,6 +35,7 @@ test "a long search says that it's checking, and its answer never comes after an
   rock = picture(tab, ".rock")
   dab(tab, "Rock", 3, 1)
   expect tab.is_visible("Checking…") and picture(tab, ".rock") != rock
+  expect tab.is_disabled("Play") and tab.is_disabled("Copy link")
   expect verdict(tab) == "Too tangled to check."
   tab.click("Undo")
   expect verdict(tab) == "It can be caught in 6 moves."

@@ -3,6 +3,7 @@ import ./checks
 import ./course { Course }
 import ./ending
 import ./game
+import ./links
 import ./progress
 import ./rules/design { Design, bare_floor }
 import ./rules/sketch { Draft }
@@ -17,7 +18,7 @@ var request: Request? = progress.last_made.map(id => Request { id, was_chosen: f
 
 live requested: Made? = if @request is some(request) { shelf.find(request.id) } else { none }
 
-pub live is_waiting = @request is not none
+pub live is_waiting = @request is not none or links.is_checking
 pub live is_playing = not (@is_waiting or workshop.is_open or ending.is_showing)
 
 // The made screen that's being edited or played.
@@ -25,6 +26,7 @@ pub live current_id: Id? = if @is_playing { game.course.made_id() } else { works
 
 fn leave() {
   @request = none
+  links.abandon()
   workshop.close()
   ending.leave()
 }
@@ -44,7 +46,9 @@ pub fn choose(id: Id) {
   @request = Request { id, was_chosen: true }
 }
 
+// A link comes first, and the request is only answered if that's refused.
 task answer_request {
+  run while not links.is_checking
   restart on @request, @requested
 
   asked = @request else return

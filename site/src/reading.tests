@@ -1,5 +1,5 @@
 // Helpers for the page tests, which play by the keyboard and read the picture back.
-import test_tabs { BrowserTab, css }
+import test_tabs { BoundingBox, BrowserTab, css }
 import ./art/pixels { Color, Layer, Sprite }
 import ./rules/cliff { Spot }
 import ./rules/turn { Move, moves_of }
@@ -56,4 +56,11 @@ pub fn tab_to(tab: BrowserTab, target: Str, key: Str = "tab") {
   }
 
   panic("Tab never gets there")
+}
+
+pub fn is_in_window(box: BoundingBox, width: Int, height: Int) -> Bool {
+  box.x >= 0.0
+    and box.y >= 0.0
+    and box.x + box.width <= F64(width)
+    and box.y + box.height <= F64(height)
 }

@@ -54,6 +54,8 @@ pub fn pick_up(thing: Thing) {
   @tool = thing
 }
 
+pub fn clear_refusal() { @refusal = none }
+
 pub fn move_cursor(spot: Spot) {
   if spot.is_on_screen() { @cursor = spot }
 }

@@ -3,6 +3,7 @@ import ../art/cheese { wheel }
 import ../art/pixels { Sprite }
 import ../art/things
 import ../checks { KeepChecked }
+import ../links
 import ../places
 import ../rules/cliff { Side }
 import ../rules/design { Design, Refusal, Thing }
@@ -17,6 +18,18 @@ import ./drawing { Pixels }
 pub view Bench(made: Made) {
   live verdict = checks.known(made)
   live ready: Ready? = if @verdict is some(:ready(ready)) { ready } else { none }
+  live link: Text = if @ready is some(ready) { links.address(made.title, ready) } else { "" }
+
+  // The link that was last offered to the clipboard, and whether it was taken.
+  var copied: (Text, Bool)? = none
+
+  action copy_link() {
+    restart if running
+
+    offered = @link
+    workshop.clear_refusal()
+    @copied = (offered, await Clipboard.write(offered))
+  }
 
   <KeepChecked made={made}/>
   <section class="lesson">
@@ -30,6 +43,12 @@ pub view Bench(made: Made) {
     <p class="notice" role="status">
       if workshop.refusal is some(reason) {
         {words(reason)}
+      } else if @copied is some((offered, was_taken)) and offered == @link {
+        if was_taken {
+          "The link is copied."
+        } else {
+          "Copying failed, so copy the link's text by hand."
+        }
       } else if shelf.has_failed {
         // The page's own notice doesn't come back once it's been dismissed.
         "Your edits couldn't be saved, so a reload will lose them."
@@ -56,7 +75,9 @@ pub view Bench(made: Made) {
     >
       "Play"
     </button>
+    <button disabled={@ready is none} on.click={copy_link()}>"Copy link"</button>
     <TitleField title={made.title}/>
+    <label>"Link"<input readonly placeholder="Once it's ready" value={@link}/></label>
   </section>
 }
 
@@ -104,7 +125,7 @@ view Swatch(sprite: Sprite) {
 }
 
 table words(reason: Refusal) -> Str {
-  :covers_chaser => "You're standing there. Move yourself first."
-  :covers_cheese => "The cheese is there. Move it first."
+  :covers_chaser   => "You're standing there. Move yourself first."
+  :covers_cheese   => "The cheese is there. Move it first."
   :too_many_stones => "A screen can have only four stones."
 }

@@ -11,22 +11,24 @@ pub view YourScreens(on.close) {
   <section class="your-screens" aria-label="Your screens" tabindex="-1">
     <header>
       <h2>"Your screens"</h2>
-      <button
-        on.click={
-          places.start_new()
-          on.close()
-        }
-      >
-        "New screen"
-      </button>
-      <button
-        on.click={
-          places.remix()
-          on.close()
-        }
-      >
-        "Remix"
-      </button>
+      <div>
+        <button
+          on.click={
+            places.start_new()
+            on.close()
+          }
+        >
+          "New screen"
+        </button>
+        <button
+          on.click={
+            places.remix()
+            on.close()
+          }
+        >
+          "Remix"
+        </button>
+      </div>
     </header>
     if shelf.all.is_empty() {
       <p>"None yet. Start from a bare floor, or remix the screen in play."</p>

@@ -1,0 +1,65 @@
+import test_tabs { BrowserTab, css, open_blank_tab, open_tab }
+import ../making { dab, play_made, start, verdict }
+import ../reading { is_in_window }
+
+with test_tabs
+
+const windows = [
+  (320, 480), (375, 667), (390, 844), (680, 700), (768, 1024), (480, 320), (553, 375), (667, 375),
+  (640, 480), (844, 320), (1366, 680),
+]
+
+fn scroll_to_foot_of(tab: BrowserTab, target: Str, height: Int) {
+  lowest = tab.bounding_box(target)
+  tab.scroll_by(css("body"), 0.0, (lowest.y + lowest.height).ceil() - F64(height))
+}
+
+test "in a window of any shape, the picture, its verdict and the tools show together" {
+  set_time_limit(180s)
+  tab = open_blank_tab()
+  if each(false, true) { tab.add_touch_screen() }
+  tab.visit("/")
+  start(tab)
+  tab.paste("Title", "W".repeat(30))
+  dab(tab, "Stone", 5, 5)
+  dab(tab, "Stone", 2, 9)
+  expect verdict(tab) == "A stone would fall at the start."
+  for (width, height) in windows {
+    tab.resize(width, height)
+    scroll_to_foot_of(tab, "Cheese", height)
+    boxes = tab.bounding_boxes(css(".board, .judgment, .notice, .tools button"))
+    expect boxes.all(box => is_in_window(box, width, height)) and boxes[0].width >= 14.0 * 18.0
+    expect not tab.overflows_horizontally(css("html, .play, .judgment, button"))
+    expect tab.bounding_boxes(css("button, input")).all(box => min(box.width, box.height) >= 30.0)
+  }
+}
+
+test "no edit, verdict or refusal moves the picture or a button" {
+  set_time_limit(120s)
+  (width, height) = each((320, 480), (480, 320), (1280, 800))
+  tab = open_tab("/")
+  tab.resize(width, height)
+  start(tab)
+  parts = css("html, .board, button")
+  before = tab.bounding_boxes(parts)
+  dab(tab, "Stone", 5, 5)
+  tab.click("Waning crescent")
+  dab(tab, "Stone", 2, 9)
+  expect verdict(tab) == "A stone would fall at the start."
+  tab.scroll_by(css("body"), 0.0, -1000.0)
+  expect tab.bounding_boxes(parts) == before
+}
+
+test "on a small phone, Play shows the whole scene, and a long title fits wherever it's shown" {
+  set_time_limit(120s)
+  tab = open_tab("/")
+  tab.resize(320, 480)
+  start(tab)
+  tab.paste("Title", "W".repeat(30))
+  play_made(tab)
+  expect is_in_window(tab.bounding_box(css(".stage")), 320, 480)
+  for button in ["Screens", "Delete {"W".repeat(30)}"] {
+    tab.click(button)
+    expect not tab.overflows_horizontally(css("html, dialog, button"))
+  }
+}
