@@ -360,6 +360,7 @@ dialog header { display: flex; align-items: center; justify-content: space-betwe
 .help dl * { border-color: var(--night) }
 .help kbd { color: var(--cream) }
 .help kbd kbd { border: 0; background: var(--slate) }
+.workshop-rules { display: grid; gap: 10px }
 
 /* The workshop. Nothing in it changes size with an edit, or the picture would move under a drag. */
 

@@ -7,6 +7,7 @@ import ../art/people
 import ../art/pixels { Sprite }
 import ../art/props
 import ../commands { commands }
+import ../rules/solver { max_positions }
 import ./drawing { Pixels }
 
 pub view Help(on.close) {
@@ -48,7 +49,32 @@ pub view Help(on.close) {
       </Rule>
     </ul>
     <shortcuts.Sheet commands={commands}/>
+    <WorkshopRules/>
   </Dialog>
+}
+
+view WorkshopRules() {
+  <section class="workshop-rules">
+    <h2>"The workshop"</h2>
+    <p>
+      "Under Screens, New screen starts a screen of your own, and Remix copies the one in play. "
+      "Pick a tool, and click, touch or drag to paint. Or move with the arrows, paint with Space, "
+      "and pick tools with 1 to 9. Z undoes, Y redoes, and every edit is saved."
+    </p>
+    <p>
+      "A square holds one thing, and a screen has up to four stones. You and the stones need "
+      "something to start on, but the cheese doesn't."
+    </p>
+    <p>
+      "After each edit, the rock looks for the shortest catch, which is par. Once it finds one, the "
+      "screen is ready to play, and Copy link lets you send it to a friend. It gives up after "
+      "{max_positions.with_commas()} positions, and so do its hints."
+    </p>
+    <p>
+      "Renaming a screen keeps your best and your chase. Any other edit starts them afresh, and "
+      "undoing it brings them back."
+    </p>
+  </section>
 }
 
 view Rule(sprite: Sprite, children: view()) {

@@ -29,3 +29,11 @@ test "the rules picture every way that a ledge can look" with test_tabs {
 
   expect Fate.all.all(fate => pictured.has(fate))
 }
+
+test "the rules explain the workshop" with test_tabs {
+  tab = open_tab("/")
+  tab.click("Rules")
+  for words in ["New screen", "Remix", "paint with Space", "Copy link", "200,000 positions"] {
+    expect tab.has_text(css(".workshop-rules"), words)
+  }
+}
