@@ -30,8 +30,20 @@ fn key_prefix(id: Id) -> Text { "made/{id}/" }
 
 // So no two screens share a key, and forgetting one's records leaves every other's.
 pub proof fn keys_are_apart(made: Made, id: Id) {
-  claim made.key().starts_with(key_prefix(id)) == (made.id == id)
+  claim if made.key() returns key { key.starts_with(key_prefix(id)) == (made.id == id) }
   claim no_title_is_a_key
+
+  if made.key() returns key { first_slash_ends_the_id(key, made.id, id) }
+}
+
+proof fn first_slash_ends_the_id(key: Str, a: Id, b: Id) {
+  claim if key.starts_with(key_prefix(a)) and key.starts_with(key_prefix(b)) { a == b }
+
+  if key.starts_with(key_prefix(a)) and key.starts_with(key_prefix(b)) {
+    prove key[5 + a.size] == '/' and every i in 0..a.size { key[5 + i] == a[i] }
+    prove key[5 + b.size] == '/' and every i in 0..b.size { key[5 + i] == b[i] }
+    prove a.size == b.size
+  }
 }
 
 const no_title_is_a_key: Bool = screens.all(screen => not screen.title.starts_with("made/"))

@@ -123,9 +123,13 @@ fn Design.find(self, piece: Thing) -> Int {
 fn Design.spots_with(self, thing: Thing) -> List<Spot> {
   claim result.size == @squares.count(other => other == thing)
   claim every i in 0..@squares.size { @squares[i] != thing or result.has(spot_of(i)) }
+  claim every spot in result { spot.is_on_screen() and @squares[index_of(spot)] == thing }
+  claim every i in 0..result.size { every j in 0..i { result[i] != result[j] } }
 
   var spots = List<Spot>()
   for i, other in @squares {
+    invariant every spot in spots { spot.is_on_screen() and index_of(spot) < i }
+
     if other == thing { spots.push(spot_of(i)) }
   }
 
@@ -150,6 +154,7 @@ pub spec fn Design.depicts(self, cliff: Cliff, start: Position) -> Bool {
 
 pub fn Design.layout(self) -> Layout {
   claim @depicts(result.cliff, result.start)
+  claim result.start.is_sound(result.cliff)
 
   cheese = Cheese { spot: spot_of(@find(:cheese)), heading: @heading, phase: @phase }
   Layout {

@@ -2,7 +2,7 @@
 import ./chase { Chase }
 import ./cliff { Cliff }
 import ./design { Design }
-import ./gravity { settle }
+import ./gravity { is_settled, settle }
 import ./layout { Layout }
 import ./position { Position }
 import ./rulebook
@@ -10,7 +10,12 @@ import ./solver
 
 // A design, with a chase that wins it. Only `judge` makes one, and none is ever saved or sent. So
 // code that asks for a Ready can't be given a screen on the word of a link or of the storage.
-pub type Ready { pub readonly design: Design, pub readonly layout: Layout, pub readonly par: Int, win: Chase }
+pub type Ready {
+  pub readonly design: Design,
+  pub readonly layout: Layout,
+  pub readonly par: Int,
+  win: Chase,
+}
   claim @design.depicts(@layout.cliff, @layout.start)
   claim rulebook.is_at_rest(@layout.cliff, @layout.start)
   claim @win.cliff == @layout.cliff and @win.positions[0] == @layout.start
@@ -28,12 +33,22 @@ pub type Verdict = chaser_would_fall | stone_would_fall | ready(Ready) | tangled
 
 pub fn judge(design: Design, limit: Int = solver.max_positions) -> Verdict {
   claim if result is :ready(ready) { ready.design == design }
+  claim if design.layout() returns laid_out {
+    (result is :chaser_would_fall | :stone_would_fall)
+      != rulebook.is_at_rest(laid_out.cliff, laid_out.start)
+  }
 
   layout = design.layout()
-  var settled = copy layout.start
-  settle(layout.cliff, edit settled)
-  if settled.chaser != layout.start.chaser { return :chaser_would_fall }
-  if settled.stones != layout.start.stones { return :stone_would_fall }
+  if not is_settled(layout.cliff, layout.start) {
+    var settled = copy layout.start
+    settle(layout.cliff, edit settled)
+    return if settled.chaser != layout.start.chaser {
+      :chaser_would_fall
+    } else {
+      :stone_would_fall
+    }
+  }
+
   match solver.shortest_catch(layout.cliff, layout.start, limit) {
     :route(moves) => {
       win = Chase.replayed(layout.cliff, layout.start, moves, moves.size)
