@@ -1,6 +1,7 @@
 #!/usr/bin/env python3
-"""Checks what a page test can't: the built site's pixels, notes, animations and other keyboards."""
-import functools, http.server, json, os, shutil, signal, subprocess, tempfile, threading, time
+"""Checks what a page test can't: the built site's pixels, notes, animations, keyboards and workers."""
+import base64, functools, http.server, json, os, shutil, signal, subprocess, tempfile, threading, time
+import zlib
 
 KEYS = {"L": "ArrowLeft", "R": "ArrowRight", "U": "ArrowUp", ".": " "}
 
@@ -15,6 +16,32 @@ ALPHABETS = {
     "Hindi": "\u0948\u094b\u0947\u094d\u0946ब\u0940प\u094c",
 }
 ALT, CTRL, SHIFT = 1, 2, 8
+
+# It's caught in 6 moves, but a step left leads to over a million positions and no catch.
+STONE_YARD = """
+    .@............
+    .#..........C.
+    .#############
+    ..............
+    |..o..|...o..|
+    |#####|######|
+    |.....|......|
+    |..o..|...o..|
+    ##############
+    ##############
+"""
+
+# Waits for some words, and gives how long that took, and the longest that the page was busy for.
+AWAIT_WORDS = """async words => {
+  const start = performance.now();
+  let last = start, longest = 0;
+  while (!document.body.innerText.includes(words)) {
+    await new Promise(done => setTimeout(done, 10));
+    longest = Math.max(longest, performance.now() - last);
+    last = performance.now();
+  }
+  return [last - start, longest];
+}"""
 
 # Keeps the pitch of each note that's started on a path to the speakers.
 LISTEN = """
@@ -47,7 +74,7 @@ WRONG_PIXELS = """async png => {
   const palette = "ink night slate mist cream gold ember teal".split(" ").map(hex);
   const {width, height} = scene.viewBox.baseVal, whole = scene.getScreenCTM();
   for (const point of middles(width, height)) check(whole, point, palette);
-  for (const path of scene.querySelectorAll(".ledges path")) {
+  for (const path of scene.querySelectorAll(":is(.ledges, .pale_ledge, .black_ledge, .board .watcher) path")) {
     const color = hex(path.classList[0].replace("fill-", ""));
     for (const point of middles(12, 12)) {
       if (path.isPointInFill(point)) check(path.getScreenCTM(), point, [color]);
@@ -89,6 +116,9 @@ class Tab:
 
     def wait_for_drawing(self):
         self.run("new Promise(done => requestAnimationFrame(() => requestAnimationFrame(done)))")
+
+    def wait_for(self, words):
+        return self.run(f"({AWAIT_WORDS})({words!r})")
 
     def click(self, selector):
         self.run(f"document.querySelector({selector!r}).click()")
@@ -191,6 +221,48 @@ def check_pixels(tab):
             tab.play(".")
 
 
+def check_workshop(tab):
+    tab.choose_screen(12)
+    tab.click("nav button")
+    tab.click(".your-screens header button:last-child")
+    for phase in "Full", "New moon":
+        tab.click(f"[aria-label='{phase}']")
+        png = tab.call("Page.captureScreenshot")["data"]
+        assert tab.run(f"({WRONG_PIXELS})({png!r})") == [], phase
+
+    undone = tab.run("""(async () => {
+      const press = selector => { document.querySelector(selector).click(); return scheduler.yield() };
+      for (let i = 0; i < 1100; i++) await press("[aria-label^=Heading][aria-pressed=false]");
+      let count = 0;
+      for (; !document.querySelector(".finishing button").disabled; count++) await press(".finishing button");
+      return count;
+    })()""")
+    assert undone == 1102, "Undo goes back any distance"
+    tab.wait_for("It can be caught in 29 moves.")
+
+    tab.run("navigator.clipboard.writeText = () => Promise.reject(); document.execCommand = () => false")
+    tab.click(".finishing button:last-of-type")
+    tab.wait_for("Copying failed")
+
+
+def check_long_searches(tab):
+    sketch = {"title": "Yard", "phase": "full", "heading": "left", "squares": "".join(STONE_YARD.split())}
+    written = json.dumps(sketch).encode()
+    tab.run(f"location.hash = 'screen={base64.urlsafe_b64encode(written).decode()}.{zlib.crc32(written)}'")
+    tab.wait_for("Par 6")
+
+    def expect_no_freeze(words):
+        taken, longest = tab.wait_for(words)
+        print(f"{words} That took {taken:.0f} ms, and the page's longest pause was {longest:.0f} ms.")
+        assert longest < taken / 2
+
+    tab.play("Lh")
+    expect_no_freeze("The rock is silent.")
+    tab.click(".lesson button")
+    tab.play("LLLLLUUUUU.")
+    expect_no_freeze("Too tangled to check.")
+
+
 def check_notice(tab):
     tab.run("""Storage.prototype.setItem = () => { throw new DOMException("", "QuotaExceededError") }""")
     tab.click("nav button:last-child")
@@ -233,6 +305,8 @@ def main():
             check_keyboards(tab)
             check_animation(tab)
             check_pixels(tab)
+            check_workshop(tab)
+            check_long_searches(tab)
             check_notice(tab)
 
 
