@@ -8,6 +8,10 @@ import ./drawing { Thumbnail }
 import ./standing { MadeStanding }
 
 pub view YourScreens(on.close) {
+  live unchecked = shelf.all.first_where(made => checks.known(made) is none)
+
+  // They're checked one at a time, since a tangled screen's search takes some 200 MB.
+  if @unchecked is some(next) { <KeepChecked made={next}/> }
   <section class="your-screens" aria-label="Your screens" tabindex="-1">
     <header>
       <h2>"Your screens"</h2>
@@ -44,7 +48,6 @@ view Card(made: Made, on.close) {
   live is_here = made.id == places.current_id
 
   <article>
-    <KeepChecked made={made}/>
     <button
       class="choice"
       aria-current={@is_here}
