@@ -1,4 +1,5 @@
 // The workshop's picture of a screen, which is painted on.
+import browser
 import ../art/cheese { wheel }
 import ../art/pixels { tile_size }
 import ../art/props
@@ -10,11 +11,38 @@ import ../workshop
 import ./drawing { Facing, Fixed, Moving, Pixels }
 import ./scene { Ropes }
 
+data Press { x: F64, y: F64, time: F64 }
+
+const double_press_ms = 500.0
+const double_press_pixels = 12.0
+
+var last_button_press: Press? = none
+
+// This hears a press on its way in, since a dialog keeps its presses from the page around it.
+task follow_presses {
+  document.on_pointerdown(
+    press => if press.target?.as<Element>()?.closest("button") is not none {
+      @last_button_press = Press { x: press.client_x, y: press.client_y, time: press.time_stamp }
+    },
+    capture: true,
+  )
+}
+
+// A button that opens the workshop may lie where the picture then does, and a double click on it
+// mustn't paint.
+fn is_second_half(event: PointerEvent) -> Bool {
+  first = @last_button_press else return false
+  event.time_stamp - first.time < double_press_ms
+    and max((event.client_x - first.x).abs(), (event.client_y - first.y).abs())
+      < double_press_pixels
+}
+
 pub view Board(design: Design) {
   var held_pointer: Int? = none
 
   fn press(event: PointerEvent) {
-    if event.button != 0 or @held_pointer is some(id) and id != event.id { return }
+    if event.button != 0 or is_second_half(event) { return }
+    if @held_pointer is some(id) and id != event.id { return }
     @held_pointer = event.id
     workshop.begin_stroke(square_under(event))
   }

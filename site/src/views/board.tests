@@ -1,6 +1,6 @@
 import test_tabs { css, open_blank_tab, open_tab }
-import ../making { board, delete_made, dab, drag, saved_design, start }
-import ../reading { picture, square }
+import ../making { board, delete_made, dab, drag, play_made, saved_design, start }
+import ../reading { picture, play, square }
 import ../rules/design { bare_floor }
 import ../rules/painting { at }
 
@@ -96,4 +96,24 @@ test "deleting the screen that's being edited, in any tab, returns you to the fi
   start(first)
   delete_made(each(first, second), 1)
   expect first.texts(css(".lesson h2")) == ["1/15 Over the Edge"]
+}
+
+test "a double click on a button that opens the workshop paints nothing under it" {
+  set_time_limit(120s)
+  tab = open_tab("/")
+  start(tab)
+  play_made(tab)
+  play(tab, ".RRRRR")
+  button = each("Edit", "New screen")
+  tab.resize(1920, 1200)
+  if button != "Edit" { tab.click("Screens") }
+  tab.double_click(button)
+  expect tab.is_disabled("Undo")
+}
+
+test "clicking about at random in the workshop breaks nothing" {
+  set_time_limit(120s)
+  tab = open_tab("/")
+  start(tab, each("New screen", "Remix"))
+  tab.run_random_steps(60)
 }
