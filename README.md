@@ -2,6 +2,7 @@
 
 The village rolled its cheese over the edge, and now there is no moon. This is a grid puzzle in
 fifteen screens, about climbing down after it and catching it full. Something waits at the bottom.
+Its workshop lets you make more screens, and send them to friends.
 
 It's a web page of HTML and SVG, written in Stet. Stet's pages are experimental, and this one has
 been tried only in Chromium.
@@ -48,7 +49,8 @@ notice that says so lies over the foot of the window until it's dismissed, and m
 ## The workshop
 
 Screens also lists "Your screens", which you can play, edit, or delete after confirming. "New screen"
-opens the workshop on a bare floor. "Remix" opens it on a copy of the start of the screen in play.
+opens the workshop on a bare floor. "Remix" opens it on a copy of the start of the screen in play,
+which in the workshop is the one being edited.
 
 **Making.** Choose a tool, and click, touch or drag on the picture. Or move the cursor with the arrows
 or WASD, paint with Space or Enter, and choose tools with 1 to 9. Z undoes and Y redoes.
@@ -56,10 +58,11 @@ or WASD, paint with Space or Enter, and choose tools with 1 to 9. Z undoes and Y
 - A square holds one thing. You and Cheese move that piece and leave air, and a drag of either changes
   only the square where it ends. Painting over a piece is refused, and so is a fifth stone.
 - You set the cheese's phase and heading, and a title of up to 30 characters. A blank one shows as
-  "Untitled".
+  "Untitled". A character is a Unicode code point, so 🧀 is one, and a flag is two.
 - Undo and Redo cover every edit but the title's, even after Play, until you reload or edit another
-  screen. A drag is one edit, and one that changes nothing is none.
-- Every edit is saved, ready or not. If that fails, a notice says so.
+  screen. A drag is one edit, and one that changes nothing is none. If another tab edits the same
+  screen, this one follows it, and its Undo starts again from there.
+- Every edit is saved, ready or not. If that fails, the workshop says so until a save works.
 
 **The verdict** is "Checking…" until it's known, and then the first of these that applies:
 
@@ -69,19 +72,27 @@ or WASD, paint with Space or Enter, and choose tools with 1 to 9. Z undoes and Y
 4. "Too tangled to check." There are more than 200,000 positions, and no catch in the nearest 200,000.
 5. "It can't be caught."
 
+A made screen's searches run in a web worker. If its script can't be fetched, they wait until it can.
+
 **Playing.** Play and "Copy link" need a ready screen, and choosing any other opens the workshop. A made
 screen plays like the fifteen, with Edit in place of "Go on down", and never counts toward the ending.
-A reload comes back to it if it's still ready. Deleting it returns you to the fifteen.
+A reload, even in the workshop, comes back to the screen that was last played. If that's no longer
+ready, or you delete it, you return to the one of the fifteen that you were last on.
 
 Hints stop at 200,000 positions too. Past that, "The rock is silent.", and "Back to move N" is left out.
+If only the search for N passes the limit, the hint still says that it can't be caught from here.
 
 Screens that share a title share nothing else. Renaming keeps a screen's best and chase. Any other edit
-starts them afresh, and undoing it brings them back.
+starts them afresh, and undoing it brings them back. Painting the screen back as it was doesn't.
 
 **Sharing.** A link holds the whole screen, and the workshop shows it as text too. Opening one checks
 its screen afresh. If it's ready, it's played, and added to Your screens unless one there is identical,
 title included. Otherwise, or if the link is damaged, the page says "That link has no screen that can
 be won.", saves nothing, and opens as usual.
+
+A link ends in `#screen=`, some JSON in URL-safe base64, a dot, and that JSON's CRC-32 in decimal. The
+storage's key "screens" has the same JSON for each screen, and rules/sketch.stet describes it. A saved
+screen that can't be read is left out of the list.
 
 These must always hold:
 
@@ -110,8 +121,20 @@ right whichever move you choose.
 
 ## What's proved
 
-- **Every screen can be won.** Each lists a solution, which the build plays through the same
+- **Each of the fifteen can be won.** It lists a solution, which the build plays through the same
   function that the page uses. The proof fails unless every one ends in a catch at full.
+- **So can any made screen that's played or shared.** Playing one and writing its link both take a
+  `Ready`. That always has a start that's just what was painted, where neither you nor a stone would
+  fall, and a chase from there that ends in a catch on move par. The catch is checked on every call,
+  by playing the search's route. That the search finds a route, and the shortest, is only tested.
+- **A link's text gives back exactly its screen,** title included, and so does the form that's saved.
+  Getting that text into an address or the storage, and out again, is only tested.
+- **No two screens' records have the same key,** whatever their titles. That the page saves and
+  forgets under the right key, and that editing one screen leaves the others, is only tested.
+- **Painting a square changes only that square,** and the one that a piece leaves. It's refused
+  exactly when it would cover a piece or add a fifth stone. Every made screen, however it arrived, has
+  one of each piece, up to four stones, and nothing that overlaps. Its verdict names a fall exactly
+  when you or a stone would fall. Which of you it names is only tested.
 - **The forecast is exact.** On any cliff and for any move, a ledge that's forecast to vanish,
   appear or stay as it is does so, and no other floor of the cliff changes. The count of rolls until
   the light changes is right too.
@@ -141,7 +164,7 @@ right whichever move you choose.
 ### Where the proofs stop
 
 - They're about calls that return. That no move panics is tested, by making every move from every
-  position that can be reached on the fifteen screens.
+  position that can be reached on the fifteen screens, and searching generated ones.
 - Where things go is proved from any position in which nothing overlaps. Every screen is proved to
   start that way, and every move to keep it so. It's also checked at run time as a chase begins.
 - The rules are stated apart from the code, in rules/rulebook.stet. Both use the same helpers for
@@ -174,6 +197,13 @@ right whichever move you choose.
   tries the letter keys in Russian, Greek, Arabic, Thai and Hindi.
 - Saving, including each screen's chase, and the ending. One test plays all fifteen screens by the
   keyboard.
+- The workshop's tools, drags, keys, undo, title and verdicts, by mouse, finger and keyboard, in two
+  tabs at once, and in windows from 320 by 480 up. Two screens' bests and chases are compared with a
+  plain model, through random edits, plays and reloads.
+- That a search stops at just its limit, and that no answer shows after things have changed. The
+  script checks that the longest searches don't freeze the page, that the workshop's picture keeps to
+  the eight colors, and that 1,102 edits can be undone.
+- That a link that's cut short, or loses or changes a letter, gives no other screen.
 - The notes, that Mute silences them, and that only cracked ledges tremble.
 
 Nothing checks the other animations.
@@ -184,10 +214,13 @@ Nothing checks the other animations.
 |-|-|
 | rules/ | The game, with no page in it. Start at turn.stet, whose claims refer to rulebook.stet. The levels are in screens.stet |
 | art/ | Pixel art in eight colors, traced into SVG paths |
-| game.stet, ending.stet, progress.stet | What the page knows and saves |
-| commands.stet, notices.stet, sound.stet | Its keys, its messages and its beeps |
+| game.stet, course.stet, ending.stet, progress.stet | What the page knows and saves of a chase |
+| workshop.stet, shelf.stet, checks.stet, links.stet | Editing, saving, judging and sharing made screens |
+| places.stet | Going between the chase, the workshop and the bottom |
+| commands.stet, workshop_keys.stet, notices.stet, sound.stet | Its keys, its messages and its beeps |
 | app.stet, views/ | What it shows |
 
-The page uses Stet's look, dialogs and shortcuts. It leaves extra/undo, which goes one step at a
-time, because the slider and the hints need the whole history, and its claims are proved here.
-It leaves the icons too, since their smooth strokes don't suit the pixels.
+The page uses Stet's look, dialogs, toasts and shortcuts, and the workshop uses extra/undo. A chase
+leaves extra/undo, which goes one step at a time, because the slider and the hints need the whole
+history, and its claims are proved here. The page leaves the icons too, since their smooth strokes
+don't suit the pixels, and extra/gestures, which pans and zooms where the workshop paints.
