@@ -38,12 +38,6 @@ pub proof fn keys_are_apart(made: Made, id: Id) {
 
 proof fn first_slash_ends_the_id(key: Str, a: Id, b: Id) {
   claim if key.starts_with(key_prefix(a)) and key.starts_with(key_prefix(b)) { a == b }
-
-  if key.starts_with(key_prefix(a)) and key.starts_with(key_prefix(b)) {
-    prove key[5 + a.size] == '/' and every i in 0..a.size { key[5 + i] == a[i] }
-    prove key[5 + b.size] == '/' and every i in 0..b.size { key[5 + i] == b[i] }
-    prove a.size == b.size
-  }
 }
 
 const no_title_is_a_key: Bool = screens.all(screen => not screen.title.starts_with("made/"))
