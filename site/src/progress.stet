@@ -7,7 +7,12 @@ import ./rules/turn { Move }
 
 // The fifteen's keys are their titles, so that adding one doesn't move anybody's records.
 // `last_screen` is always one of them, and `last_made` is the id of a made screen that's in play.
-data Progress { last_screen: Text = "", fewest_moves: Map<Text, Int> = Map(), last_made: Text? = none }
+data Progress {
+  last_screen: Text = "",
+  fewest_moves: Map<Text, Int> = Map(),
+  last_made: Text? = none,
+}
+
 Progress is Json
 
 live saved = storage.slot("progress", Progress {})
@@ -64,7 +69,9 @@ pub fn forget(prefix: Str, kept: Text? = none) {
   }
 }
 
-fn is_dropped(key: Str, prefix: Str, kept: Text?) -> Bool { key.starts_with(prefix) and key != kept }
+fn is_dropped(key: Str, prefix: Str, kept: Text?) -> Bool {
+  key.starts_with(prefix) and key != kept
+}
 
 live sound_setting = storage.slot("sound", true)
 

@@ -124,7 +124,9 @@ fn Design.spots_with(self, thing: Thing) -> List<Spot> {
   claim result.size == @squares.count(other => other == thing)
   claim every i in 0..@squares.size { @squares[i] != thing or result.has(spot_of(i)) }
   claim every spot in result { spot.is_on_screen() and @squares[index_of(spot)] == thing }
-  claim every i in 0..result.size { every j in 0..i { result[i] != result[j] } }
+  claim every i in 0..result.size {
+    every j in 0..i { result[i] != result[j] }
+  }
 
   var spots = List<Spot>()
   for i, other in @squares {
