@@ -33,6 +33,7 @@ view Page() {
           if progress.has_sound { "Mute" } else { "Unmute" }
         </button>
       </nav>
+      <toasts.ToastList/>
     </header>
     if places.is_waiting {
       <div class="play"><p class="stage waiting" role="status">"Checking…"</p></div>
@@ -46,7 +47,6 @@ view Page() {
     if @is_map_open { <CliffMap on.close={@is_map_open = false}/> }
     if @is_help_open { <Help on.close={@is_help_open = false}/> }
     <dialog.ConfirmDialog/>
-    <toasts.ToastList/>
   </main>
 }
 
