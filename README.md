@@ -13,6 +13,17 @@ been tried only in Chromium.
     stet test --scripts # also looks at and listens to the built site, and needs Python 3.10
     stet release        # writes the site to site/dist
 
+## Questions for the owner
+
+- **Should the nights that can't be won be skipped?** "Another night" asks for the next phase, but no
+  screen may be played unless it can be won. Nights 2 to 4 of screens 5, 11 and 12 can't be, and nor
+  can nights 2 to 6 of screen 15. So the first three go from night 1 to night 5, and screen 15 has no
+  such button. To have them all, those four cliffs would have to change.
+- **May a night start with a stone in the air?** On nights 2 to 4 of screen 10, and 3 to 5 of screen
+  14, a stone starts on a ledge that isn't there. They can be won, so they're played, with the pieces
+  in their places. The stone drops at the end of the first move, unless its ledge has come by then. A
+  remix of one isn't ready until it's edited, since "A stone would fall at the start."
+
 ## Playing
 
 The arrows or WASD step and climb, and Space waits. Z undoes, Y redoes, R restarts and H gives a
@@ -45,6 +56,24 @@ also keeps each screen's chase, with its undo and redo. A won chase isn't kept, 
 reload at the catch, that screen begins again. If two tabs play one screen, the chase that changed
 last is kept. If the storage is full, a chase lasts only until the page is reloaded or closed. The
 notice that says so lies over the foot of the window until it's dismissed, and moves nothing.
+
+## Another night
+
+After a catch on one of the fifteen, "Another night" plays that screen again, with the cheese starting
+one phase later. The screen as it's listed is night 1, and after night 6 comes night 1 again. A night
+that can't be won is skipped, and the others keep their numbers. With no other night, there's no button.
+
+- A later night says "Night 2.", or its own number, in place of the lesson. Par, the star, the dial,
+  the trail, hints and Remix all go by the night in play.
+- Each night keeps its own chase, and a reload comes back to the night in play. So does leaving a made
+  screen that's deleted or no longer ready.
+- No best is kept for a later night. Screens and the ending count only night 1.
+- "Go on down" and Screens always lead to night 1, even of the screen in play.
+
+These must always hold:
+
+- Nothing done on one night changes another night's chase, or any best but night 1's own.
+- Night 1 of each screen plays as if there were no other nights.
 
 ## The workshop
 
