@@ -2,8 +2,8 @@ import test_tabs { css, open_tab }
 import ./reading { choose_screen, play }
 import ./rules/cliff { Cliff, all_spots }
 import ./rules/exploring { all_routes }
+import ./rules/nights { all_nights }
 import ./rules/position { Position }
-import ./rules/screens { screens }
 
 with test_tabs
 
@@ -69,7 +69,7 @@ fn is_true(words: Str, cliff: Cliff, position: Position, move: Move) -> Bool {
 
 test "wherever a move can be refused, the reason that's given is true" {
   set_time_limit(120s)
-  layout = screens[each(0..screens.size)].layout
+  layout = each(all_nights).layout()
   for route in all_routes(layout) {
     if route.end.outcome() != :chasing { continue }
     for move in Move.all {

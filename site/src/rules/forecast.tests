@@ -1,7 +1,7 @@
 import ./cliff { Side }
 import ./exploring { all_routes }
 import ./layout { Layout }
-import ./screens { screens }
+import ./nights { all_nights }
 
 // The fates of the pale ledges and of the black ones.
 fn fates(phase: Phase, picture: Str) -> (Fate, Fate) {
@@ -82,7 +82,7 @@ fn is_loose(cliff: Cliff, cheese: Cheese, stones: [Spot], stone: Spot) -> Bool {
 // This makes every move that a player ever could, so it also shows that none of them panics.
 test "from every position that a player can reach, the trail is where waiting takes the cheese" {
   set_time_limit(120s)
-  layout = screens[each(0..screens.size)].layout
+  layout = each(all_nights).layout()
   for start in all_routes(layout).map(route => route.end) {
     drawn = trail(layout.cliff, start)
     var position = copy start, is_ringed = false

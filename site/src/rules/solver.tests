@@ -1,6 +1,7 @@
 import ./chase { Chase }
 import ./exploring { all_routes }
 import ./layout { Layout }
+import ./nights { Night, all_nights }
 import ./screens { screens }
 import ./turn { moves_of }
 
@@ -56,12 +57,19 @@ test "after any detour, the hints agree with the plain search" (
   detour: Detour,
 ) {
   set_time_limit(120s)
-  screen = screens[Int(depth) % screens.size]
-  cliff = screen.layout.cliff
-  var chase = Chase(cliff, screen.layout.start)
-  for move in screen.solution[..Int(head_start) % screen.solution.size] + detour {
-    _ = chase.make(move)
-  }
+  expect_true_hints(Night.first(Int(depth) % screens.size), head_start, detour)
+}
+
+test "the hints agree with it on any night too" (index: u8, head_start: u8, detour: Detour) {
+  set_time_limit(120s)
+  expect_true_hints(all_nights[Int(index) % all_nights.size], head_start, detour)
+}
+
+fn expect_true_hints(night: Night, head_start: u8, detour: Detour) {
+  (layout, solution) = (night.layout(), night.solution())
+  cliff = layout.cliff
+  var chase = Chase(cliff, layout.start)
+  for move in solution[..Int(head_start) % solution.size] + detour { _ = chase.make(move) }
 
   route = match shortest_catch(cliff, chase.now()) {
     :route(moves) => some(moves)

@@ -1,0 +1,92 @@
+// The nights of the fifteen. Each is its screen again, with the cheese starting one phase later.
+import ./layout { Layout }
+import ./phase { Phase }
+import ./position { Cheese, Position }
+import ./screens { Screen, screens }
+import ./solver
+import ./turn { Move }
+
+const night_count = 6
+
+// Night 1 is the screen as it's listed. Some later ones can't be won, and there's no Night for
+// those, so nothing can put one in play.
+pub type Night { pub readonly depth: Int, pub readonly number: Int }
+  claim can_be_won(@depth, @number)
+
+// The build searches for these, and solvable.stet plays each one through.
+const solutions: List<List<List<Move>?>> =
+  screens.map(screen => List.filled_by(night_count, i => solution_on(screen, i + 1)))
+
+fn solution_on(screen: Screen, number: Int) -> List<Move>? {
+  if number == 1 { return screen.solution }
+  layout = layout_on(screen, number)
+  match solver.shortest_catch(layout.cliff, layout.start) {
+    :route(moves) => moves
+    :hopeless => none
+    :tangled => panic("a night is too tangled to check")
+  }
+}
+
+fn layout_on(screen: Screen, number: Int) -> Layout {
+  var layout = copy screen.layout
+  layout.start.cheese.phase = Phase.all[(Int(layout.start.cheese.phase) + number - 1) % night_count]
+  layout
+}
+
+fn can_be_won(depth: Int, number: Int) -> Bool {
+  0 <= depth < screens.size
+    and 1 <= number <= night_count
+    and solutions[depth][number - 1] is not none
+}
+
+pub fn Night.of(depth: Int, number: Int) -> Night? {
+  claim (result is not none) == can_be_won(depth, number)
+  claim if result is some(night) { night.depth == depth and night.number == number }
+
+  if can_be_won(depth, number) { Night { depth, number } } else { none }
+}
+
+pub fn Night.first(depth: Int) -> Night {
+  claim result.depth == depth and result.number == 1
+
+  Night.of(depth, 1) else panic("there's no such screen")
+}
+
+pub const all_nights: List<Night> = List
+  .filled_by(screens.size * night_count, i => Night.of(i / night_count, i % night_count + 1))
+  .filter_map(night => night)
+
+// The screen's next night that can be won, or else its first.
+pub fn Night.next(self) -> Night {
+  claim result.depth == @depth and (result.number > @number or result.number == 1)
+  claim every skipped in @number + 1..=6 {
+    if result.number == 1 or skipped < result.number { not can_be_won(@depth, skipped) }
+  }
+
+  for later in @number + 1..=night_count {
+    if Night.of(@depth, later) is some(night) { return night }
+  }
+
+  Night.first(@depth)
+}
+
+pub fn Night.screen(self) -> read Screen { screens[@depth] }
+
+pub fn Night.layout(self) -> Layout {
+  spec listed = screens[@depth].layout
+  spec phase = result.start.cheese.phase
+  claim Int(phase) == (Int(listed.start.cheese.phase) + @number - 1) % 6
+  claim result == Layout {
+    ..listed,
+    start: Position { ..listed.start, cheese: Cheese { ..listed.start.cheese, phase } },
+  }
+
+  claim if @number == 1 { result == listed }
+
+  layout_on(@screen(), @number)
+}
+
+// One of the shortest ways to a catch.
+pub fn Night.solution(self) -> List<Move> {
+  solutions[@depth][@number - 1] else panic("a night has a solution")
+}
