@@ -202,7 +202,7 @@ nav button { flex: 1; padding-inline: 6px; font-size: 0.8rem }
 .verdict.lost { --tone: var(--ember) }
 .verdict b { display: block; color: var(--tone); font-size: 1.3em }
 .verdict button { flex: none }
-.ways-back { display: grid; flex: none; gap: 8px }
+.ways-back, .ways-on { display: grid; flex: none; gap: 8px }
 
 /* The controls. */
 

@@ -57,10 +57,10 @@ fn press(event: KeyEvent) {
 
 view Puzzle() {
   match game.course {
-    :cliff(depth) => {
+    :cliff(night) => {
       <section class="lesson">
-        <h2><small>"{depth + 1}/{screens.size} "</small>{screens[depth].title}</h2>
-        <p>{screens[depth].lesson}</p>
+        <h2><small>"{night.depth + 1}/{screens.size} "</small>{night.screen().title}</h2>
+        <p>if night.number == 1 { {night.screen().lesson} } else { "Night {night.number}." }</p>
       </section>
     }
     :made(made, _) => {

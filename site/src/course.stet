@@ -1,28 +1,28 @@
-// A screen that can be played: one of the fifteen, or a made one that has been found ready.
+// A screen that can be played: a night of one of the fifteen, or a made one that's been found ready.
 import ./rules/layout { Layout }
-import ./rules/screens { screens }
+import ./rules/nights { Night }
 import ./rules/verdict { Ready }
 import ./shelf { Id, Made }
 
-pub type Course = cliff(depth: Int) | made(made: Made, ready: Ready)
+pub type Course = cliff(night: Night) | made(made: Made, ready: Ready)
 
 pub fn Course.layout(self) -> Layout {
   match self {
-    :cliff(depth) => screens[depth].layout
+    :cliff(night) => night.layout()
     :made(_, ready) => ready.layout
   }
 }
 
 pub fn Course.par(self) -> Int {
   match self {
-    :cliff(depth) => screens[depth].solution.size
+    :cliff(night) => night.solution().size
     :made(_, ready) => ready.par
   }
 }
 
 pub fn Course.title(self) -> Text {
   match self {
-    :cliff(depth) => screens[depth].title
+    :cliff(night) => night.screen().title
     :made(made, _) => made.title
   }
 }
@@ -30,9 +30,13 @@ pub fn Course.title(self) -> Text {
 // What its best and its chase are saved under.
 pub fn Course.key(self) -> Text {
   match self {
-    :cliff(depth) => screens[depth].title
+    :cliff(night) => night.key()
     :made(made, _) => made.key()
   }
+}
+
+pub fn Course.keeps_best(self) -> Bool {
+  if self is :cliff(night) { night.number == 1 } else { true }
 }
 
 pub fn Course.made_id(self) -> Id? {

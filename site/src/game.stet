@@ -5,12 +5,13 @@ import ./ending
 import ./notices { Notice }
 import ./progress
 import ./rules/chase { Chase }
+import ./rules/nights { Night }
 import ./rules/screens { screens }
 import ./rules/turn { Move }
 import ./sound
 
-pub var course = Course.cliff(progress.last_depth)
-pub var chase = chase_on(:cliff(progress.last_depth))
+pub var course = Course.cliff(progress.last_night)
+pub var chase = chase_on(:cliff(progress.last_night))
 pub var notice = Notice.nothing
 
 pub live layout = @course.layout()
@@ -21,7 +22,7 @@ pub live outcome = @position.outcome()
 spec fn is_on_screen(played: Chase, screen: Course) -> Bool {
   (cliff, start) = (played.cliff, played.positions[0])
   match screen {
-    :cliff(depth) => cliff == screens[depth].layout.cliff and start == screens[depth].layout.start
+    :cliff(night) => cliff == night.layout().cliff and start == night.layout().start
     :made(_, ready) => ready.is_won_from(cliff, start, screen.par())
   }
 }
@@ -44,7 +45,9 @@ task keep_chase {
 pub fn make(move: Move) {
   if not take_turn(move) { return }
   if progress.has_sound { sound.announce(@position) }
-  if @outcome == :caught { progress.record_catch(@course.key(), @chase.turn) }
+  if @outcome == :caught and @course.keeps_best() {
+    progress.record_catch(@course.key(), @chase.turn)
+  }
 }
 
 fn take_turn(move: Move) -> Bool {
@@ -87,13 +90,13 @@ pub fn last_chance() -> Int? {
   await in_background(() => notices.last_chance(lost))
 }
 
-// Choosing the screen that's already in play leaves its chase as it is.
+// Choosing the screen and the night that are already in play leaves the chase as it is.
 pub fn enter(screen: Course) {
   claim if screen == old @course { @chase == old @chase }
 
   if screen == @course { return }
   set_up(screen)
-  if screen is :cliff(depth) { progress.record_visit(screens[depth]) }
+  if screen is :cliff(night) { progress.record_visit(night) }
 }
 
 fn set_up(screen: Course) {
@@ -110,5 +113,5 @@ pub fn set_aside() {
 }
 
 pub fn go_on_down(depth: Int) {
-  if depth + 1 < screens.size { enter(:cliff(depth + 1)) } else { ending.begin() }
+  if depth + 1 < screens.size { enter(:cliff(Night.first(depth + 1))) } else { ending.begin() }
 }

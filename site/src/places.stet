@@ -52,13 +52,13 @@ task answer_request {
   restart on @request, @requested
 
   asked = @request else return
-  made = @requested else return play(:cliff(progress.last_depth))
+  made = @requested else return play(:cliff(progress.last_night))
   match await checks.verdict_on(made) {
     :ready(ready) => play(:made(made, ready))
     else => if asked.was_chosen {
       go_to_workshop(made.id)
     } else {
-      play(:cliff(progress.last_depth))
+      play(:cliff(progress.last_night))
     }
   }
 }
@@ -91,11 +91,11 @@ pub fn remix() {
 task leave_deleted_edit {
   run while workshop.is_open and workshop.made is none
 
-  play(:cliff(progress.last_depth))
+  play(:cliff(progress.last_night))
 }
 
 task leave_deleted_chase {
   run while game.course.made_id() is some(id) and shelf.find(id) is none
 
-  enter(:cliff(progress.last_depth))
+  enter(:cliff(progress.last_night))
 }

@@ -2,7 +2,8 @@
 import json { Json }
 import storage
 import ./rules/chase { Chase }
-import ./rules/screens { Screen, screens }
+import ./rules/nights { Night }
+import ./rules/screens { screens }
 import ./rules/turn { Move }
 
 // The fifteen's keys are their titles, so that adding one doesn't move anybody's records.
@@ -17,7 +18,7 @@ Progress is Json
 
 live saved = storage.slot("progress", Progress {})
 
-pub live last_depth = screens.find_where(screen => screen.title == @saved.value.last_screen) else 0
+pub live last_night = Night.first(screens.find_where(screen => screen.title == @saved.value.last_screen) else 0)
 pub live last_made = @saved.value.last_made
 
 pub live caught_count = screens.count(screen => best(screen.title) is not none)
@@ -26,7 +27,7 @@ pub live has_reached_bottom = best(screens[screens.size - 1].title) is not none
 
 pub fn best(key: Str) -> Int? { @saved.value.fewest_moves.get(key) }
 
-pub fn record_visit(screen: Screen) { @saved.change(it => it.last_screen = screen.title) }
+pub fn record_visit(night: Night) { @saved.change(it => it.last_screen = night.screen().title) }
 
 pub fn record_last_made(id: Text?) {
   if id != @last_made { @saved.change(it => it.last_made = id) }

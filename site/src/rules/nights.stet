@@ -90,3 +90,8 @@ pub fn Night.layout(self) -> Layout {
 pub fn Night.solution(self) -> List<Move> {
   solutions[@depth][@number - 1] else panic("a night has a solution")
 }
+
+// What its chase is saved under. Night 1's is the title alone, as it was before there were nights.
+pub fn Night.key(self) -> Text {
+  if @number == 1 { @screen().title } else { "night/{@number}/{@screen().title}" }
+}

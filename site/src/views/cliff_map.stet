@@ -4,6 +4,7 @@ import ../ending
 import ../game
 import ../places
 import ../progress
+import ../rules/nights { Night }
 import ../rules/screens { screens }
 import ./drawing { Thumbnail }
 import ./standing { Standing }
@@ -14,19 +15,19 @@ pub view CliffMap(on.close) {
     <header><h2>"The cliff"</h2><button on.click={on.close()}>"Close"</button></header>
     <ol>
       for depth, screen in screens key depth {
-        is_here = game.course == :cliff(depth) and places.is_playing
+        is_here = game.course is :cliff(night) and night.depth == depth and places.is_playing
         <li>
           <button
             aria-current={is_here}
             autofocus={is_here}
             on.click={
-              places.play(:cliff(depth))
+              places.play(:cliff(Night.first(depth)))
               on.close()
             }
           >
             <Thumbnail layout={screen.layout}/>
             <span>"{depth + 1}. {screen.title}"</span>
-            <Standing course={:cliff(depth)}/>
+            <Standing course={:cliff(Night.first(depth))}/>
           </button>
         </li>
       }

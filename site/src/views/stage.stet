@@ -6,7 +6,7 @@ import ../rules/position { Position }
 import ./scene { Scene }
 
 pub view Stage() {
-  live depth = if game.course is :cliff(number) { number } else { made_depth }
+  live depth = if game.course is :cliff(night) { night.depth } else { made_depth }
 
   <div class="stage">
     <svg viewBox="0 0 {width} {height}" role="img" aria-label={description(game.position)}>
@@ -39,9 +39,12 @@ view Caught() {
       </span>
     </p>
     match game.course {
-      :cliff(depth) => <button class="primary" autofocus on.click={game.go_on_down(depth)}>
-        "Go on down"
-      </button>
+      :cliff(night) => <div class="ways-on">
+        <button class="primary" autofocus on.click={game.go_on_down(night.depth)}>"Go on down"</button>
+        if night.next() != night {
+          <button on.click={game.enter(:cliff(night.next()))}>"Another night"</button>
+        }
+      </div>
       :made(made, _) => <button class="primary" autofocus on.click={places.go_to_workshop(made.id)}>
         "Edit"
       </button>

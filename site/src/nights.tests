@@ -1,0 +1,133 @@
+// The later nights, as the player meets them. rules/nights.tests has their rules.
+import test_tabs { BrowserTab, css }
+import ./making { heading, open_muted, play_made, start, verdict }
+import ./reading { choose_screen, play, press_moves, square, tab_to }
+import ./rules/nights { Night }
+import ./rules/screens { screens }
+
+with test_tabs
+
+fn open_second_night(number: Int, solution: Str) -> BrowserTab {
+  tab = open_muted()
+  choose_screen(tab, number)
+  play(tab, solution)
+  tab.click("Another night")
+  tab
+}
+
+// The lesson or what stands in its place, the move and the par.
+fn status(tab: BrowserTab) -> List<Text> { tab.texts(css(".lesson p, .timeline span")) }
+
+fn standings(tab: BrowserTab) -> List<Text> {
+  tab.click("Screens")
+  listed = tab.texts(css(".cliff-map ol small"))
+  tab.click("Close")
+  listed
+}
+
+test "another night starts a phase later, with its own par and star, and leaves the best alone" {
+  tab = open_second_night(1, "..RRRRRR")
+  expect heading(tab) == "1/15 Over the Edge" and status(tab) == ["Night 2.", "Move 0", "Par 5"]
+  expect tab.texts(css(".dial b")) == ["Waning gibbous"] and tab.is_disabled("Undo")
+  expect square(tab, ".chaser") == (4, 3) and square(tab, ".cheese") == (8, 4)
+  expect square(tab, ".full-mark") == (9, 4)
+  records = tab.stored(:local, "progress")
+  play(tab, "RRRRR")
+  expect tab.is_visible("5 moves. There's no shorter way. ★")
+  expect standings(tab)[0] == "★ 8 moves" and tab.stored(:local, "progress") == records
+}
+
+test "after night 6 comes night 1 again" {
+  set_time_limit(120s)
+  tab = open_second_night(1, "..RRRRRR")
+  for (number, moves) in [(2, "RRRRR"), (3, "RRRR"), (4, "RRR"), (5, "RR"), (6, "..RRRRRRR")] {
+    expect status(tab) == ["Night {number}.", "Move 0", "Par {moves.size}"]
+    play(tab, moves)
+    tab.click("Another night")
+  }
+
+  expect status(tab) == [screens[0].lesson, "Move 0", "Par 8"]
+  expect standings(tab) == ["★ 8 moves"] + List<Text>.filled(14, "Not caught yet")
+}
+
+test "the dial, the last chance and Restart go by the night" {
+  tab = open_second_night(2, "..RRRRR.R.R")
+  expect tab.is_visible("Par 10") and tab.is_visible("Pale ledges appear in 3 rolls.")
+  play(tab, "..RRRR")
+  expect tab.is_visible("You fell.") and tab.is_visible("Back to move 4")
+  tab.click("Restart")
+  expect status(tab) == ["Night 2.", "Move 0", "Par 10"]
+  play(tab, ".RRRRR.RRR")
+  expect tab.is_visible("10 moves. There's no shorter way. ★")
+}
+
+test "Screens marks the screen in play and gives its night 1, and night 2 keeps its chase" {
+  set_time_limit(120s)
+  tab = open_second_night(3, ".LLLL.LLLLLR")
+  tab.click("Hint")
+  expect tab.is_visible("The rock whispers: “Step left.” You can catch it in 11 moves.")
+  play(tab, "LL")
+  expect status(tab) == ["Night 2.", "Move 2", "Par 11"]
+  tab.click("Screens")
+  expect tab.texts(css(".cliff-map [aria-current=true] span")) == ["3. Black Ledges"]
+  tab.click(css(".cliff-map [aria-current=true]"))
+  expect status(tab) == [screens[2].lesson, "Move 0", "Par 12"]
+  play(tab, ".LLLL.LLLLLR")
+  tab.click("Another night")
+  expect status(tab) == ["Night 2.", "Move 2", "Par 11"]
+}
+
+test "Remix copies the start of the night in play, and the copy has no other night" {
+  tab = open_second_night(1, "..RRRRRR")
+  play(tab, each("", "RR"))
+  start(tab, "Remix")
+  expect tab.attribute("Waning gibbous", "aria-pressed") == "true"
+  expect tab.value("Title") == "Over the Edge" and verdict(tab) == "It can be caught in 5 moves."
+  play_made(tab)
+  play(tab, "RRRRR")
+  expect tab.texts(css(".verdict button")) == ["Edit"]
+}
+
+test "Go on down keeps the focus, and leads to the next screen's night 1" {
+  tab = open_second_night(1, "..RRRRRR")
+  play(tab, "..RRRRR")
+  expect tab.is_visible("7 moves. It can be done in 5.") and tab.is_focused("Go on down")
+  tab.press("enter")
+  expect heading(tab) == "2/15 Pale Ledges"
+  expect status(tab) == [screens[1].lesson, "Move 0", "Par 11"]
+  expect standings(tab)[0] == "★ 8 moves"
+}
+
+test "the keyboard reaches Another night, and plays again afterward" {
+  tab = open_muted()
+  play(tab, "..RRRRRR")
+  tab_to(tab, "Another night")
+  tab.press(each("enter", "space"))
+  expect status(tab) == ["Night 2.", "Move 0", "Par 5"]
+  play(tab, ".R")
+  expect status(tab) == ["Night 2.", "Move 2", "Par 5"]
+}
+
+test "a night that can't be won is skipped" {
+  set_time_limit(120s)
+  (number, par) = each((5, 16), (11, 2), (12, 25))
+  tab = open_muted()
+  choose_screen(tab, number)
+  press_moves(tab, screens[number - 1].solution)
+  tab.click("Another night")
+  expect status(tab) == ["Night 5.", "Move 0", "Par {par}"]
+}
+
+test "the last screen has no other night to offer" {
+  tab = open_muted()
+  choose_screen(tab, 15)
+  play(tab, "...LLRRRLLLLLL")
+  expect tab.texts(css(".verdict button")) == ["Go on down"]
+}
+
+test "a stone that starts on a missing ledge keeps its place until the first move" {
+  tab = open_second_night(10, "..RRRRRLLLLLLLLLLL")
+  expect status(tab) == ["Night 2.", "Move 0", "Par 17"] and square(tab, ".stone") == (4, 5)
+  play(tab, ".")
+  expect square(tab, ".stone") == (4, 7)
+}
