@@ -60,7 +60,9 @@ view Puzzle() {
     :cliff(night) => {
       <section class="lesson">
         <h2><small>"{night.depth + 1}/{screens.size} "</small>{night.screen().title}</h2>
-        <p>if night.number == 1 { {night.screen().lesson} } else { "Night {night.number}." }</p>
+        <p>
+          if night.number == 1 { {night.screen().lesson} } else { "Night {night.number}." }
+        </p>
       </section>
     }
     :made(made, _) => {

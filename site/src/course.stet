@@ -1,4 +1,5 @@
-// A screen that can be played: a night of one of the fifteen, or a made one that's been found ready.
+// A screen that can be played: a night of one of the fifteen, or a made one that's been found
+// ready.
 import ./rules/layout { Layout }
 import ./rules/nights { Night }
 import ./rules/verdict { Ready }

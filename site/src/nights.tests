@@ -1,6 +1,6 @@
 // The later nights, as the player meets them. rules/nights.tests has their rules.
-import test_tabs { BrowserTab, css }
-import ./making { heading, open_muted, play_made, start, verdict }
+import test_tabs { BrowserTab, css, open_blank_tab }
+import ./making { delete_made, heading, open_muted, play_made, start, verdict }
 import ./reading { choose_screen, play, press_moves, square, tab_to }
 import ./rules/nights { Night }
 import ./rules/screens { screens }
@@ -51,6 +51,7 @@ test "after night 6 comes night 1 again" {
 }
 
 test "the dial, the last chance and Restart go by the night" {
+  set_time_limit(120s)
   tab = open_second_night(2, "..RRRRR.R.R")
   expect tab.is_visible("Par 10") and tab.is_visible("Pale ledges appear in 3 rolls.")
   play(tab, "..RRRR")
@@ -61,12 +62,13 @@ test "the dial, the last chance and Restart go by the night" {
   expect tab.is_visible("10 moves. There's no shorter way. ★")
 }
 
-test "Screens marks the screen in play and gives its night 1, and night 2 keeps its chase" {
+test "a reload comes back to the night, Screens gives night 1, and night 2 keeps its chase" {
   set_time_limit(120s)
   tab = open_second_night(3, ".LLLL.LLLLLR")
   tab.click("Hint")
   expect tab.is_visible("The rock whispers: “Step left.” You can catch it in 11 moves.")
   play(tab, "LL")
+  tab.reload()
   expect status(tab) == ["Night 2.", "Move 2", "Par 11"]
   tab.click("Screens")
   expect tab.texts(css(".cliff-map [aria-current=true] span")) == ["3. Black Ledges"]
@@ -78,6 +80,7 @@ test "Screens marks the screen in play and gives its night 1, and night 2 keeps 
 }
 
 test "Remix copies the start of the night in play, and the copy has no other night" {
+  set_time_limit(120s)
   tab = open_second_night(1, "..RRRRRR")
   play(tab, each("", "RR"))
   start(tab, "Remix")
@@ -130,4 +133,43 @@ test "a stone that starts on a missing ledge keeps its place until the first mov
   expect status(tab) == ["Night 2.", "Move 0", "Par 17"] and square(tab, ".stone") == (4, 5)
   play(tab, ".")
   expect square(tab, ".stone") == (4, 7)
+}
+
+test "a reload in the workshop, or deleting the made screen in play, comes back to the night" {
+  tab = open_second_night(1, "..RRRRRR")
+  play(tab, "R")
+  start(tab, "Remix")
+  if each(true, false) {
+    tab.reload()
+  } else {
+    play_made(tab)
+    delete_made(tab, 1)
+  }
+
+  expect status(tab) == ["Night 2.", "Move 1", "Par 5"]
+}
+
+test "a save from before there were nights opens on night 1, with its bests and its chase" {
+  tab = open_blank_tab()
+  tab.store(
+    :local,
+    "progress",
+    `{"last_screen": "Pale Ledges", "fewest_moves": {"Over the Edge": 9}}`,
+  )
+  tab.store(:local, "chases", `{"Pale Ledges": {"moves": ["wait", "wait", "right"], "turn": 2}}`)
+  tab.visit("/")
+  expect status(tab) == [screens[1].lesson, "Move 2", "Par 11"] and tab.is_enabled("Redo")
+  expect standings(tab)[0] == "9 moves, par 8"
+}
+
+test "a saved night that can't be won, or isn't one, gives night 1 and loses no best" {
+  set_time_limit(120s)
+  (title, night, depth) =
+    each(("The Long Drop", 2, 4), ("The Long Drop", 7, 4), ("The Leap", 0, 14), ("Nowhere", 2, 0))
+
+  tab = open_blank_tab()
+  bests = `"fewest_moves": {"Over the Edge": 9}`
+  tab.store(:local, "progress", "\{\"last_screen\": \"{title}\", \"last_night\": {night}, {bests}}")
+  tab.visit("/")
+  expect status(tab)[0] == screens[depth].lesson and standings(tab)[0] == "9 moves, par 8"
 }

@@ -10,6 +10,7 @@ import ./rules/turn { Move }
 // `last_screen` is always one of them, and `last_made` is the id of a made screen that's in play.
 data Progress {
   last_screen: Text = "",
+  last_night: Int = 1,
   fewest_moves: Map<Text, Int> = Map(),
   last_made: Text? = none,
 }
@@ -18,16 +19,27 @@ Progress is Json
 
 live saved = storage.slot("progress", Progress {})
 
-pub live last_night = Night.first(screens.find_where(screen => screen.title == @saved.value.last_screen) else 0)
+pub live last_night = night_in(@saved.value) else Night.first(0)
 pub live last_made = @saved.value.last_made
 
 pub live caught_count = screens.count(screen => best(screen.title) is not none)
 pub live par_count = screens.count(screen => best(screen.title) == screen.solution.size)
 pub live has_reached_bottom = best(screens[screens.size - 1].title) is not none
 
+// The save may have been written by hand, so its night isn't taken on trust.
+fn night_in(progress: Progress) -> Night? {
+  depth = try screens.find_where(screen => screen.title == progress.last_screen)
+  Night.of(depth, progress.last_night) else Night.first(depth)
+}
+
 pub fn best(key: Str) -> Int? { @saved.value.fewest_moves.get(key) }
 
-pub fn record_visit(night: Night) { @saved.change(it => it.last_screen = night.screen().title) }
+pub fn record_visit(night: Night) {
+  @saved.change(it => {
+    it.last_screen = night.screen().title
+    it.last_night = night.number
+  })
+}
 
 pub fn record_last_made(id: Text?) {
   if id != @last_made { @saved.change(it => it.last_made = id) }

@@ -40,7 +40,9 @@ view Caught() {
     </p>
     match game.course {
       :cliff(night) => <div class="ways-on">
-        <button class="primary" autofocus on.click={game.go_on_down(night.depth)}>"Go on down"</button>
+        <button class="primary" autofocus on.click={game.go_on_down(night.depth)}>
+          "Go on down"
+        </button>
         if night.next() != night {
           <button on.click={game.enter(:cliff(night.next()))}>"Another night"</button>
         }
