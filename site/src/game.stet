@@ -46,7 +46,7 @@ pub fn make(move: Move) {
   if not take_turn(move) { return }
   if progress.has_sound { sound.announce(@position) }
   if @outcome == :caught and @course.keeps_best() {
-    progress.record_catch(@course.key(), @chase.turn)
+    progress.record_catch(@course, @chase.turn)
   }
 }
 

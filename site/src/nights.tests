@@ -1,8 +1,8 @@
 // The later nights, as the player meets them. rules/nights.tests has their rules.
-import test_tabs { BrowserTab, css, open_blank_tab }
+import random
+import test_tabs { BrowserTab, css, open_blank_tab, open_tab }
 import ./making { delete_made, heading, open_muted, play_made, start, verdict }
 import ./reading { choose_screen, play, press_moves, square, tab_to }
-import ./rules/nights { Night }
 import ./rules/screens { screens }
 
 with test_tabs
@@ -172,4 +172,75 @@ test "a saved night that can't be won, or isn't one, gives night 1 and loses no 
   tab.store(:local, "progress", "\{\"last_screen\": \"{title}\", \"last_night\": {night}, {bests}}")
   tab.visit("/")
   expect status(tab)[0] == screens[depth].lesson and standings(tab)[0] == "9 moves, par 8"
+}
+
+test "two tabs play two nights of a screen at once, and each night keeps its own chase" {
+  set_time_limit(120s)
+  first = open_second_night(1, "...RRRRRR")
+  second = open_tab("/")
+  choose_screen(second, 1)
+  for _ in 0..2 {
+    play(first, "L")
+    play(second, "..")
+  }
+
+  choose_screen(first, 1)
+  expect status(first) == [screens[0].lesson, "Move 4", "Par 8"]
+  second.press("r")
+  play(second, "...RRRRRR")
+  second.click("Another night")
+  expect status(second) == ["Night 2.", "Move 2", "Par 5"] and square(second, ".chaser") == (2, 3)
+  second.press("r")
+  play(second, "RRRRR")
+  expect [first, second].all(tab => standings(tab)[0] == "9 moves, par 8")
+}
+
+// A plain model of the first screen, from the ticket's words. Its chases only wait.
+data Waits { turn: Int = 0, made: Int = 0 }
+
+const wins: List<Text> = ["...RRRRRR", "RRRRR", "RRRR", "RRR", "RR", "..RRRRRRR"]
+
+type Errand = wait | undo | restart | another_night | choose | reload
+
+const errands: List<Errand> = Errand.all + [:wait, :wait, :another_night, :another_night]
+
+test "each night keeps its own chase, and only night 1 a best, whatever the player does" {
+  set_time_limit(180s)
+  var rng = random.new(each(0..2)), chases = List.filled(6, Waits {}), at = 1
+  tab = open_second_night(1, wins[0])
+  for _ in 0..50 {
+    turn = chases[at].turn
+    match errands[rng.below(errands.size)] {
+      :wait => {
+        play(tab, ".")
+        chases[at] = Waits { turn: turn + 1, made: turn + 1 }
+      }
+      :undo => {
+        tab.press("z")
+        chases[at].turn = max(turn - 1, 0)
+      }
+      :restart => {
+        tab.press("r")
+        chases[at].turn = 0
+      }
+      :another_night => {
+        tab.press("r")
+        play(tab, wins[at])
+        tab.click("Another night")
+        chases[at] = Waits {}
+        at = (at + 1) % 6
+      }
+      :choose => {
+        choose_screen(tab, 1)
+        at = 0
+      }
+      :reload => tab.reload()
+    }
+
+    lesson = if at == 0 { screens[0].lesson } else { "Night {at + 1}." }
+    expect status(tab)[..2] == [lesson, "Move {chases[at].turn}"]
+    expect tab.attribute("Rewind", "max") == "{chases[at].made}"
+  }
+
+  expect standings(tab)[0] == "9 moves, par 8"
 }

@@ -1,6 +1,7 @@
 // What the browser remembers between visits.
 import json { Json }
 import storage
+import ./course { Course }
 import ./rules/chase { Chase }
 import ./rules/nights { Night }
 import ./rules/screens { screens }
@@ -45,7 +46,11 @@ pub fn record_last_made(id: Text?) {
   if id != @last_made { @saved.change(it => it.last_made = id) }
 }
 
-pub fn record_catch(key: Str, moves: Int) {
+pub fn record_catch(course: Course, moves: Int) {
+  // No catch on a later night gets as far as the bests.
+  proved require if course is :cliff(night) { night.number == 1 }
+
+  key = course.key()
   @saved.change(it => {
     edit fewest = it.fewest_moves.get_or_insert(key, moves)
     fewest = min(fewest, moves)

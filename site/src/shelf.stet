@@ -4,7 +4,7 @@ import page
 import storage
 import ./progress
 import ./rules/design { Design }
-import ./rules/screens { screens }
+import ./rules/nights { all_nights }
 import ./rules/sketch { Draft, Sketch, Title }
 
 pub type Id = Text where not it.has('/')
@@ -31,7 +31,7 @@ fn key_prefix(id: Id) -> Text { "made/{id}/" }
 // So no two screens share a key, and forgetting one's records leaves every other's.
 pub proof fn keys_are_apart(made: Made, id: Id) {
   claim if made.key() returns key { key.starts_with(key_prefix(id)) == (made.id == id) }
-  claim no_title_is_a_key
+  claim no_night_has_a_made_key
 
   if made.key() returns key { first_slash_ends_the_id(key, made.id, id) }
 }
@@ -40,7 +40,7 @@ proof fn first_slash_ends_the_id(key: Str, a: Id, b: Id) {
   claim if key.starts_with(key_prefix(a)) and key.starts_with(key_prefix(b)) { a == b }
 }
 
-const no_title_is_a_key: Bool = screens.all(screen => not screen.title.starts_with("made/"))
+const no_night_has_a_made_key: Bool = all_nights.all(night => not night.key().starts_with("made/"))
 
 data Entry is Json { revision: Text, sketch: Sketch }
 

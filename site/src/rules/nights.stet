@@ -95,3 +95,12 @@ pub fn Night.solution(self) -> List<Move> {
 pub fn Night.key(self) -> Text {
   if @number == 1 { @screen().title } else { "night/{@number}/{@screen().title}" }
 }
+
+const no_two_share_a_key: Bool =
+  Set.of(all_nights.map(night => night.key())).size == all_nights.size
+
+// So saving one night's chase leaves every other's, and night 1 finds what older versions saved.
+pub proof fn keys_are_apart(night: Night) {
+  claim no_two_share_a_key
+  claim if night.number == 1 { night.key() == screens[night.depth].title }
+}
