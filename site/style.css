@@ -203,6 +203,7 @@ nav button { flex: 1; padding-inline: 6px; font-size: 0.8rem }
 .verdict b { display: block; color: var(--tone); font-size: 1.3em }
 .verdict button { flex: none }
 .ways-back, .ways-on { display: grid; flex: none; gap: 8px }
+.ways-on button { padding-inline: 6px }
 
 /* The controls. */
 

@@ -26,8 +26,12 @@ pub view Stage() {
 view Caught() {
   live moves = game.chase.turn
   live par = game.course.par()
+  live has_other_night = game.course is :cliff(night) and night.next() != night
 
-  <div class="verdict" class.low={game.position.chaser.y < 4} role="alert">
+  // A second button makes the card reach a row further down, where it would hide the catch.
+  live is_low = game.position.chaser.y < if @has_other_night { 5 } else { 4 }
+
+  <div class="verdict" class.low={@is_low} role="alert">
     <p>
       <b>"Caught it full!"</b>
       <span>
@@ -43,7 +47,7 @@ view Caught() {
         <button class="primary" autofocus on.click={game.go_on_down(night.depth)}>
           "Go on down"
         </button>
-        if night.next() != night {
+        if @has_other_night {
           <button on.click={game.enter(:cliff(night.next()))}>"Another night"</button>
         }
       </div>

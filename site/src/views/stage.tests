@@ -1,5 +1,5 @@
-import test_tabs { BoundingBox, css, open_blank_tab, open_tab }
-import ../reading { choose_screen, play }
+import test_tabs { BoundingBox, BrowserTab, css, open_blank_tab, open_tab }
+import ../reading { choose_screen, play, square }
 
 with test_tabs
 
@@ -40,6 +40,19 @@ fn is_inside(inner: BoundingBox, outer: BoundingBox) -> Bool {
     and inner.y + inner.height <= outer.y + outer.height
 }
 
+fn expect_card_to_fit(tab: BrowserTab) {
+  for short in [320, 375, 480, 680, 1024] {
+    for long in [480, 553, 640, 667, 700, 844, 1366] {
+      for (across, down) in [(short, long), (long, short)] {
+        tab.resize(across, down)
+        boxes = tab.bounding_boxes(css(".stage, .verdict, .verdict p, .verdict button"))
+        expect is_inside(boxes[1], boxes[0]) and boxes[2..].all(box => is_inside(box, boxes[1]))
+        expect not tab.overflows_horizontally(css(".verdict, .verdict p, .verdict button"))
+      }
+    }
+  }
+}
+
 test "in a window of any shape, the card with both buttons fits in the scene" {
   set_time_limit(120s)
   tab = open_blank_tab()
@@ -57,14 +70,38 @@ test "in a window of any shape, the card with both buttons fits in the scene" {
     expect tab.is_visible("It got away.") and tab.count(css(".verdict button")) == 2
   }
 
-  for short in [320, 375, 480, 680, 1024] {
-    for long in [480, 553, 640, 667, 700, 844, 1366] {
-      for (across, down) in [(short, long), (long, short)] {
-        tab.resize(across, down)
-        boxes = tab.bounding_boxes(css(".stage, .verdict, .verdict p, .verdict button"))
-        expect is_inside(boxes[1], boxes[0]) and boxes[2..].all(box => is_inside(box, boxes[1]))
-        expect not tab.overflows_horizontally(css(".verdict, .verdict p, .verdict button"))
-      }
-    }
-  }
+  expect_card_to_fit(tab)
+}
+
+test "in a window of any shape, a catch's card and both its buttons fit in the scene" {
+  set_time_limit(120s)
+  tab = open_blank_tab()
+  if each(false, true) { tab.add_touch_screen() }
+  tab.visit("/")
+  tab.resize(320, 480)
+  play(tab, "..RRRRRR")
+  tab.click("Another night")
+  (moves, words) = each(
+    ("..RRRRR", "7 moves. It can be done in 5."),
+    ("RRRRR", "5 moves. There's no shorter way. ★"),
+  )
+  play(tab, moves)
+  expect tab.is_visible(words)
+  expect tab.texts(css(".verdict button")) == ["Go on down", "Another night"]
+  expect_card_to_fit(tab)
+}
+
+test "on a small phone, the card with two buttons leaves the chaser in sight" {
+  set_time_limit(120s)
+  (number, moves, row) =
+    each((8, ".RRR.UU...", 3), (6, "..RRDDD.L", 4), (12, ".....RRUUURRRRR..LLLRRRRR....", 5))
+  tab = open_tab("/")
+  tab.resize(320, 480)
+  choose_screen(tab, number)
+  play(tab, moves)
+  expect square(tab, ".chaser").1 == row and tab.is_visible("Another night")
+  (scene, card) = (tab.bounding_box(css(".stage")), tab.bounding_box(css(".verdict")))
+  (head, feet) =
+    (scene.y + scene.height * F64(row) / 10.0, scene.y + scene.height * F64(row + 1) / 10.0)
+  expect feet <= card.y or card.y + card.height <= head
 }
