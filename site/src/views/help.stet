@@ -47,6 +47,10 @@ pub view Help(on.close) {
         "The ring is where it will next turn full, if you only wait, even if you'd fall first. "
         "If it would leave the screen before that, there's no ring."
       </Rule>
+      <Rule sprite={wheel(:waning_gibbous, 0)}>
+        "After a catch, Another night plays the screen again, with the cheese starting a phase later. "
+        "A night that can't be won is skipped, and only night 1 keeps a best."
+      </Rule>
     </ul>
     <shortcuts.Sheet commands={commands}/>
     <WorkshopRules/>

@@ -37,3 +37,11 @@ test "the rules explain the workshop" with test_tabs {
     expect tab.has_text(css(".workshop-rules"), words)
   }
 }
+
+test "the rules explain another night" with test_tabs {
+  tab = open_tab("/")
+  tab.click("Rules")
+  for words in ["Another night", "a phase later", "is skipped", "only night 1 keeps a best"] {
+    expect tab.has_text(css(".help li:last-child"), words)
+  }
+}
