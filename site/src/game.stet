@@ -45,9 +45,7 @@ task keep_chase {
 pub fn make(move: Move) {
   if not take_turn(move) { return }
   if progress.has_sound { sound.announce(@position) }
-  if @outcome == :caught and @course.keeps_best() {
-    progress.record_catch(@course, @chase.turn)
-  }
+  if @outcome == :caught and @course.keeps_best() { progress.record_catch(@course, @chase.turn) }
 }
 
 fn take_turn(move: Move) -> Bool {
