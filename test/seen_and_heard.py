@@ -221,6 +221,21 @@ def check_pixels(tab):
             tab.play(".")
 
 
+def check_nights(tab):
+    """This screen's sixth night has the most positions of any, and its hints are found on the page."""
+    tab.choose_screen(14)
+    for win in ["LLLLLRRRRRRRUUUULLLLLLLL..LL", "...LLLRLLLRRRRRRRUUUULLLLLLLL.LLL",
+                "..LLLLLL", "..LLLLL", ".LLL.L", "LLLLLLL..LL"]:
+        start = time.monotonic()
+        tab.play("h")
+        tab.wait_for(f"You can catch it in {len(win)} moves.")
+        print(f"A hint for a night of par {len(win)} took {(time.monotonic() - start) * 1000:.0f} ms.")
+        tab.play(win)
+        tab.wait_for(f"{len(win)} moves. There's no shorter way.")
+        tab.click(".ways-on button:last-child")
+    tab.wait_for("The cheese will keep")
+
+
 def check_workshop(tab):
     tab.choose_screen(12)
     tab.click("nav button")
@@ -305,6 +320,7 @@ def main():
             check_keyboards(tab)
             check_animation(tab)
             check_pixels(tab)
+            check_nights(tab)
             check_workshop(tab)
             check_long_searches(tab)
             check_notice(tab)
