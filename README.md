@@ -51,11 +51,11 @@ The trail shows where the cheese goes if you only wait. If that would drop you o
 goes on as if you were gone. It ends in a ring where the cheese next turns full, or falls into your
 arms. If the cheese would leave the screen first, it runs to the bottom and has no ring.
 
-The browser remembers your screen, your fewest moves on each, and whether you muted the sound. It
-also keeps each screen's chase, with its undo and redo. A won chase isn't kept, so if you leave or
-reload at the catch, that screen begins again. If two tabs play one screen, the chase that changed
-last is kept. If the storage is full, a chase lasts only until the page is reloaded or closed. The
-notice that says so lies over the foot of the window until it's dismissed, and moves nothing.
+The browser remembers your screen and night, your fewest moves on each screen, and whether you muted
+the sound. It also keeps each screen's chase, with its undo and redo. A won chase isn't kept, so if you
+leave or reload at the catch, that screen begins again. If two tabs play one screen, the chase that
+changed last is kept. If the storage is full, a chase lasts only until the page is reloaded or closed.
+The notice that says so lies over the foot of the window until it's dismissed, and moves nothing.
 
 ## Another night
 
@@ -66,7 +66,7 @@ that can't be won is skipped, and the others keep their numbers. With no other n
 - A later night says "Night 2.", or its own number, in place of the lesson. Par, the star, the dial,
   the trail, hints and Remix all go by the night in play.
 - Each night keeps its own chase, and a reload comes back to the night in play. So does leaving a made
-  screen that's deleted or no longer ready.
+  screen that's deleted or no longer ready. A saved night that can't be played gives night 1.
 - No best is kept for a later night. Screens and the ending count only night 1.
 - "Go on down" and Screens always lead to night 1, even of the screen in play.
 
@@ -150,9 +150,15 @@ right whichever move you choose.
 
 ## What's proved
 
-- **Each of the fifteen can be won.** It lists a solution, which the build plays through the same
-  function that the page uses. The proof fails unless every one ends in a catch at full.
-- **So can any made screen that's played or shared.** Playing one and writing its link both take a
+- **Each of the fifteen can be won, on every night that can be played.** A screen lists a solution, and
+  the build searches for its later nights'. It plays each through the same function that the page uses,
+  and the proof fails unless every one ends in a catch at full. No other night can be put in play.
+- **A night is its screen with only the cheese's phase moved on,** by one for each night after the
+  first. So night 1 has just the screen's own cliff and start. The next night is the next that has a
+  solution, or else night 1. That the skipped nights really have none is only tested.
+- **A catch on a later night is never recorded as a best,** and no two nights' chases have the same
+  key. That the page saves and loads each chase under its night's key is only tested.
+- **Any made screen that's played or shared can be won.** Playing it and writing its link both take a
   `Ready`. That always has a start that's just what was painted, where neither you nor a stone would
   fall, and a chase from there that ends in a catch on move par. The catch is checked on every call,
   by playing the search's route. That the search finds a route, and the shortest, is only tested.
@@ -175,7 +181,7 @@ right whichever move you choose.
   The page's Undo goes back one move until the start, Redo goes on one until the last, and Restart
   goes to the start. None of those, nor a hint, changes the history.
 - **The page plays by those rules.** Its step for a move adds just that turn to the chase, and its
-  step for a screen gives a chase on that screen's cliff, from that screen's start. Replaying a
+  step for a screen gives a chase on that screen's cliff, from that night's start. Replaying a
   chase's moves gives back the same chase, and no saved moves can give one that breaks the rules.
 - **The cheese goes just where the rules say.** On a floor it turns one phase and rolls one square,
   unless it's caught first. It reverses exactly when rock, a stone or you are in its way, and turns
@@ -193,7 +199,7 @@ right whichever move you choose.
 ### Where the proofs stop
 
 - They're about calls that return. That no move panics is tested, by making every move from every
-  position that can be reached on the fifteen screens, and searching generated ones.
+  position that can be reached on any night of the fifteen, and searching generated screens.
 - Where things go is proved from any position in which nothing overlaps. Every screen is proved to
   start that way, and every move to keep it so. It's also checked at run time as a chase begins.
 - The rules are stated apart from the code, in rules/rulebook.stet. Both use the same helpers for
@@ -206,19 +212,21 @@ right whichever move you choose.
 
 ## What's only tested
 
-- Par and the hints, against a second, plainer search, and that doing what a hint says leads to a
-  catch. The cheese's trail and ring, and the reason that's given for a refused move, are tried from
-  every position that can be reached.
-- The N of "Back to move N", after each of the 3,208 fatal moves, each reached by a shortest route,
-  and after random detours.
+- Each night's par and hints, against a second, plainer search, and that doing what a hint says leads
+  to a catch. The cheese's trail and ring, and the reason that's given for a refused move, are tried
+  from every position that can be reached.
+- The N of "Back to move N", after each of the first nights' 3,208 fatal moves, each reached by a
+  shortest route, and after random detours on any night.
+- Which night each button and a reload lead to, and that older saves open. One screen's six chases and
+  its best are compared with a plain model, through random play, and two tabs play two nights at once.
 - The picture, at each move of each screen's solution: that the ledges' pixels show what happens to
   them next, that the pieces are in their squares, and that the earlier chasers show only in the
   dark, facing the cheese.
 - That the eight colors differ, and that cracks and ledges stand out. For four turns of each screen,
   test/seen_and_heard.py checks that the scene's real pixels keep to those colors and show the ledges.
 - That no piece covers a ledge, and that the scene and the buttons fit together in windows from 320
-  by 480 up, either way round. That a lost chase's card fits in the scene there, and that the
-  "couldn't be saved" notice moves nothing.
+  by 480 up, either way round. That the card for a catch or a lost chase fits in the scene there, and
+  that the "couldn't be saved" notice moves nothing.
 - The ropes in the pictures under Screens.
 - Each key and each button that plays, that a held key makes one move, and that a chase of 32 moves
   can be retraced from a fall.
@@ -241,7 +249,7 @@ Nothing checks the other animations.
 
 | In site/src | What it has |
 |-|-|
-| rules/ | The game, with no page in it. Start at turn.stet, whose claims refer to rulebook.stet. The levels are in screens.stet |
+| rules/ | The game, with no page in it. Start at turn.stet, whose claims refer to rulebook.stet. The levels are in screens.stet, and their nights in nights.stet |
 | art/ | Pixel art in eight colors, traced into SVG paths |
 | game.stet, course.stet, ending.stet, progress.stet | What the page knows and saves of a chase |
 | workshop.stet, shelf.stet, checks.stet, links.stet | Editing, saving, judging and sharing made screens |
