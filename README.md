@@ -150,43 +150,24 @@ right whichever move you choose.
 
 ## What's proved
 
-- **Each of the fifteen can be won, on every night that can be played.** A screen lists a solution, and
-  the build searches for its later nights'. It plays each through the same function that the page uses,
-  and the proof fails unless every one ends in a catch at full. No other night can be put in play.
+**Winning**
+
+- **Each of the fifteen can be won, on every night that can be played.** The proof plays a solution to
+  each, by the same rules as the page.
 - **A night is its screen with only the cheese's phase moved on,** by one for each night after the
-  first. So night 1 has just the screen's own cliff and start. The next night is the next that has a
-  solution, or else night 1. That the skipped nights really have none is only tested.
-- **A catch on a later night is never recorded as a best,** and no two nights' chases have the same
-  key. That the page saves and loads each chase under its night's key is only tested.
-- **Any made screen that's played or shared can be won.** Playing it and writing its link both take a
-  `Ready`. That always has a start that's just what was painted, where neither you nor a stone would
-  fall, and a chase from there that ends in a catch on move par. The catch is checked on every call,
-  by playing the search's route. That the search finds a route, and the shortest, is only tested.
-- **A link's text gives back exactly its screen,** title included, and so does the form that's saved.
-  Getting that text into an address or the storage, and out again, is only tested.
-- **No two screens' records have the same key,** whatever their titles. That the page saves and
-  forgets under the right key, and that editing one screen leaves the others, is only tested.
-- **Painting a square changes only that square,** and the one that a piece leaves. It's refused
-  exactly when it would cover a piece or add a fifth stone. Every made screen, however it arrived, has
-  one of each piece, up to four stones, and nothing that overlaps. Its verdict names a fall exactly
-  when you or a stone would fall. Which of you it names is only tested.
-- **The forecast is exact.** On any cliff and for any move, a ledge that's forecast to vanish,
-  appear or stay as it is does so, and no other floor of the cliff changes. The count of rolls until
-  the light changes is right too.
-- **The dial tells the truth.** It never names a shade of ledge that the screen hasn't got, and during
-  a chase it always names the solid shade if the screen has it. What it promises happens on just the
-  roll that it names, if the chase lasts that long. Putting that into words is only tested.
-- **Undo goes back any distance.** No move loses an earlier position, even if it's fatal. Going to
-  any turn gives just the position that was there, and each follows from the last by the rules.
-  The page's Undo goes back one move until the start, Redo goes on one until the last, and Restart
-  goes to the start. None of those, nor a hint, changes the history.
-- **The page plays by those rules.** Its step for a move adds just that turn to the chase, and its
-  step for a screen gives a chase on that screen's cliff, from that night's start. Replaying a
-  chase's moves gives back the same chase, and no saved moves can give one that breaks the rules.
-- **The cheese goes just where the rules say.** On a floor it turns one phase and rolls one square,
-  unless it's caught first. It reverses exactly when rock, a stone or you are in its way, and turns
-  on the spot exactly when it's blocked both ways. With no floor, it keeps its phase and heading and
-  drops one square, unless your move catches it or puts you or a stone under it.
+  first. The next night is the next with a known solution, or else night 1.
+- **Any made screen that's played or shared can be won in its par,** from a start where neither you nor
+  a stone would fall. That's checked each time a screen is judged, by playing the route that was found.
+- It's only tested that the search finds a route whenever there is one, and the shortest. So par could
+  be too high, or a night or a made screen wrongly called hopeless, without breaking a proof.
+
+**A turn**
+
+- **The cheese goes just where the rules say.** Rock and stones block it, and so do you, unless it
+  would reach you full. With a floor under it, or something that blocks it, it turns one phase and
+  rolls one square. It reverses if it's blocked ahead, and turns on the spot if it's blocked both ways.
+  Otherwise it keeps its phase and heading, and drops one square unless your move has just blocked it.
+  If you step into it while it's full, it stays where it is.
 - **So do you and the stones.** A move is one step at most, and shoves one stone one square at most.
   Then you and the stones go straight down, through nothing, until each has landed or left the
   screen. A rope stops you, and not a stone. No stone is made or lost.
@@ -196,19 +177,55 @@ right whichever move you choose.
 - A pale ledge is a floor exactly while the cheese shines, and a black one exactly while it's dark.
 - In any chase, nothing on the screen is ever inside rock or inside a stone.
 
+**Warnings**
+
+- **The forecast is exact.** Whichever move you make, a ledge that's forecast to vanish, appear or stay
+  as it is does so, and no other floor of the cliff changes. The count of rolls until the light
+  changes is right too.
+- **The dial tells the truth.** It never names a shade of ledge that the screen hasn't got, and during
+  a chase it always names the solid shade if the screen has it. What it promises happens on just the
+  roll that it names, if the chase lasts that long.
+
+**A chase and its records**
+
+- **Undo goes back any distance,** even after a fall, to just the position that was there. Undo goes
+  back one move, Redo goes on one, and Restart goes to the start. None of those loses a move, and nor
+  does a hint. A new move replaces only the moves that were undone.
+- **The page plays by the rules.** A chase begins at the start of the chosen screen and night, and
+  each move adds one turn to it. Replaying a chase's moves gives back the same chase, and no saved moves
+  can give one that breaks the rules.
+- **A catch on a later night is never recorded as a best.**
+- **Each night and each made screen has its own name in the storage,** even if titles match.
+
+**The workshop**
+
+- **Painting a square changes only that square,** and the one that a piece leaves. It's refused
+  exactly when it would cover a piece or add a fifth stone.
+- Every made screen, however it arrived, has one of you, one cheese, up to four stones, and nothing
+  that overlaps. When it's played, they start where they were painted.
+- A screen is judged to have a fall at the start exactly when you or a stone would fall. Which of you
+  the verdict names is only tested.
+- **A link's text gives back exactly its screen,** title included, and so does the form that's saved.
+
 ### Where the proofs stop
 
-- They're about calls that return. That no move panics is tested, by making every move from every
-  position that can be reached on any night of the fifteen, and searching generated screens.
-- Where things go is proved from any position in which nothing overlaps. Every screen is proved to
-  start that way, and every move to keep it so. It's also checked at run time as a chase begins.
-- The rules are stated apart from the code, in rules/rulebook.stet. Both use the same helpers for
+- **Saving and loading are only tested.** No proof says that a best, a chase or a screen is saved, that
+  it's kept under the right name and leaves the others alone, or that a reload comes back to the right
+  place. Nor does one follow a link through the address bar.
+- **So is all that you see and press:** the picture, the words of the dial and the verdict, and what
+  each key, button, click and drag does. That includes the few lines that pass a move or a choice of
+  screen on to the proved code. The proofs about the page rely on Stet's experimental model of one.
+- **The page remembers verdicts.** It's only tested that the one it uses is for the screen as it is
+  now, and so that Play and "Copy link" give your latest edit.
+- Reading the fifteen from their pictures is only tested, and so is which kind of rock, rope or ledge
+  each tool makes.
+- The proofs don't rule out a crash. That's tested, by making every move from every position that can
+  be reached on any night of the fifteen, and by searching generated screens.
+- The rules of a turn are proved from any position in which nothing overlaps. Every screen is proved
+  to start that way, and every move to keep it so.
+- Those rules are stated apart from the code, in rules/rulebook.stet. Both use the same helpers for
   which way is left or down, what's in a square and which phases shine, so those have claims of
-  their own. Reading a screen from its picture is only tested.
-- The claims on the page's commands rely on Stet's experimental model of a page. Which key or button
-  gives which command is only tested. So are the few lines that call the steps for a move and for a
-  screen, since they also call the browser, to save and to beep.
-- No claim says what's drawn.
+  their own.
 
 ## What's only tested
 
