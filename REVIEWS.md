@@ -57,3 +57,83 @@ These follow README.md, or aren't ruled out by it, but could hurt a player.
 - **Backspace in the workshop's read-only Link field undoes the last edit.** Redo brings it back.
 - README.md's two questions stand. The 14 skipped nights really can't be won, and a remix of screen
   10's night 2 does open as "A stone would fall at the start."
+
+## 2027-01-08, again, at 49fff61
+
+Four more bugs, all in the page. The first loses work, but only once the storage has been full.
+The code hasn't changed since the review above, so its four are still open. Each case starts with
+nothing saved. To fill the storage, I wrote a long text under a key of my own.
+
+### What I tried
+
+All of it was on the built site, in Chromium, where the review above didn't look.
+
+- What happens after a save fails, in one tab and in two. Storage that's blocked or damaged, a page
+  that's served without HTTPS, a worker that can't be fetched, and a page that Back brings out of the cache.
+- Drags of a piece that end badly, by mouse and finger. The tool keys on other keyboards, a title typed
+  through an input method, and the slider as screens change and in mid-drag.
+- Links with a query, percent signs or a stray dot, under a dialog, and after the last screen played
+  was deleted. 300 made screens, a screen full of earlier chasers, and the count behind "Too tangled".
+- Double clicks and taps whose second half lands on another button, such as the one that confirms
+  Delete. The ending's keys, forced colors and text at twice the size.
+
+### Bugs, worst first
+
+1. **After a failed save, a tab can stop saving for good, even when there's room again.** Have three
+   made screens, fill the storage, press "New screen" and paint a rock. To make room, delete two of
+   the old screens in a second tab, and close it. Paint another rock in the first, and reload.
+   - Right: the new screen is saved, as it is if the two are deleted in the first tab. README.md says
+     that "Every edit is saved", and there's room for this one.
+   - Seen: the workshop still says "Your edits couldn't be saved", and still lists the two deleted
+     screens. After the reload, the new screen is gone. Emptying my key doesn't help either.
+   - Chases are lost too, and with no warning. Fill the storage, play `..` on screen 1, and free it.
+     Play `.L` on screen 3 in a second tab, and close it. In the first, choose screen 2, play `..RRR`
+     and reload. It should be move 5, and it's move 0. No notice was ever shown.
+   - So are bests. Catch screen 1 while the storage is full, free it, and catch screen 2 in a second
+     tab. "Go on down" in the first saves neither its place nor its best.
+2. **A piece that's dropped on the other piece erases a square that it only passed over.** Press "New
+   screen", and paint rock at column 12, row 9. Choose You, drag along row 9 from column 2 to the
+   cheese in column 13, and let go.
+   - Right: the rock stays. README.md says that a drag of a piece "changes only the square where it
+     ends", and that painting over a piece is refused.
+   - Seen: "The cheese is there. Move it first.", as if nothing had changed, but the rock is gone and
+     you're in its square. Dragging You off the foot of the picture likewise takes a square out of the
+     floor. Undo brings either back.
+3. **Remix at The Bottom copies an old version of a made screen.** Catch screen 15 by
+   `...LLRRRLLLLLL`, so that The Bottom is open. Play a made screen with a bare floor, press Edit, and
+   paint rock along row 3 from column 3 to 9. Choose The Bottom under Screens, and then Remix.
+   - Right: a copy of the screen as it is, with the seven rocks, or of one of the fifteen.
+   - Seen: a copy with its title and none of the seven, which matches no screen in the list.
+4. **On a Thai keyboard, the letters on the number row don't choose tools.** In the workshop, press the
+   key in 4's place, which types ภ.
+   - Right: Black ledge. README.md says that a letter of another alphabet "does what the key in its
+     place on a US keyboard does", and that 1 to 9 choose tools.
+   - Seen: nothing, and the same for ถ and ค, in the places of 5 and 8.
+
+### For the owner to decide
+
+- **Nothing says that a chase isn't being saved.** With the storage full, play `..RR` and reload: it's
+  move 0, and no notice came. progress.stet means that, but README.md speaks of "The notice that says
+  so". Should the first move that isn't saved show it?
+- **A reload while a link is being checked loses the link.** It leaves the address bar at once. If the
+  worker can't be fetched, the page stays at "Checking…", and a reload then opens screen 1, with
+  nothing added and nothing said.
+- **Should stones that swap places count as a new position?** They do, and so do the columns that lost
+  stones fell down. This screen, with the cheese full and heading right, has 81,919 positions that a
+  player could tell apart, and no catch. The search counts 246,697, so it's "Too tangled to check."
+
+      C.#...........
+      ##############
+      ..............
+      .|...|........
+      o|o@.|o.......
+      #|###|##.#####
+      .|...|........
+      .|...|........
+      .|..o|........
+      ##########...#
+
+- **A damaged screen can be erased, and not just left out of the list.** Change a saved screen's phase
+  to "blue", and press "New screen": its entry leaves the key "screens".
+- **Some keyboards lack a key, though README.md doesn't promise it.** In Hebrew, the key in W's place
+  types an apostrophe, and doesn't climb. A Persian ۴ chooses no tool.
