@@ -79,9 +79,11 @@ pub fn make_stone_yard(tab: BrowserTab) {
 
 data Stored is Json { sketch: Sketch }
 
-// The first of Your screens, as the storage has it.
-pub fn saved_design(tab: BrowserTab) -> Design {
+// Your screens, as the storage has them.
+pub fn saved_designs(tab: BrowserTab) -> List<Design> {
   text = tab.stored(:local, "screens") else panic("nothing was saved")
   entries = json.try_decode<Map<Text, Stored>>(text) else panic("it has another form")
-  entries.values()[0].sketch.draft()?.design else panic("it isn't a screen")
+  entries.values().map(entry => entry.sketch.draft()?.design else panic("it isn't a screen"))
 }
+
+pub fn saved_design(tab: BrowserTab) -> Design { saved_designs(tab)[0] }

@@ -2,7 +2,7 @@
 import random
 import test_tabs { BrowserTab, css, open_blank_tab, open_tab }
 import ./making { delete_made, heading, open_muted, play_made, start, verdict }
-import ./reading { choose_screen, play, press_moves, square, tab_to }
+import ./reading { choose_screen, play, press_moves, square, standings, status, tab_to }
 import ./rules/screens { screens }
 
 with test_tabs
@@ -13,16 +13,6 @@ fn open_second_night(number: Int, solution: Str) -> BrowserTab {
   play(tab, solution)
   tab.click("Another night")
   tab
-}
-
-// The lesson or what stands in its place, the move and the par.
-fn status(tab: BrowserTab) -> List<Text> { tab.texts(css(".lesson p, .timeline span")) }
-
-fn standings(tab: BrowserTab) -> List<Text> {
-  tab.click("Screens")
-  listed = tab.texts(css(".cliff-map ol small"))
-  tab.click("Close")
-  listed
 }
 
 test "another night starts a phase later, with its own par and star, and leaves the best alone" {

@@ -49,6 +49,16 @@ pub fn choose_screen(tab: BrowserTab, number: Int) {
   tab.click(css(".cliff-map li:nth-child({number}) button"))
 }
 
+// The lesson or what stands in its place, the move and the par.
+pub fn status(tab: BrowserTab) -> List<Text> { tab.texts(css(".lesson p, .timeline span")) }
+
+pub fn standings(tab: BrowserTab) -> List<Text> {
+  tab.click("Screens")
+  listed = tab.texts(css(".cliff-map ol small"))
+  tab.click("Close")
+  listed
+}
+
 pub fn tab_to(tab: BrowserTab, target: Str, key: Str = "tab") {
   for _ in 0..40 {
     tab.press(key)
