@@ -1,5 +1,6 @@
 // What becomes of the work that's done while the storage is full.
-import test_tabs { css, open_tab }
+import random
+import test_tabs { BrowserTab, css, open_tab }
 import ./making { dab, delete_made, listed, open_muted, saved_designs, start }
 import ./reading { choose_screen, play, standings }
 import ./rules/design { bare_floor }
@@ -58,4 +59,80 @@ test "a best that was waiting is saved beside another tab's" {
   first.click("Go on down")
   first.reload()
   expect standings(first)[..2] == ["★ 8 moves", "★ 11 moves"]
+}
+
+// A plain model of what two tabs have done, which knows nothing of the storage. Each tab has made
+// screens and a chase of its own, and both catch the first screen.
+data Work { titles: List<Text> = [], turn: Int = 0 }
+
+type Errand = add | rename | delete | chase | win
+
+fn run_errand(tab: BrowserTab, number: Int, errand: Errand, round: Int, edit work: Work) -> Int? {
+  title = "{number}-{round}"
+  match (errand, work.titles.last()) {
+    (:rename, some(earlier)) => {
+      start(tab, "Edit {earlier}")
+      tab.type("Title", title)
+      work.titles[work.titles.size - 1] = title
+    }
+    (:delete, some(_)) => {
+      start(tab, "Delete {work.titles.remove(0)}")
+      tab.click(css(".confirm button", text: "Delete"))
+      tab.click("Close")
+    }
+    (:add | :rename | :delete, _) => {
+      start(tab)
+      tab.type("Title", title)
+      work.titles.push(title)
+    }
+    (:chase, _) => {
+      choose_screen(tab, number + 2)
+      work.turn = work.turn % 3 + 1
+      tab.press("r")
+      play(tab, ".".repeat(work.turn))
+    }
+    (:win, _) => {
+      waits = 2 + round % 2
+      choose_screen(tab, 1)
+      tab.press("r")
+      play(tab, ".".repeat(waits) + "RRRRRR")
+      expect tab.is_visible("Caught it full!")
+      return waits + 6
+    }
+  }
+
+  none
+}
+
+fn expect_to_have(tab: BrowserTab, works: [Work], best: Int?) {
+  entries = works.flat_map(work => work.titles.map(title => "{title} Not caught yet"))
+  expect listed(tab).sorted() == entries.sorted()
+  expect standings(tab)[0] == match best {
+    none => "Not caught yet"
+    some(8) => "★ 8 moves"
+    some(moves) => "{moves} moves, par 8"
+  }
+
+  for number, work in works {
+    choose_screen(tab, number + 2)
+    expect tab.is_visible("Move {work.turn}")
+  }
+}
+
+test "whenever the storage fills, any one save by each tab after it's freed keeps all their work" {
+  set_time_limit(180s)
+  var rng = random.new(each(0..4)), works = [Work {}, Work {}], best: Int? = none, is_full = false
+  tabs = [open_muted(), open_tab("/")]
+  for round in 0..14 {
+    // The last two rounds have room, and give each tab a turn.
+    is_full = round < 12 and is_full != (rng.below(3) == 0)
+    number = if round < 12 { rng.below(2) } else { round - 12 }
+    for tab in tabs { tab.set_storage_full(is_full) }
+    errand = Errand.all[rng.below(Errand.all.size)]
+    if run_errand(tabs[number], number, errand, round, edit works[number]) is some(moves) {
+      best = min(best else moves, moves)
+    }
+  }
+
+  for tab in [open_tab("/"), tabs[0], tabs[1]] { expect_to_have(tab, works, best) }
 }
