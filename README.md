@@ -54,8 +54,17 @@ arms. If the cheese would leave the screen first, it runs to the bottom and has 
 The browser remembers your screen and night, your fewest moves on each screen, and whether you muted
 the sound. It also keeps each screen's chase, with its undo and redo. A won chase isn't kept, so if you
 leave or reload at the catch, that screen begins again. If two tabs play one screen, the chase that
-changed last is kept. If the storage is full, a chase lasts only until the page is reloaded or closed.
-The notice that says so lies over the foot of the window until it's dismissed, and moves nothing.
+changed last is kept.
+If the storage is full, your changes wait in their tab, and are lost if it's reloaded or closed. The
+notice that says so lies over the foot of the window until it's dismissed, and moves nothing. Once
+there's room, the tab's next save of any kind takes along all its screens, bests and chases.
+
+**If two tabs changed the same screen, a change that's waiting gives way to one that's been saved.**
+That goes for an edit, a title, a deletion and a chase. Of two bests, the better is kept.
+
+This must always hold:
+
+- Once there's room, your work is saved, and no tab's save loses another tab's work on a different screen.
 
 ## Another night
 
@@ -196,6 +205,8 @@ right whichever move you choose.
   can give one that breaks the rules.
 - **A catch on a later night is never recorded as a best.**
 - **Each night and each made screen has its own name in the storage,** even if titles match.
+- **Joining a tab's waiting screens and chases to the saved ones undoes nothing that another tab saved
+  or deleted,** and keeps every other change that was waiting. Of two bests, it keeps the better.
 
 **The workshop**
 
@@ -210,8 +221,8 @@ right whichever move you choose.
 ### Where the proofs stop
 
 - **Saving and loading are only tested.** No proof says that a best, a chase or a screen is saved, that
-  it's kept under the right name and leaves the others alone, or that a reload comes back to the right
-  place. Nor does one follow a link through the address bar.
+  it's kept under the right name, that the join is given the right values, or that a reload comes back
+  to the right place. Nor does one follow a link through the address bar.
 - **So is all that you see and press:** the picture, the words of the dial and the verdict, and what
   each key, button, click and drag does. That includes the few lines that pass a move or a choice of
   screen on to the proved code. The proofs about the page rely on Stet's experimental model of one.
@@ -251,6 +262,8 @@ right whichever move you choose.
   tries the letter keys in Russian, Greek, Arabic, Thai and Hindi.
 - Saving, including each screen's chase, and the ending. One test plays all fifteen screens by the
   keyboard.
+- That two tabs lose none of their work while the storage fills and empties at random, against a plain
+  model, and which change wins when both changed one screen.
 - The workshop's tools, drags, keys, undo, title and verdicts, by mouse, finger and keyboard, in two
   tabs at once, and in windows from 320 by 480 up. Two screens' bests and chases are compared with a
   plain model, through random edits, plays and reloads.
@@ -269,6 +282,7 @@ Nothing checks the other animations.
 | rules/ | The game, with no page in it. Start at turn.stet, whose claims refer to rulebook.stet. The levels are in screens.stet, and their nights in nights.stet |
 | art/ | Pixel art in eight colors, traced into SVG paths |
 | game.stet, course.stet, ending.stet, progress.stet | What the page knows and saves of a chase |
+| saving.stet | Saving what was waiting for room, which rules/merging.stet joins to what other tabs saved |
 | workshop.stet, shelf.stet, checks.stet, links.stet | Editing, saving, judging and sharing made screens |
 | places.stet | Going between the chase, the workshop and the bottom |
 | commands.stet, workshop_keys.stet, notices.stet, sound.stet | Its keys, its messages and its beeps |

@@ -3,9 +3,11 @@ import json { Json }
 import storage
 import ./course { Course }
 import ./rules/chase { Chase }
+import ./rules/merging { merged, merged_bests, merged_entries }
 import ./rules/nights { Night }
 import ./rules/screens { screens }
 import ./rules/turn { Move }
+import ./saving
 
 // The fifteen's keys are their titles, so that adding one doesn't move anybody's records.
 // `last_screen` is always one of them, and `last_made` is the id of a made screen that's in play.
@@ -18,7 +20,21 @@ data Progress {
 
 Progress is Json
 
-live saved = storage.slot("progress", Progress {})
+live saved_slot = storage.slot("progress", Progress {})
+
+live saved =
+  saving.saver(@saved_slot, "progress", Progress {}, json.try_decode<Progress>, merged_progress)
+
+// The place is taken whole from one tab, so that no screen is given another's night.
+fn merged_progress(base: Progress, mine: Progress, theirs: Progress) -> Progress {
+  place = merged(base.without_bests(), mine.without_bests(), theirs.without_bests())
+  Progress {
+    ..place,
+    fewest_moves: merged_bests(base.fewest_moves, mine.fewest_moves, theirs.fewest_moves),
+  }
+}
+
+fn Progress.without_bests(self) -> Progress { Progress { ..self, fewest_moves: Map() } }
 
 pub live last_night = night_in(@saved.value) else Night.first(0)
 pub live last_made = @saved.value.last_made
@@ -61,7 +77,15 @@ pub data Bookmark { moves: List<Move> = [], turn: Int = 0 }
 Bookmark is Json
 
 // This is saved at every move, which is too often to say so if the storage is full.
-live bookmarks = storage.slot("chases", Map<Text, Bookmark>(), shows_notice: false)
+live bookmarks_slot = storage.slot("chases", Map<Text, Bookmark>(), shows_notice: false)
+
+live bookmarks = saving.saver(
+  @bookmarks_slot,
+  "chases",
+  Map<Text, Bookmark>(),
+  json.try_decode<Map<Text, Bookmark>>,
+  merged_entries<Bookmark>,
+)
 
 pub fn bookmark(key: Str) -> Bookmark { @bookmarks.value.get(key) else Bookmark {} }
 
@@ -87,12 +111,22 @@ pub fn forget(prefix: Str, kept: Text? = none) {
   }
 }
 
+// Drops just those that are waiting to be saved.
+pub fn forget_unsaved(prefix: Str) {
+  @saved.change_unsaved(it => it.fewest_moves.retain((key, _) => not key.starts_with(prefix)))
+  @bookmarks.change_unsaved(it => it.retain((key, _) => not key.starts_with(prefix)))
+}
+
 fn is_dropped(key: Str, prefix: Str, kept: Text?) -> Bool {
   key.starts_with(prefix) and key != kept
 }
 
-live sound_setting = storage.slot("sound", true)
+live sound_slot = storage.slot("sound", true)
+live sound_setting = saving.saver(@sound_slot, "sound", true, json.try_decode<Bool>, merged<Bool>)
 
 pub live has_sound = @sound_setting.value
 
-pub fn toggle_sound() { @sound_setting.set(not @has_sound) }
+pub fn toggle_sound() {
+  is_on = not @has_sound
+  @sound_setting.change(it => it = is_on)
+}

@@ -1,7 +1,7 @@
 // What becomes of the work that's done while the storage is full.
 import random
 import test_tabs { BrowserTab, css, open_tab }
-import ./making { dab, delete_made, listed, open_muted, saved_designs, start }
+import ./making { dab, delete_made, listed, open_muted, play_made, saved_designs, start }
 import ./reading { choose_screen, play, standings }
 import ./rules/design { bare_floor }
 import ./rules/painting { at }
@@ -59,6 +59,82 @@ test "a best that was waiting is saved beside another tab's" {
   first.click("Go on down")
   first.reload()
   expect standings(first)[..2] == ["★ 8 moves", "★ 11 moves"]
+}
+
+test "a save of any kind takes along all that was waiting" {
+  set_time_limit(120s)
+  first = open_muted()
+  first.set_storage_full(true)
+  play(first, "..RRRRRR")
+  first.click("Go on down")
+  play(first, "..")
+  start(first)
+  first.set_storage_full(false)
+  match each(0..3) {
+    0 => first.click("New moon")
+    1 => first.click("Unmute")
+    else => choose_screen(first, 3)
+  }
+
+  second = open_tab("/")
+  choose_screen(second, 2)
+  expect second.is_visible("Move 2") and standings(second)[0] == "★ 8 moves"
+  expect listed(second) == ["Untitled Not caught yet"]
+}
+
+test "an edit that's waiting gives way to another tab's saved edit of that screen" {
+  first = open_tab("/")
+  start(first)
+  first.set_storage_full(true)
+  first.click("New moon")
+  first.set_storage_full(false)
+  second = open_tab("/")
+  start(second, "Edit Untitled")
+  second.click("Heading right")
+  expect first.is_visible("Full, heading right") and first.is_disabled("Undo")
+  expect not first.has_text(css(".notice"), "couldn't be saved")
+  first.type("Title", "Ours")
+  expect second.is_visible("Full, heading right") and second.value("Title") == "Ours"
+}
+
+test "a screen that another tab has deleted stays so, with the best and chase that were waiting" {
+  first = open_muted()
+  start(first)
+  first.set_storage_full(true)
+  first.type("Title", "Doomed")
+  play_made(first)
+  play(first, ".RRRRR")
+  first.press("z")
+  first.set_storage_full(false)
+  delete_made(open_tab("/"), 1)
+  choose_screen(first, 2)
+  expect listed(first).is_empty() and saved_designs(first).is_empty()
+  for key in ["progress", "chases"] {
+    expect not (first.stored(:local, key) else "").contains("made/")
+  }
+}
+
+test "a save keeps what another tab wrote while this one was frozen" {
+  tab = open_muted()
+  tab.set_storage_full(true)
+  play(tab, "..RRRRRR")
+  tab.set_storage_full(false)
+  tab.store(:local, "progress", `{"fewest_moves": {"Pale Ledges": 12}}`, is_heard: false)
+  tab.click("Go on down")
+  tab.reload()
+  expect standings(tab)[..2] == ["★ 8 moves", "12 moves, par 11"]
+}
+
+test "of two tabs' bests on one screen, the better is kept, whichever was waiting" {
+  (waiting, saved) = each(("..RRRRRR", "...RRRRRR"), ("...RRRRRR", "..RRRRRR"))
+  first = open_muted()
+  first.set_storage_full(true)
+  play(first, waiting)
+  first.set_storage_full(false)
+  second = open_tab("/")
+  play(second, saved)
+  first.click("Go on down")
+  expect [first, second].all(tab => standings(tab)[0] == "★ 8 moves")
 }
 
 // A plain model of what two tabs have done, which knows nothing of the storage. Each tab has made

@@ -4,8 +4,10 @@ import page
 import storage
 import ./progress
 import ./rules/design { Design }
+import ./rules/merging { merged_entries }
 import ./rules/nights { all_nights }
 import ./rules/sketch { Draft, Sketch, Title }
+import ./saving
 
 pub type Id = Text where not it.has('/')
 
@@ -44,7 +46,8 @@ const no_night_has_a_made_key: Bool = all_nights.all(night => not night.key().st
 
 data Entry is Json { revision: Text, sketch: Sketch }
 
-live saved = storage.slot("screens", Map<Text, Entry>(), from_text: read_entries)
+live slot = storage.slot("screens", Map<Text, Entry>(), from_text: read_entries)
+live saved = saving.saver(@slot, "screens", Map<Text, Entry>(), read_entries, merged_entries<Entry>)
 
 // Each entry is read by itself, so that a damaged one doesn't take the others with it.
 fn read_entries(text: Str) -> Map<Text, Entry>? {
@@ -56,7 +59,7 @@ fn read_entries(text: Str) -> Map<Text, Entry>? {
   entries
 }
 
-pub live has_failed = @saved.has_failed
+pub live has_unsaved = @saved.has_unsaved
 pub live all: List<Made> = @saved.value.keys().filter_map(id => find(id))
 
 pub fn find(id: Str) -> Made? {
@@ -80,6 +83,18 @@ pub fn save(made: Made) {
 pub fn remove(id: Id) {
   @saved.change(it => it.retain((other, _) => other != id))
   progress.forget(key_prefix(id))
+}
+
+live ids = @saved.value.keys().filter_map(id => Id.of(id))
+var earlier_ids: List<Id> = []
+
+// A tab that deletes a screen can't reach the best and the chase that are waiting in this one.
+task forget_deleted {
+  restart on @ids
+
+  for id in replace(edit @earlier_ids, @ids) {
+    if not @saved.value.has(id) { progress.forget_unsaved(key_prefix(id)) }
+  }
 }
 
 pub fn forget_other_revisions(made: Made) { progress.forget(key_prefix(made.id), kept: made.key()) }

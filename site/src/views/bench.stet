@@ -49,7 +49,7 @@ pub view Bench(made: Made) {
         } else {
           "Copying failed, so copy the link's text by hand."
         }
-      } else if shelf.has_failed {
+      } else if shelf.has_unsaved {
         // The page's own notice doesn't come back once it's been dismissed.
         "Your edits couldn't be saved, so a reload will lose them."
       }
