@@ -1,8 +1,8 @@
-import test_tabs { css, wait }
+import test_tabs { css, open_tab, wait }
 import ./making {
   choose_made, dab, delete_made, drag, heading, listed, open_muted, play_made, start, verdict,
 }
-import ./reading { choose_screen, square }
+import ./reading { choose_screen, square, status }
 
 with test_tabs
 
@@ -138,4 +138,22 @@ test "a screen that's walled off by hand in the storage isn't played, even if it
   expect listed(tab) == ["Untitled Not ready"] and heading(tab) == "1/15 Over the Edge"
   choose_made(tab, 1)
   expect verdict(tab) == "It can't be caught." and tab.is_disabled("Play")
+}
+
+test "each tab's reload comes back to its own night, and a new tab opens on the last one played" {
+  set_time_limit(120s)
+  first = open_muted()
+  reading.play(first, "..RRRRRR")
+  first.click("Another night")
+  reading.play(first, "RR")
+  second = open_tab("/")
+  choose_screen(second, 7)
+  first.reload()
+  expect heading(first) == "1/15 Over the Edge" and status(first)[..2] == ["Night 2.", "Move 2"]
+  reading.play(first, "R")
+  second.reload()
+  expect heading(second).starts_with("7/15 ")
+  for tab in [first, second] { tab.close() }
+  third = open_tab("/")
+  expect heading(third) == "1/15 Over the Edge" and status(third)[..2] == ["Night 2.", "Move 3"]
 }
