@@ -1,4 +1,5 @@
-import test_tabs { css, open_tab, wait }
+import random
+import test_tabs { BrowserTab, css, open_tab, wait }
 import ./making {
   choose_made, dab, delete_made, drag, heading, listed, open_muted, play_made, start, verdict,
 }
@@ -156,4 +157,55 @@ test "each tab's reload comes back to its own night, and a new tab opens on the 
   for tab in [first, second] { tab.close() }
   third = open_tab("/")
   expect heading(third) == "1/15 Over the Edge" and status(third)[..2] == ["Night 2.", "Move 3"]
+}
+
+// A plain model, from the ticket's words. A place is a heading, and the night if it's a later one.
+fn place_of(tab: BrowserTab) -> Text {
+  wait(20ms)
+  heading(tab) + tab.texts(css(".lesson p")).filter(words => words.starts_with("Night ")).join("")
+}
+
+type Errand = choose | choose_made | another_night | move | undo | reload
+
+test "whatever two tabs do, each reloads to its own place, and a new tab opens on the latest" {
+  set_time_limit(240s)
+  var rng = random.new(each(0..3)), latest = "1/15 Over the Edge"
+  var places = [latest, latest]
+  tabs = [open_muted(), open_tab("/")]
+  start(tabs[0])
+  tabs[0].reload()
+  for _ in 0..14 {
+    (number, errand) = (rng.below(2), Errand.all[rng.below(Errand.all.size)])
+    tab = tabs[number]
+    is_idle = errand == :reload or errand == :undo and tab.is_disabled("Undo")
+    match errand {
+      :choose => {
+        choose_screen(tab, 3)
+        places[number] = "3/15 Black Ledges"
+      }
+      :choose_made => {
+        choose_made(tab, 1)
+        places[number] = "Untitled"
+      }
+      :another_night => {
+        choose_screen(tab, 1)
+        tab.press("r")
+        reading.play(tab, "..RRRRRR")
+        tab.click("Another night")
+        places[number] = "1/15 Over the EdgeNight 2."
+      }
+      :move => for key in ["r", "space"] { tab.press(key) }
+      :undo => tab.press("z")
+      :reload => tab.reload()
+    }
+
+    if not is_idle { latest = places[number] }
+    expect tabs.map(place_of) == places
+    newcomer = open_tab("/")
+    expect place_of(newcomer) == latest
+    newcomer.close()
+  }
+
+  for tab in tabs { tab.reload() }
+  expect tabs.map(place_of) == places
 }
