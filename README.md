@@ -51,8 +51,12 @@ The trail shows where the cheese goes if you only wait. If that would drop you o
 goes on as if you were gone. It ends in a ring where the cheese next turns full, or falls into your
 arms. If the cheese would leave the screen first, it runs to the bottom and has no ring.
 
-The browser remembers your screen and night, your fewest moves on each screen, and whether you muted
-the sound. It also keeps each screen's chase, with its undo and redo. A won chase isn't kept, so if you
+A reload comes back to that tab's own screen and night, or made screen, whatever other tabs did. A new
+tab opens on the one that was last chosen or played, in any tab. A move, an undo or a redo counts as
+playing, and a reload doesn't.
+
+The browser remembers your fewest moves on each screen, and whether you muted the sound.
+It also keeps each screen's chase, with its undo and redo. A won chase isn't kept, so if you
 leave or reload at the catch, that screen begins again. If two tabs play one screen, the chase that
 changed last is kept.
 If the storage is full, your changes wait in their tab, and are lost if it's reloaded or closed. The
@@ -114,7 +118,7 @@ A made screen's searches run in a web worker. If its script can't be fetched, th
 
 **Playing.** Play and "Copy link" need a ready screen, and choosing any other opens the workshop. A made
 screen plays like the fifteen, with Edit in place of "Go on down", and never counts toward the ending.
-A reload, even in the workshop, comes back to the screen that was last played. If that's no longer
+A reload, even in the workshop, comes back to the screen that its tab last played. If that's no longer
 ready, or you delete it, you return to the one of the fifteen that you were last on.
 
 Hints stop at 200,000 positions too. Past that, "The rock is silent.", and "Back to move N" is left out.
@@ -247,6 +251,7 @@ right whichever move you choose.
   shortest route, and after random detours on any night.
 - Which night each button and a reload lead to, and that older saves open. One screen's six chases and
   its best are compared with a plain model, through random play, and two tabs play two nights at once.
+  So are the places that two tabs reload to, and the one that a new tab opens on.
 - The picture, at each move of each screen's solution: that the ledges' pixels show what happens to
   them next, that the pieces are in their squares, and that the earlier chasers show only in the
   dark, facing the cheese.

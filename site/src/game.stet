@@ -1,18 +1,18 @@
 // The game that's being played, and what the player can do to it.
 import ./checks { in_background }
 import ./course { Course }
-import ./ending
 import ./notices { Notice }
 import ./progress
 import ./rules/chase { Chase }
-import ./rules/nights { Night }
-import ./rules/screens { screens }
 import ./rules/turn { Move }
 import ./sound
 
 pub var course = Course.cliff(progress.last_night)
 pub var chase = chase_on(:cliff(progress.last_night))
 pub var notice = Notice.nothing
+
+// Whether the player has changed the chase since it was set up. Coming back to it isn't playing.
+var was_played = false
 
 pub live layout = @course.layout()
 pub live position = @chase.now()
@@ -38,10 +38,11 @@ task keep_chase {
   restart on @chase
 
   if not @chase.moves.is_empty() { progress.record_chase(@course.key(), @chase) }
+  if @was_played { progress.record_visit(@course) }
 }
 
-// A proof can't follow the vars past a call to the browser, so the claims on this and on `enter`
-// are on the parts that change them.
+// A proof can't follow the vars past a call to the browser, so the claims on this are on the part
+// that changes them.
 pub fn make(move: Move) {
   if not take_turn(move) { return }
   if progress.has_sound { sound.announce(@position) }
@@ -54,6 +55,7 @@ fn take_turn(move: Move) -> Bool {
 
   if @outcome != :chasing { return false }
   is_made = @chase.make(move)
+  @was_played = true
   @notice = if is_made { :nothing } else { :refused(move) }
   is_made
 }
@@ -64,6 +66,7 @@ pub fn go_to(turn: Int) {
   claim @chase.turn == if 0 <= turn <= @chase.moves.size { turn } else { old @chase.turn }
 
   @chase.go_to(turn)
+  @was_played = true
   @notice = :nothing
 }
 
@@ -92,9 +95,7 @@ pub fn last_chance() -> Int? {
 pub fn enter(screen: Course) {
   claim if screen == old @course { @chase == old @chase }
 
-  if screen == @course { return }
-  set_up(screen)
-  if screen is :cliff(night) { progress.record_visit(night) }
+  if screen != @course { set_up(screen) }
 }
 
 fn set_up(screen: Course) {
@@ -102,14 +103,11 @@ fn set_up(screen: Course) {
 
   @chase = chase_on(screen)
   @course = screen
+  @was_played = false
   @notice = :nothing
 }
 
 // Going to the workshop is leaving, so a chase that's been won begins again.
 pub fn set_aside() {
   if @outcome == :caught { set_up(@course) } else { @notice = :nothing }
-}
-
-pub fn go_on_down(depth: Int) {
-  if depth + 1 < screens.size { enter(:cliff(Night.first(depth + 1))) } else { ending.begin() }
 }

@@ -1,6 +1,7 @@
 import random
 import test_tabs { BrowserTab, css, open_tab }
 import ./reading { choose_screen, play, press_moves, square }
+import ./rules/screens { screens }
 
 with test_tabs
 

@@ -6,6 +6,8 @@ import ./game
 import ./links
 import ./progress
 import ./rules/design { Design, bare_floor }
+import ./rules/nights { Night }
+import ./rules/screens { screens }
 import ./rules/sketch { Draft }
 import ./shelf { Id, Made }
 import ./workshop
@@ -33,12 +35,23 @@ fn leave() {
 
 pub fn play(course: Course) {
   leave()
-  enter(course)
+  game.enter(course)
+  progress.record_visit(course)
 }
 
-fn enter(course: Course) {
+pub fn go_on_down(depth: Int) {
+  if depth + 1 < screens.size { play(:cliff(Night.first(depth + 1))) } else { go_to_bottom() }
+}
+
+// Unlike `play`, this is no choice of the player's, so a new tab doesn't follow it.
+fn come_back_to(course: Course) {
+  leave()
   game.enter(course)
-  progress.record_last_made(course.made_id())
+}
+
+fn fall_back() {
+  come_back_to(:cliff(progress.last_night))
+  progress.leave_made()
 }
 
 pub fn choose(id: Id) {
@@ -52,14 +65,11 @@ task answer_request {
   restart on @request, @requested
 
   asked = @request else return
-  made = @requested else return play(:cliff(progress.last_night))
+  made = @requested else return fall_back()
   match await checks.verdict_on(made) {
-    :ready(ready) => play(:made(made, ready))
-    else => if asked.was_chosen {
-      go_to_workshop(made.id)
-    } else {
-      play(:cliff(progress.last_night))
-    }
+    :ready(ready) if asked.was_chosen => play(:made(made, ready))
+    :ready(ready) => come_back_to(:made(made, ready))
+    else => if asked.was_chosen { go_to_workshop(made.id) } else { fall_back() }
   }
 }
 
@@ -91,11 +101,12 @@ pub fn remix() {
 task leave_deleted_edit {
   run while workshop.is_open and workshop.made is none
 
-  play(:cliff(progress.last_night))
+  fall_back()
 }
 
 task leave_deleted_chase {
   run while game.course.made_id() is some(id) and shelf.find(id) is none
 
-  enter(:cliff(progress.last_night))
+  game.enter(:cliff(progress.last_night))
+  progress.leave_made()
 }

@@ -159,6 +159,32 @@ test "each tab's reload comes back to its own night, and a new tab opens on the 
   expect heading(third) == "1/15 Over the Edge" and status(third)[..2] == ["Night 2.", "Move 3"]
 }
 
+test "a tab whose made screen is deleted returns to its own screen, and a new tab doesn't follow" {
+  set_time_limit(120s)
+  first = open_muted()
+  choose_screen(first, 3)
+  start(first)
+  play_made(first)
+  second = open_tab("/")
+  choose_screen(second, 2)
+  delete_made(second, 1)
+  for _ in 0..2 {
+    expect heading(first) == "3/15 Black Ledges" and heading(open_tab("/")) == "2/15 Pale Ledges"
+    first.reload()
+  }
+}
+
+test "a place that couldn't be saved is saved by the next move once there's room" {
+  first = open_muted()
+  first.set_storage_full(true)
+  choose_screen(first, 3)
+  first.set_storage_full(false)
+  reading.play(first, ".")
+  choose_screen(open_tab("/"), 2)
+  first.reload()
+  expect heading(first) == "3/15 Black Ledges" and first.is_visible("Move 1")
+}
+
 // A plain model, from the ticket's words. A place is a heading, and the night if it's a later one.
 fn place_of(tab: BrowserTab) -> Text {
   wait(20ms)

@@ -10,7 +10,7 @@ import ./rules/turn { Move }
 import ./saving
 
 // The fifteen's keys are their titles, so that adding one doesn't move anybody's records.
-// `last_screen` is always one of them, and `last_made` is the id of a made screen that's in play.
+// The three `last_` fields are the Place that was last chosen or played, in any tab.
 data Progress {
   last_screen: Text = "",
   last_night: Int = 1,
@@ -36,30 +36,61 @@ fn merged_progress(base: Progress, mine: Progress, theirs: Progress) -> Progress
 
 fn Progress.without_bests(self) -> Progress { Progress { ..self, fewest_moves: Map() } }
 
-pub live last_night = night_in(@saved.value) else Night.first(0)
-pub live last_made = @saved.value.last_made
-
 pub live caught_count = screens.count(screen => best(screen.title) is not none)
 pub live par_count = screens.count(screen => best(screen.title) == screen.solution.size)
 pub live has_reached_bottom = best(screens[screens.size - 1].title) is not none
 
-// The save may have been written by hand, so its night isn't taken on trust.
-fn night_in(progress: Progress) -> Night? {
-  depth = try screens.find_where(screen => screen.title == progress.last_screen)
-  Night.of(depth, progress.last_night) else Night.first(depth)
-}
-
 pub fn best(key: Str) -> Int? { @saved.value.fewest_moves.get(key) }
 
-pub fn record_visit(night: Night) {
+// `screen` is always one of the fifteen, and `made` is the id of a made screen that's in play.
+data Place is Json { screen: Text = "", night: Int = 1, made: Text? = none }
+
+fn place_on(night: Night, made: Text?) -> Place {
+  Place { screen: night.screen().title, night: night.number, made }
+}
+
+// The save may have been written by hand, so its night isn't taken on trust.
+fn night_of(screen: Str, number: Int) -> Night {
+  depth = screens.find_where(other => other.title == screen) else return Night.first(0)
+  Night.of(depth, number) else Night.first(depth)
+}
+
+live latest_place =
+  place_on(night_of(@saved.value.last_screen, @saved.value.last_night), @saved.value.last_made)
+
+// Only a new tab starts from the latest place. After that it has its own, which outlasts a reload.
+live place_slot = storage.slot("place", Place {}, area: :session, shows_notice: false)
+var own_place = @place_slot.found else @latest_place
+
+pub live last_night = night_of(@own_place.screen, @own_place.night)
+pub live last_made = @own_place.made
+
+task keep_place {
+  restart on @own_place, saving.saves_that_worked
+
+  if @place_slot.found != @own_place or @place_slot.has_failed { @place_slot.set(@own_place) }
+}
+
+// The player has chosen or played this screen.
+pub fn record_visit(course: Course) {
+  place = match course {
+    :cliff(night) => place_on(night, none)
+    :made(made, _) => place_on(@last_night, made.id)
+  }
+
+  @own_place = place
+  if place == @latest_place { return }
   @saved.change(it => {
-    it.last_screen = night.screen().title
-    it.last_night = night.number
+    it.last_screen = place.screen
+    it.last_night = place.night
+    it.last_made = place.made
   })
 }
 
-pub fn record_last_made(id: Text?) {
-  if id != @last_made { @saved.change(it => it.last_made = id) }
+// The player didn't ask to leave it, so a place that another tab has chosen since stays the latest.
+pub fn leave_made() {
+  left = @own_place.made.take() else return
+  if @latest_place.made == left { @saved.change(it => it.last_made = none) }
 }
 
 pub fn record_catch(course: Course, moves: Int) {

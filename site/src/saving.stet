@@ -9,7 +9,7 @@ import storage
 // `mine` is `base`, which the storage has, with this tab's changes.
 data Waiting<T> { base: T, mine: T }
 
-var saves_that_worked = 0
+pub var saves_that_worked = 0
 
 // `key`, `default` and `from_text` are the slot's own. The caller makes the slot, since Stet only
 // checks that saves still open if it can see the key there. `merge` is from rules/merging.stet.

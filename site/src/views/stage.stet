@@ -44,11 +44,11 @@ view Caught() {
     </p>
     match game.course {
       :cliff(night) => <div class="ways-on">
-        <button class="primary" autofocus on.click={game.go_on_down(night.depth)}>
+        <button class="primary" autofocus on.click={places.go_on_down(night.depth)}>
           "Go on down"
         </button>
         if @has_other_night {
-          <button on.click={game.enter(:cliff(night.next()))}>"Another night"</button>
+          <button on.click={places.play(:cliff(night.next()))}>"Another night"</button>
         }
       </div>
       :made(made, _) => <button class="primary" autofocus on.click={places.go_to_workshop(made.id)}>
