@@ -49,6 +49,20 @@ test "a piece that's dragged spares what it passes over" {
   expect not tab.is_visible("The cheese is there. Move it first.")
 }
 
+test "a piece that's dropped on the other, or off the picture, changes nothing and is no edit" {
+  tab = open_tab("/")
+  start(tab)
+  dab(tab, "Rock", 12, 9)
+  rocky = saved_design(tab)
+  drag(tab, "You", [(2, 9), (12, 9), (13, 9)])
+  expect tab.is_visible("The cheese is there. Move it first.")
+  expect square(tab, ".chaser") == (1, 8) and saved_design(tab) == rocky
+  drag(tab, "You", [(2, 9), (2, 10), (2, 11)])
+  expect square(tab, ".chaser") == (1, 8) and saved_design(tab) == rocky
+  tab.click("Undo")
+  expect saved_design(tab) == bare_floor and tab.is_disabled("Undo")
+}
+
 test "a drag paints nothing while it's outside the picture, nor does a hover or a right click" {
   tab = open_tab("/")
   start(tab)
