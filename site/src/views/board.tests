@@ -1,7 +1,8 @@
+import random
 import test_tabs { css, open_blank_tab, open_tab }
 import ../making { board, delete_made, dab, drag, play_made, saved_design, start }
 import ../reading { picture, play, square }
-import ../rules/design { bare_floor }
+import ../rules/design { Thing, bare_floor }
 import ../rules/painting { at }
 
 with test_tabs
@@ -61,6 +62,47 @@ test "a piece that's dropped on the other, or off the picture, changes nothing a
   expect square(tab, ".chaser") == (1, 8) and saved_design(tab) == rocky
   tab.click("Undo")
   expect saved_design(tab) == bare_floor and tab.is_disabled("Undo")
+}
+
+// Few squares are drawn from, so that a drag often ends on a piece, or just off the picture.
+const drag_columns = [0, 1, 2, 7, 13, 14, 15]
+const drag_rows = [0, 1, 9, 9, 10, 11]
+
+test "any drag of a piece changes just the square that it leaves and the one where it ends, or none" {
+  set_time_limit(180s)
+  var rng = random.new(each(0..2))
+  tab = open_tab("/")
+  start(tab)
+  for row in [1, 9] { drag(tab, "Rope", [(1, row), (14, row)]) }
+  var designs: List<Design> = [saved_design(tab)]
+  for _ in 0..25 {
+    (piece, before) = ([Thing.chaser, :cheese][rng.below(2)], saved_design(tab))
+    var path = List.filled_by(rng.below(3) + 2, _ => {
+      (drag_columns[rng.below(drag_columns.size)], drag_rows[rng.below(drag_rows.size)])
+    })
+
+    // Some begin on the piece and some don't, and some are aimed at a piece.
+    pieces =
+      all_spots.filter(spot => before.at(spot).is_piece()).map(spot => (spot.x + 1, spot.y + 1))
+    path[0] = (pieces + [(7, 5)])[rng.below(3)]
+    if rng.below(4) == 0 { path.push(pieces[rng.below(2)]) }
+    drag(tab, piece.label, path)
+
+    end = at(path[path.size - 1].0, path[path.size - 1].1)
+    is_moved = end.is_on_screen() and not before.at(end).is_piece()
+    after = saved_design(tab)
+    changes = all_spots.filter(spot => after.at(spot) != before.at(spot))
+    expect changes
+      == all_spots.filter(spot => is_moved and (spot == end or before.at(spot) == piece))
+    expect changes.all(spot => after.at(spot) == if spot == end { piece } else { :air })
+    if is_moved { designs.push(after) }
+  }
+
+  // Each drag that moved a piece was one edit, and the others were none.
+  for design in reverse designs {
+    expect saved_design(tab) == design
+    tab.press("z")
+  }
 }
 
 test "a drag paints nothing while it's outside the picture, nor does a hover or a right click" {
