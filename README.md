@@ -97,8 +97,10 @@ which in the workshop is the one being edited.
 **Making.** Choose a tool, and click, touch or drag on the picture. Or move the cursor with the arrows
 or WASD, paint with Space or Enter, and choose tools with 1 to 9. Z undoes and Y redoes.
 
-- A square holds one thing. You and Cheese move that piece and leave air, and a drag of either changes
-  only the square where it ends. Painting over a piece is refused, and so is a fifth stone.
+- A square holds one thing. You and Cheese move that piece and leave air. Painting over a piece is
+  refused, and so is a fifth stone.
+- While a piece is dragged over the other piece or off the picture, it shows where it began. A drag that
+  ends there changes nothing.
 - You set the cheese's phase and heading, and a title of up to 30 characters. A blank one shows as
   "Untitled". A character is a Unicode code point, so 🧀 is one, and a flag is two.
 - Undo and Redo cover every edit but the title's, even after Play, until you reload or edit another
@@ -141,6 +143,7 @@ These must always hold:
 - No screen is played or shared unless it can be won in its par under the rules as played, whatever a
   link or the browser's storage holds.
 - A link gives back exactly the screen that was shared.
+- Dragging a piece changes only the square that it leaves and the one where it ends, or else nothing.
 - Nothing done to one screen changes another, or another's best or chase.
 
 ## The rules
@@ -271,7 +274,7 @@ right whichever move you choose.
   model, and which change wins when both changed one screen.
 - The workshop's tools, drags, keys, undo, title and verdicts, by mouse, finger and keyboard, in two
   tabs at once, and in windows from 320 by 480 up. Two screens' bests and chases are compared with a
-  plain model, through random edits, plays and reloads.
+  plain model, through random edits, plays and reloads. So is what a random drag of a piece changes.
 - That a search stops at just its limit, and that no answer shows after things have changed. The
   script checks that the longest searches don't freeze the page, that the workshop's picture keeps to
   the eight colors, and that 1,102 edits can be undone.

@@ -84,19 +84,17 @@ pub fn end_stroke() {
 
 fn paint(spots: [Spot]) {
   (some(current), some(so_far)) = (@made, @stroke) else return
-  var painted = current.version.design
-  for spot in spots.filter(square => square.is_on_screen()) {
-    @cursor = spot
-
-    // A piece is carried, and doesn't wipe out the squares that it passes over.
-    var attempt = if @tool.is_piece() { so_far.before.design } else { painted }
-    if attempt.paint(spot, @tool) is some(reason) {
-      @refusal = reason
-      continue
+  var painted = copy current.version.design
+  for spot in spots {
+    // A piece is carried, so only the latest square counts, even if it can't go there.
+    if @tool.is_piece() {
+      painted = copy so_far.before.design
+      @refusal = none
     }
 
-    painted = attempt
-    if @tool.is_piece() { @refusal = none }
+    if not spot.is_on_screen() { continue }
+    @cursor = spot
+    if painted.paint(spot, @tool) is some(reason) { @refusal = reason }
   }
 
   if painted == current.version.design { return }
