@@ -1,4 +1,4 @@
-import test_tabs { BrowserTab, css, open_blank_tab, open_tab }
+import test_tabs { BrowserTab, css, open_blank_tab, open_tab, wait }
 import ../making { dab, play_made, start, verdict }
 import ../reading { is_in_window }
 
@@ -62,4 +62,27 @@ test "on a small phone, Play shows the whole scene, and a long title fits wherev
     tab.click(button)
     expect not tab.overflows_horizontally(css("html, dialog, button"))
   }
+}
+
+const warning = "Your edits couldn't be saved, so a reload will lose them."
+
+fn open_unsaved() -> BrowserTab {
+  tab = open_tab("/")
+  tab.set_storage_full(true)
+  start(tab)
+  tab.click("Dismiss")
+  dab(tab, "Rock", 5, 3)
+  wait(20ms)
+  tab
+}
+
+test "the warning that a screen isn't saved shows beside a copied link, and beside a refusal" {
+  tab = open_unsaved()
+  tab.click("Copy link")
+  expect tab.is_visible("The link is copied.") and tab.is_visible(warning)
+  dab(tab, "Rock", 13, 9)
+  expect tab.is_visible("The cheese is there. Move it first.") and tab.is_visible(warning)
+  tab.set_storage_full(false)
+  dab(tab, "Rock", 6, 3)
+  expect not tab.is_visible(warning)
 }
