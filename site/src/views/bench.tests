@@ -1,5 +1,6 @@
+import random
 import test_tabs { BrowserTab, css, open_blank_tab, open_tab, wait }
-import ../making { dab, play_made, start, verdict }
+import ../making { dab, drag, play_made, start, verdict }
 import ../reading { is_in_window }
 
 with test_tabs
@@ -84,5 +85,40 @@ test "the warning that a screen isn't saved shows beside a copied link, and besi
   expect tab.is_visible("The cheese is there. Move it first.") and tab.is_visible(warning)
   tab.set_storage_full(false)
   dab(tab, "Rock", 6, 3)
+  expect not tab.is_visible(warning)
+}
+
+type Errand = copy_link | cover_chaser | cover_cheese | fifth_stone | paint | undo | rename | play
+
+test "whatever is done in the workshop, the warning never goes until a save works" {
+  set_time_limit(180s)
+  var rng = random.new(each(0..2)), errands = Errand.all[..] + Errand.all
+  rng.shuffle(edit errands)
+  tab = open_unsaved()
+  drag(tab, "Rock", [(9, 2), (12, 2)])
+  drag(tab, "Stone", [(9, 1), (12, 1)])
+  wait(20ms)
+  for round, errand in errands {
+    always(
+      () => tab.is_visible(warning) or not tab.is_visible("Copy link"),
+      () => {
+        match errand {
+          :copy_link => tab.click("Copy link")
+          :cover_chaser => dab(tab, "Rock", 2, 9)
+          :cover_cheese => dab(tab, "You", 13, 9)
+          :fifth_stone => dab(tab, "Stone", 9, 9)
+          :paint => dab(tab, "Rope", round % 14 + 1, 5)
+          :undo => for button in ["Undo", "Redo"] { tab.click(button) }
+          :rename => tab.type("Title", "{round}")
+          :play => for button in ["Play", "Edit"] { tab.click(button) }
+        }
+
+        wait(20ms)
+      },
+    )
+  }
+
+  tab.set_storage_full(false)
+  tab.type("Title", "Saved")
   expect not tab.is_visible(warning)
 }
