@@ -106,7 +106,8 @@ or WASD, paint with Space or Enter, and choose tools with 1 to 9. Z undoes and Y
 - Undo and Redo cover every edit but the title's, even after Play, until you reload or edit another
   screen. A drag is one edit, and one that changes nothing is none. If another tab edits the same
   screen, this one follows it, and its Undo starts again from there.
-- Every edit is saved, ready or not. If that fails, the workshop says so until a save works.
+- Every edit is saved, ready or not. If that fails, the workshop says so until a save works, above any
+  other message.
 
 **The verdict** is "Checking…" until it's known, and then the first of these that applies:
 

@@ -371,6 +371,12 @@ dialog header { display: flex; align-items: center; justify-content: space-betwe
 .board g { animation: none; transition: none; pointer-events: none }
 .judgment { height: 24px; color: var(--ember); font-size: clamp(0.75rem, 4.5cqi, 1rem); font-weight: bold; text-align: center }
 .judgment.ready { color: var(--teal) }
+
+/* A warning and a message can take four lines, so they're set tight, and may use the gaps around them. */
+.stacked { flex-direction: column; gap: 1px }
+.stacked span { line-height: 1.1 }
+.stacked .unsaved { color: var(--ember) }
+
 button .swatch { flex: none; width: 24px; height: 24px; background: var(--night) }
 .tools { display: grid; grid-template-columns: repeat(3, minmax(0, 1fr)); gap: 4px; container-type: inline-size }
 

@@ -40,18 +40,21 @@ pub view Bench(made: Made) {
     <p class="judgment" class.ready={@ready is not none} role="status">
       {@verdict?.words() else "Checking…"}
     </p>
-    <p class="notice" role="status">
+    <p class="notice stacked" role="status">
+      // The page's own notice doesn't come back once it's been dismissed.
+      if shelf.has_unsaved {
+        <span class="unsaved">"Your edits couldn't be saved, so a reload will lose them."</span>
+      }
       if workshop.refusal is some(reason) {
-        {words(reason)}
+        <span>{words(reason)}</span>
       } else if @copied is some((offered, was_taken)) and offered == @link {
-        if was_taken {
-          "The link is copied."
-        } else {
-          "Copying failed, so copy the link's text by hand."
-        }
-      } else if shelf.has_unsaved {
-        // The page's own notice doesn't come back once it's been dismissed.
-        "Your edits couldn't be saved, so a reload will lose them."
+        <span>
+          if was_taken {
+            "The link is copied."
+          } else {
+            "Copying failed, so copy the link's text by hand."
+          }
+        </span>
       }
     </p>
   </div>

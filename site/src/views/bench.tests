@@ -122,3 +122,22 @@ test "whatever is done in the workshop, the warning never goes until a save work
   tab.type("Title", "Saved")
   expect not tab.is_visible(warning)
 }
+
+test "in a window of any shape, the warning and a message both fit, and move nothing" {
+  set_time_limit(180s)
+  tab = open_unsaved()
+  parts = css("html, .board, .judgment, button")
+  for (width, height) in windows {
+    tab.resize(width, height)
+    dab(tab, "Rock", 5, 3)
+    before = tab.bounding_boxes(parts)
+    dab(tab, "Rock", 2, 9)
+    expect tab.bounding_boxes(parts) == before
+    scroll_to_foot_of(tab, "Cheese", height)
+    [above, below] = tab.bounding_boxes(css(".notice span")) else panic("a message is missing")
+    expect [above, below].all(box => is_in_window(box, width, height)) and not above.overlaps(below)
+    for other in tab.bounding_boxes(css(".board, .judgment, button")) {
+      expect not other.overlaps(above) and not other.overlaps(below)
+    }
+  }
+}
