@@ -23,6 +23,9 @@ live requested: Made? = if @request is some(request) { shelf.find(request.id) } 
 pub live is_waiting = @request is not none or links.is_checking
 pub live is_playing = not (@is_waiting or workshop.is_open or ending.is_showing)
 
+// However a catch is left, it isn't there to come back to.
+tested claim @is_playing or game.outcome != :caught
+
 // The made screen that's being edited or played.
 pub live current_id: Id? = if @is_playing { game.course.made_id() } else { workshop.made?.id }
 

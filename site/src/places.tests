@@ -1,9 +1,10 @@
 import random
-import test_tabs { BrowserTab, css, open_tab, wait }
+import test_tabs { BrowserTab, css, open_blank_tab, open_tab, wait }
 import ./making {
   choose_made, dab, delete_made, drag, heading, listed, open_muted, play_made, start, verdict,
 }
 import ./reading { choose_screen, square, status }
+import ./rules/painting { forged_link }
 
 with test_tabs
 
@@ -183,6 +184,37 @@ test "a place that couldn't be saved is saved by the next move once there's room
   choose_screen(open_tab("/"), 2)
   first.reload()
   expect heading(first) == "3/15 Black Ledges" and first.is_visible("Move 1")
+}
+
+type WayOut = bottom | workshop | other_screen | unfinished_check | reload
+
+test "however a catch is left, its screen begins again, and an unfinished chase is kept" {
+  set_time_limit(180s)
+  is_made = each(false, true)
+  tab = open_blank_tab()
+  tab.store(:local, "progress", `{"fewest_moves": {"The Leap": 14}}`)
+  tab.visit("/")
+  start(tab, "Remix")
+  if is_made { choose_made(tab, 1) } else { choose_screen(tab, 1) }
+  for way_out in WayOut.all {
+    for (letters, turn) in [("..", 2), ("RRRRRR", 0)] {
+      reading.play(tab, letters)
+      expect tab.is_visible("Caught it full!") == (turn == 0)
+      match way_out {
+        :bottom => start(tab, "The Bottom")
+        :workshop => start(tab)
+        :other_screen => choose_screen(tab, 2)
+        :unfinished_check => {
+          tab.visit("/#screen={forged_link(Draft { title: "", design: bare_floor }.sketch())}")
+          expect tab.is_visible("Checking…")
+        }
+        :reload => tab.reload()
+      }
+
+      if is_made { choose_made(tab, 1) } else { choose_screen(tab, 1) }
+      expect tab.is_visible("Move {turn}") and tab.is_disabled("Redo")
+    }
+  }
 }
 
 // A plain model, from the ticket's words. A place is a heading, and the night if it's a later one.
