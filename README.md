@@ -56,8 +56,9 @@ tab opens on the one that was last chosen or played, in any tab. A move, an undo
 playing, and a reload doesn't.
 
 The browser remembers your fewest moves on each screen, and whether you muted the sound.
-It also keeps each screen's chase, with its undo and redo. A won chase isn't kept, so if you
-leave or reload at the catch, that screen begins again. If two tabs play one screen, the chase that
+It also keeps each screen's chase, with its undo and redo. A won chase isn't kept, so however you
+leave a catch, that screen begins again. Choosing the screen and night in play isn't leaving.
+If two tabs play one screen, the chase that
 changed last is kept.
 If the storage is full, your changes wait in their tab, and are lost if it's reloaded or closed. The
 notice that says so lies over the foot of the window until it's dismissed, and moves nothing. Once

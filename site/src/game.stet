@@ -107,7 +107,7 @@ fn set_up(screen: Course) {
   @notice = :nothing
 }
 
-// Going to the workshop is leaving, so a chase that's been won begins again.
+// The player has gone elsewhere, so a chase that's been won begins again.
 pub fn set_aside() {
   if @outcome == :caught { set_up(@course) } else { @notice = :nothing }
 }

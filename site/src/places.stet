@@ -76,6 +76,12 @@ task answer_request {
   }
 }
 
+task leave_catch {
+  run while not @is_playing and game.outcome == :caught
+
+  game.set_aside()
+}
+
 pub fn go_to_bottom() {
   if ending.is_showing { return }
   leave()

@@ -186,6 +186,19 @@ test "a place that couldn't be saved is saved by the next move once there's room
   expect heading(first) == "3/15 Black Ledges" and first.is_visible("Move 1")
 }
 
+test "choosing the screen in play isn't leaving its catch" {
+  tab = open_muted()
+  is_made = each(false, true)
+  if is_made {
+    start(tab, "Remix")
+    play_made(tab)
+  }
+
+  reading.play(tab, "..RRRRRR")
+  if is_made { choose_made(tab, 1) } else { choose_screen(tab, 1) }
+  expect tab.is_visible("Caught it full!")
+}
+
 type WayOut = bottom | workshop | other_screen | unfinished_check | reload
 
 test "however a catch is left, its screen begins again, and an unfinished chase is kept" {
