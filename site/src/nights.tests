@@ -118,11 +118,47 @@ test "the last screen has no other night to offer" {
   expect tab.texts(css(".verdict button")) == ["Go on down"]
 }
 
-test "a stone that starts on a missing ledge keeps its place until the first move" {
-  tab = open_second_night(10, "..RRRRRLLLLLLLLLLL")
-  expect status(tab) == ["Night 2.", "Move 0", "Par 17"] and square(tab, ".stone") == (4, 5)
-  play(tab, ".")
-  expect square(tab, ".stone") == (4, 7)
+test "a night that starts with a stone in the air is skipped, and a remix of the others is ready" {
+  set_time_limit(120s)
+  tab = open_muted()
+  for (number, wins_and_next) in [
+    (
+      10,
+      [
+        ("..RRRRRLLLLLLLLLLL", 5, 20), ("....RRRRRLLLLLLLLLLL", 6, 19),
+        ("....RRRRRLLLLLLLLLL", 1, 18),
+      ],
+    ),
+    (
+      14,
+      [
+        ("LLLLLRRRRRRRUUUULLLLLLLL..LL", 2, 33),
+        ("...LLLRLLLRRRRRRRUUUULLLLLLLL.LLL", 6, 11),
+        ("LLLLLLL..LL", 1, 28),
+      ],
+    ),
+  ] {
+    choose_screen(tab, number)
+    for (moves, night, par) in wins_and_next {
+      play(tab, moves)
+      tab.click("Another night")
+      lesson = if night == 1 { screens[number - 1].lesson } else { "Night {night}." }
+      expect status(tab) == [lesson, "Move 0", "Par {par}"]
+      start(tab, "Remix")
+      expect verdict(tab) == "It can be caught in {par} moves."
+      tab.reload()
+    }
+  }
+}
+
+test "a save on a night with a stone in the air gives night 1" {
+  set_time_limit(120s)
+  (number, night) = each((10, 2), (10, 4), (14, 3), (14, 5))
+  screen = screens[number - 1]
+  tab = open_blank_tab()
+  tab.store(:local, "progress", "\{\"last_screen\": \"{screen.title}\", \"last_night\": {night}}")
+  tab.visit("/")
+  expect status(tab) == [screen.lesson, "Move 0", "Par {screen.solution.size}"]
 }
 
 test "a reload in the workshop, or deleting the made screen in play, comes back to the night" {
