@@ -1,8 +1,8 @@
-// The proof that every screen can be won, on every night that can be played.
+// The proof that every night that can be played starts at rest, and can be won.
 import ./chase { Chase }
-import ./gravity { is_chaser_falling, is_settled }
+import ./gravity { is_settled }
 import ./nights { Night, all_nights }
-import ./screens { Screen, screens }
+import ./screens { screens }
 
 fn is_won_by_its_solution(night: Night) -> Bool {
   layout = night.layout()
@@ -15,25 +15,18 @@ fn is_won_by_its_solution(night: Night) -> Bool {
   end.outcome() == :caught and end.cheese.phase == :full
 }
 
-fn starts_fairly(screen: Screen) -> Bool {
-  (cliff, start) = (screen.layout.cliff, screen.layout.start)
-  start.outcome() == :chasing and start.is_sound(cliff) and is_settled(cliff, start)
-}
-
-// On a later night, a stone may start on a ledge that isn't there, but the chaser never does.
-fn starts_safely(night: Night) -> Bool {
+fn starts_fairly(night: Night) -> Bool {
   layout = night.layout()
   (cliff, start) = (layout.cliff, layout.start)
-  start.outcome() == :chasing and start.is_sound(cliff) and not is_chaser_falling(cliff, start)
+  start.outcome() == :chasing and start.is_sound(cliff) and is_settled(cliff, start)
 }
 
 // The build works these out, with the same `Chase.make` that the page calls for each move.
 const all_are_won: Bool = all_nights.all(is_won_by_its_solution)
-const all_start_fairly: Bool = screens.all(starts_fairly)
-const all_start_safely: Bool = all_nights.all(starts_safely)
+const all_start_fairly: Bool = all_nights.all(starts_fairly)
 
 pub proof fn every_screen_is_solvable() {
-  claim all_start_fairly and all_start_safely
+  claim all_start_fairly
   claim all_are_won
 
   // So those cover night 1 of every screen, and any other night that a caller could be given.
