@@ -13,17 +13,6 @@ been tried only in Chromium.
     stet test --scripts # also looks at and listens to the built site, and needs Python 3.10
     stet release        # writes the site to site/dist
 
-## Questions for the owner
-
-- **Should the nights that can't be won be skipped?** "Another night" asks for the next phase, but no
-  screen may be played unless it can be won. Nights 2 to 4 of screens 5, 11 and 12 can't be, and nor
-  can nights 2 to 6 of screen 15. So the first three go from night 1 to night 5, and screen 15 has no
-  such button. To have them all, those four cliffs would have to change.
-- **May a night start with a stone in the air?** On nights 2 to 4 of screen 10, and 3 to 5 of screen
-  14, a stone starts on a ledge that isn't there. They can be won, so they're played, with the pieces
-  in their places. The stone drops at the end of the first move, unless its ledge has come by then. A
-  remix of one isn't ready until it's edited, since "A stone would fall at the start."
-
 ## Playing
 
 The arrows or WASD step and climb, and Space waits. Z undoes, Y redoes, R restarts and H gives a
@@ -75,7 +64,9 @@ This must always hold:
 
 After a catch on one of the fifteen, "Another night" plays that screen again, with the cheese starting
 one phase later. The screen as it's listed is night 1, and after night 6 comes night 1 again. A night
-that can't be won is skipped, and the others keep their numbers. With no other night, there's no button.
+that can't be won, or that would start with a stone in the air, is skipped, and the others keep their
+numbers. That leaves 70: screens 5, 10, 11 and 12 skip nights 2 to 4, and screen 14 skips 3 to 5. Screen
+15 has no other night, and so no button.
 
 - A later night says "Night 2.", or its own number, in place of the lesson. Par, the star, the dial,
   the trail, hints and Remix all go by the night in play.
@@ -86,6 +77,7 @@ that can't be won is skipped, and the others keep their numbers. With no other n
 
 These must always hold:
 
+- Every night that can be played can be won, and starts with you and the stones at rest.
 - Nothing done on one night changes another night's chase, or any best but night 1's own.
 - Night 1 of each screen plays as if there were no other nights.
 
@@ -172,12 +164,14 @@ right whichever move you choose.
 
 - **Each of the fifteen can be won, on every night that can be played.** The proof plays a solution to
   each, by the same rules as the page.
+- **Each of those nights starts with you and the stones at rest.**
 - **A night is its screen with only the cheese's phase moved on,** by one for each night after the
-  first. The next night is the next with a known solution, or else night 1.
+  first. The next night is the next that isn't skipped, or else night 1.
 - **Any made screen that's played or shared can be won in its par,** from a start where neither you nor
   a stone would fall. That's checked each time a screen is judged, by playing the route that was found.
 - It's only tested that the search finds a route whenever there is one, and the shortest. So par could
-  be too high, or a night or a made screen wrongly called hopeless, without breaking a proof.
+  be too high, or a night or a made screen wrongly called hopeless, without breaking a proof. It's
+  tested that just the right nights are skipped.
 
 **A turn**
 

@@ -224,8 +224,7 @@ def check_pixels(tab):
 def check_nights(tab):
     """This screen's sixth night has the most positions of any, and its hints are found on the page."""
     tab.choose_screen(14)
-    for win in ["LLLLLRRRRRRRUUUULLLLLLLL..LL", "...LLLRLLLRRRRRRRUUUULLLLLLLL.LLL",
-                "..LLLLLL", "..LLLLL", ".LLL.L", "LLLLLLL..LL"]:
+    for win in ["LLLLLRRRRRRRUUUULLLLLLLL..LL", "...LLLRLLLRRRRRRRUUUULLLLLLLL.LLL", "LLLLLLL..LL"]:
         start = time.monotonic()
         tab.play("h")
         tab.wait_for(f"You can catch it in {len(win)} moves.")

@@ -1,4 +1,5 @@
 // The nights of the fifteen. Each is its screen again, with the cheese starting one phase later.
+import ./gravity { is_settled }
 import ./layout { Layout }
 import ./phase { Phase }
 import ./position { Cheese, Position }
@@ -8,18 +9,20 @@ import ./turn { Move }
 
 const night_count = 6
 
-// Night 1 is the screen as it's listed. Some later ones can't be won, and there's no Night for
-// those, so nothing can put one in play.
+// Night 1 is the screen as it's listed. Some later ones can't be won, or don't start at rest, and
+// there's no Night for those, so nothing can put one in play.
 pub type Night { pub readonly depth: Int, pub readonly number: Int }
-  claim can_be_won(@depth, @number)
+  claim can_be_played(@depth, @number)
 
-// The build searches for these, and solvable.stet plays each one through.
+// The build searches for these, and solvable.stet plays each one through. A night that's skipped
+// has none.
 const solutions: List<List<List<Move>?>> =
   screens.map(screen => List.filled_by(night_count, i => solution_on(screen, i + 1)))
 
 fn solution_on(screen: Screen, number: Int) -> List<Move>? {
   if number == 1 { return screen.solution }
   layout = layout_on(screen, number)
+  if not is_settled(layout.cliff, layout.start) { return none }
   match solver.shortest_catch(layout.cliff, layout.start) {
     :route(moves) => moves
     :hopeless => none
@@ -33,17 +36,17 @@ fn layout_on(screen: Screen, number: Int) -> Layout {
   layout
 }
 
-fn can_be_won(depth: Int, number: Int) -> Bool {
+fn can_be_played(depth: Int, number: Int) -> Bool {
   0 <= depth < screens.size
     and 1 <= number <= night_count
     and solutions[depth][number - 1] is not none
 }
 
 pub fn Night.of(depth: Int, number: Int) -> Night? {
-  claim (result is not none) == can_be_won(depth, number)
+  claim (result is not none) == can_be_played(depth, number)
   claim if result is some(night) { night.depth == depth and night.number == number }
 
-  if can_be_won(depth, number) { Night { depth, number } } else { none }
+  if can_be_played(depth, number) { Night { depth, number } } else { none }
 }
 
 pub fn Night.first(depth: Int) -> Night {
@@ -56,11 +59,11 @@ pub const all_nights: List<Night> = List
   .filled_by(screens.size * night_count, i => Night.of(i / night_count, i % night_count + 1))
   .filter_map(night => night)
 
-// The screen's next night that can be won, or else its first.
+// The screen's next night that can be played, or else its first.
 pub fn Night.next(self) -> Night {
   claim result.depth == @depth and (result.number > @number or result.number == 1)
   claim every skipped in @number + 1..=6 {
-    if result.number == 1 or skipped < result.number { not can_be_won(@depth, skipped) }
+    if result.number == 1 or skipped < result.number { not can_be_played(@depth, skipped) }
   }
 
   for later in @number + 1..=night_count {

@@ -49,7 +49,8 @@ pub view Help(on.close) {
       </Rule>
       <Rule sprite={wheel(:waning_gibbous, 0)}>
         "After a catch, Another night plays the screen again, with the cheese starting a phase later. "
-        "A night that can't be won is skipped, and only night 1 keeps a best."
+        "A night that can't be won, or starts with a stone in the air, is skipped, "
+        "and only night 1 keeps a best."
       </Rule>
     </ul>
     <shortcuts.Sheet commands={commands}/>
