@@ -1,5 +1,5 @@
 #!/usr/bin/env python3
-"""Checks what a page test can't: the built site's pixels, notes, animations, keyboards and workers."""
+"""Checks what a page test can't: the built site's pixels, notes, animations, keyboards, workers and storage."""
 import base64, functools, http.server, json, os, shutil, signal, subprocess, tempfile, threading, time
 import zlib
 
@@ -87,8 +87,10 @@ WRONG_PIXELS = """async png => {
 class Tab:
     """One tab, driven over Chromium's debugging pipe."""
 
+    unread = b""  # All the tabs share the pipe.
+
     def __init__(self, browser):
-        self.browser, self.unread, self.session = browser, b"", {}
+        self.browser, self.session = browser, {}
         target = self.call("Target.createTarget", url="about:blank")
         self.session = self.call("Target.attachToTarget", flatten=True, **target)
 
@@ -97,11 +99,11 @@ class Tab:
         self.browser.stdin.write(json.dumps(request).encode() + b"\0")
         self.browser.stdin.flush()
         while True:
-            while b"\0" not in self.unread:
+            while b"\0" not in Tab.unread:
                 more = self.browser.stdout.read1()
                 assert more, "Chromium has gone"
-                self.unread += more
-            message, self.unread = self.unread.split(b"\0", 1)
+                Tab.unread += more
+            message, Tab.unread = Tab.unread.split(b"\0", 1)
             reply = json.loads(message)
             if "id" in reply:
                 assert "error" not in reply and "exceptionDetails" not in reply["result"], reply
@@ -277,6 +279,52 @@ def check_long_searches(tab):
     expect_no_freeze("Too tangled to check.")
 
 
+def check_full_storage(tab):
+    """The browser's own limit, with 300 screens, and room that a second tab makes by deleting."""
+    def saved():
+        return json.loads(tab.run("localStorage.screens"))
+
+    def open_with(other):
+        other.call("Page.navigate", url=address)
+        while not other.shows(".stage > svg"):
+            time.sleep(0.1)
+
+    address = tab.run("location.href")
+    sketch = {"title": "Old", "phase": "full", "heading": "left", "squares": "." * 112 + "@.C" + "." * 11 + "#" * 14}
+    screens = json.dumps({f"old-{i:032}": {"revision": "r" * 36, "sketch": sketch} for i in range(300)},
+                         separators=(",", ":"))
+    tab.run(f"""localStorage.screens = {screens!r};
+      for (let size = 1 << 22; size >= 1; size >>= 1) {{
+        try {{ localStorage.filler = (localStorage.filler ?? "") + "x".repeat(size) }} catch {{}}
+      }}""")
+    open_with(tab)
+    tab.click("nav button")
+    tab.click(".your-screens header button")
+    start = time.monotonic()
+    tab.click("[aria-label='New moon']")
+    print(f"An edit that couldn't be saved beside 300 screens took {(time.monotonic() - start) * 1000:.0f} ms.")
+    assert tab.shows(".unsaved") and len(saved()) == 300
+
+    other = Tab(tab.browser)
+    open_with(other)
+    other.click("nav button")
+    for _ in range(2):
+        other.click(".shelf article button:last-child")
+        other.run("[...document.querySelectorAll('.confirm button')].find(b => b.innerText == 'Delete').click()")
+        other.wait_for_drawing()
+    while len(saved()) != 298:
+        time.sleep(0.1)
+    other.call("Page.close")
+    tab.call("Page.bringToFront")
+
+    tab.click("[aria-label='Heading right']")
+    newest = list(saved().values())[-1]["sketch"]
+    assert not tab.shows(".unsaved") and len(saved()) == 299
+    assert (newest["phase"], newest["heading"]) == ("new_moon", "right")
+    tab.run("localStorage.clear()")
+    open_with(tab)
+
+
 def check_notice(tab):
     tab.run("""Storage.prototype.setItem = () => { throw new DOMException("", "QuotaExceededError") }""")
     tab.click("nav button:last-child")
@@ -322,6 +370,7 @@ def main():
             check_nights(tab)
             check_workshop(tab)
             check_long_searches(tab)
+            check_full_storage(tab)
             check_notice(tab)
 
 
