@@ -40,18 +40,20 @@ The trail shows where the cheese goes if you only wait. If that would drop you o
 goes on as if you were gone. It ends in a ring where the cheese next turns full, or falls into your
 arms. If the cheese would leave the screen first, it runs to the bottom and has no ring.
 
-A reload comes back to that tab's own screen and night, or made screen, whatever other tabs did. A new
-tab opens on the one that was last chosen or played, in any tab. A move, an undo or a redo counts as
-playing, and a reload doesn't.
+## Saving
 
-The browser remembers your fewest moves on each screen, and whether you muted the sound.
-It also keeps each screen's chase, with its undo and redo. A won chase isn't kept, so however you
-leave a catch, that screen begins again. Choosing the screen and night in play isn't leaving.
-If two tabs play one screen, the chase that
-changed last is kept.
-If the storage is full, your changes wait in their tab, and are lost if it's reloaded or closed. The
-notice that says so lies over the foot of the window until it's dismissed, and moves nothing. Once
-there's room, the tab's next save of any kind takes along all its screens, bests and chases.
+A reload comes back to that tab's own screen and night, or made screen, whatever other tabs did. A new
+tab opens on the one that was last chosen or played, in any tab. A move, or going back or on through a
+chase, counts as playing, and a reload doesn't.
+
+The browser remembers your fewest moves on each screen, and whether you muted the sound. It also keeps
+each screen's chase, with its undo and redo. If two tabs play one screen, the chase that changed last is
+kept. A won chase isn't kept, so however you leave a catch, that screen begins again. Choosing the
+screen and night in play isn't leaving.
+
+If the storage is full, your changes wait in their tab, and are lost if it's reloaded or closed. Once
+there's room, the tab's next save of any kind takes along all its screens, bests and chases. The notice
+that a save failed lies over the foot of the window until it's dismissed, and moves nothing.
 
 **If two tabs changed the same screen, a change that's waiting gives way to one that's been saved.**
 That goes for an edit, a title, a deletion and a chase. Of two bests, the better is kept.
@@ -59,6 +61,7 @@ That goes for an edit, a title, a deletion and a chase. Of two bests, the better
 This must always hold:
 
 - Once there's room, your work is saved, and no tab's save loses another tab's work on a different screen.
+  A browser has no lock on its storage, so that excepts two tabs' saves within a few milliseconds.
 
 ## Another night
 
@@ -158,6 +161,20 @@ In each turn you move, then the cheese does, and then you and the stones drop as
 Whether the cheese rolls or falls is settled before you move. That's why the warning on a ledge is
 right whichever move you choose.
 
+## Known faults
+
+REVIEWS.md has the steps for these. Its other bugs have been fixed.
+
+- No notice says that a chase isn't being saved.
+- A tab doesn't follow another's chase on the same screen, so one key in an old tab replaces a longer one.
+- A reload while a link is being checked loses the link.
+- Remix at The Bottom can copy a made screen as it was before its latest edits.
+- Pasting emoji over a full title can cut them short, and adding to the front of a long title drops its end.
+- Backspace in the Link field undoes the last edit.
+- Thai letters on the number row and Persian digits choose no tool, and in Hebrew the W key doesn't climb.
+- Stones that swap places count as a new position, so a screen can be "Too tangled" sooner than it need be.
+- A damaged screen in the storage is erased by the next save of any screen.
+
 ## What's proved
 
 **Winning**
@@ -224,8 +241,8 @@ right whichever move you choose.
 ### Where the proofs stop
 
 - **Saving and loading are only tested.** No proof says that a best, a chase or a screen is saved, that
-  it's kept under the right name, that the join is given the right values, or that a reload comes back
-  to the right place. Nor does one follow a link through the address bar.
+  it's kept under the right name and leaves the others alone, that the join is given the right values,
+  or that a reload comes back to the right place. Nor does one follow a link through the address bar.
 - **So is all that you see and press:** the picture, the words of the dial and the verdict, and what
   each key, button, click and drag does. That includes the few lines that pass a move or a choice of
   screen on to the proved code. The proofs about the page rely on Stet's experimental model of one.
@@ -267,7 +284,9 @@ right whichever move you choose.
 - Saving, including each screen's chase, and the ending. One test plays all fifteen screens by the
   keyboard.
 - That two tabs lose none of their work while the storage fills and empties at random, against a plain
-  model, and which change wins when both changed one screen.
+  model, and which change wins when both changed one screen. The script fills the browser's real storage.
+- That nothing in the workshop hides the warning of an unsaved screen, and that it fits beside a message.
+- That no won chase is kept while you're elsewhere, which is checked after every event of every page test.
 - The workshop's tools, drags, keys, undo, title and verdicts, by mouse, finger and keyboard, in two
   tabs at once, and in windows from 320 by 480 up. Two screens' bests and chases are compared with a
   plain model, through random edits, plays and reloads. So is what a random drag of a piece changes.
