@@ -66,7 +66,7 @@ pub live last_night = night_of(@own_place.screen, @own_place.night)
 pub live last_made = @own_place.made
 
 task keep_place {
-  restart on @own_place, saving.saves_that_worked
+  restart on @own_place, saving.retries
 
   if @place_slot.found != @own_place or @place_slot.has_failed { @place_slot.set(@own_place) }
 }
@@ -79,7 +79,9 @@ pub fn record_visit(course: Course) {
   }
 
   @own_place = place
-  if place == @latest_place { return }
+
+  // Even if there's no new place to save, there may be room by now for what's waiting.
+  if place == @latest_place { return saving.retry_all() }
   @saved.change(it => {
     it.last_screen = place.screen
     it.last_night = place.night

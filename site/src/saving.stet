@@ -9,7 +9,10 @@ import storage
 // `mine` is `base`, which the storage has, with this tab's changes.
 data Waiting<T> { base: T, mine: T }
 
-pub var saves_that_worked = 0
+// Each time that this goes up, whatever is waiting is tried again.
+pub var retries = 0
+
+pub fn retry_all() { @retries += 1 }
 
 // `key`, `default` and `from_text` are the slot's own. The caller makes the slot, since Stet only
 // checks that saves still open if it can see the key there. `merge` is from rules/merging.stet.
@@ -40,7 +43,7 @@ pub helper saver<T: Json + Equal + Copy + Owned>(
       @waiting = Waiting { base: read_storage(), mine: slot.value }
     } else {
       @waiting = none
-      @saves_that_worked += 1
+      retry_all()
     }
   }
 
@@ -50,9 +53,8 @@ pub helper saver<T: Json + Equal + Copy + Owned>(
     if edit @waiting is some(waiting) { make_change(edit waiting.mine) }
   }
 
-  // A save of any slot takes the others along.
   task try_again {
-    restart on @saves_that_worked
+    restart on @retries
 
     if @has_unsaved {
       change(_ => {})

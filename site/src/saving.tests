@@ -70,9 +70,10 @@ test "a save of any kind takes along all that was waiting" {
   play(first, "..")
   start(first)
   first.set_storage_full(false)
-  match each(0..3) {
+  match each(0..4) {
     0 => first.click("New moon")
     1 => first.click("Unmute")
+    2 => choose_screen(first, 2)
     else => choose_screen(first, 3)
   }
 
