@@ -1,5 +1,6 @@
 import test_tabs { css, open_blank_tab, open_tab }
-import ./reading { choose_screen, is_in_window, play, square }
+import ./reading { choose_screen, play, square }
+import ./windows { chase_windows, is_in_window, scroll_to_foot_of }
 
 with test_tabs
 
@@ -136,20 +137,15 @@ test "in a window of any shape, the whole scene shows while the buttons are in r
   tab = open_blank_tab()
   if each(false, true) { tab.add_touch_screen() }
   tab.visit("/")
-  for short in [320, 375, 480, 680, 1024] {
-    for long in [480, 553, 640, 667, 700, 844, 1366] {
-      for (width, height) in [(short, long), (long, short)] {
-        tab.resize(width, height)
-        lowest = tab.bounding_box("Climb down")
-        tab.scroll_by(css("body"), 0.0, (lowest.y + lowest.height).ceil() - F64(height))
-        boxes = tab.bounding_boxes(css(".stage, .controls button"))
-        expect boxes.all(box => is_in_window(box, width, height))
-        expect not tab.overflows_horizontally(css("html, .play, button"))
+  for (width, height) in chase_windows {
+    tab.resize(width, height)
+    scroll_to_foot_of(tab, "Climb down", height)
+    boxes = tab.bounding_boxes(css(".stage, .controls button"))
+    expect boxes.all(box => is_in_window(box, width, height))
+    expect not tab.overflows_horizontally(css("html, .play, button"))
 
-        // A square of the cliff is still at least 18 pixels across.
-        expect boxes[0].width >= 14.0 * 18.0
-      }
-    }
+    // A square of the cliff is still at least 18 pixels across.
+    expect boxes[0].width >= 14.0 * 18.0
   }
 }
 

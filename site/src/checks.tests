@@ -1,13 +1,13 @@
 import test_tabs { css, open_tab, wait }
-import ./making { choose_made, dab, drag, make_stone_yard, open_muted, play_made, start, verdict }
-import ./reading { choose_screen, picture, play }
+import ./making { choose_made, dab, drag, make_stone_yard, play_made, start, verdict }
+import ./reading { choose_screen, heading, open_muted, picture, play }
 
 with test_tabs
 
 test "the verdict follows each edit of a new screen, and each undo" {
   tab = open_tab("/")
   start(tab)
-  expect tab.texts(css(".lesson h2")) == ["Workshop Untitled"]
+  expect heading(tab) == "Workshop Untitled"
   for step, words in [
     "It can be caught in 7 moves.",
     "It can be caught in 9 moves.",

@@ -1,5 +1,5 @@
 import test_tabs { BrowserTab, css, open_tab }
-import ./reading { choose_screen, play, square, tab_to }
+import ./reading { choose_screen, open_muted, play, square, tab_to }
 
 with test_tabs
 
@@ -86,8 +86,7 @@ test "Redo takes Space, and the slider the arrows, once Tab has reached them" {
 
 // A chase that can be undone, redone or played on, and whose hint offers to go back.
 fn open_midway(browser: Str = "tab") -> BrowserTab {
-  tab = open_tab("/", browser: browser)
-  tab.click("Mute")  // Without sound, this can run in the quicker simulated browser.
+  tab = open_muted(browser: browser)
   choose_screen(tab, 11)
   play(tab, ".R..RR.")
   for key in ["z", "z", "z", "z", "h"] { tab.press(key) }

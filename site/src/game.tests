@@ -1,6 +1,6 @@
 import random
 import test_tabs { BrowserTab, css, open_tab }
-import ./reading { choose_screen, play, press_moves, square }
+import ./reading { choose_screen, open_muted, play, press_moves, square }
 import ./rules/screens { screens }
 
 with test_tabs
@@ -43,8 +43,7 @@ test "each screen keeps its own chase, whatever the player does in between" {
   set_time_limit(120s)
   var rng = random.new(each(0..4))
   var models = long_depths.map(i => Chase(screens[i].layout.cliff, screens[i].layout.start)), at = 0
-  tab = open_tab("/")
-  tab.click("Mute")  // Without sound, this can run in the quicker simulated browser.
+  tab = open_muted()
   choose_screen(tab, long_depths[at] + 1)
   for _ in 0..60 {
     errand = errands[rng.below(errands.size)]

@@ -1,8 +1,6 @@
 import test_tabs { BrowserTab, css, open_tab, wait }
-import ./making {
-  dab, delete_made, drag, heading, listed, open_muted, play_made, saved_design, start, verdict,
-}
-import ./reading { choose_screen, play }
+import ./making { dab, delete_made, drag, listed, play_made, saved_design, start, verdict }
+import ./reading { choose_screen, heading, open_muted, play }
 import ./rules/design { bare_floor }
 import ./rules/painting { forged_link }
 import ./rules/sketch { Sketch }

@@ -1,6 +1,6 @@
 // Helpers for the page tests of the workshop and of the screens that it makes.
 import json { Json }
-import test_tabs { BrowserTab, css, open_tab, wait }
+import test_tabs { BrowserTab, css, wait }
 import ./rules/design { Design }
 import ./rules/sketch { Sketch }
 
@@ -56,15 +56,6 @@ pub fn choose_made(tab: BrowserTab, number: Int) {
   tab.click(css(".shelf > :nth-child({number}) .choice"))
   wait(20ms)
 }
-
-// Without sound, a test can run in the quicker simulated browser.
-pub fn open_muted(browser: Str = "tab") -> BrowserTab {
-  tab = open_tab("/", browser: browser)
-  tab.click("Mute")
-  tab
-}
-
-pub fn heading(tab: BrowserTab) -> Text { tab.texts(css(".lesson h2")).join("") }
 
 // From here, a step left leads to over a million positions, and none of them is a catch.
 pub fn make_stone_yard(tab: BrowserTab) {

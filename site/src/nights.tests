@@ -1,8 +1,10 @@
 // The later nights, as the player meets them. rules/nights.tests has their rules.
 import random
 import test_tabs { BrowserTab, css, open_blank_tab, open_tab }
-import ./making { delete_made, heading, open_muted, play_made, start, verdict }
-import ./reading { choose_screen, play, press_moves, square, standings, status, tab_to }
+import ./making { delete_made, play_made, start, verdict }
+import ./reading {
+  choose_screen, heading, open_muted, play, press_moves, square, standings, status, tab_to,
+}
 import ./rules/screens { screens }
 
 with test_tabs

@@ -1,9 +1,7 @@
 import random
 import test_tabs { BrowserTab, css, open_blank_tab, open_tab, wait }
-import ./making {
-  choose_made, dab, delete_made, drag, heading, listed, open_muted, play_made, start, verdict,
-}
-import ./reading { choose_screen, square, status }
+import ./making { choose_made, dab, delete_made, drag, listed, play_made, start, verdict }
+import ./reading { choose_bottom, choose_screen, heading, open_muted, square, status }
 import ./rules/painting { forged_link }
 
 with test_tabs
@@ -214,7 +212,7 @@ test "however a catch is left, its screen begins again, and an unfinished chase 
       reading.play(tab, letters)
       expect tab.is_visible("Caught it full!") == (turn == 0)
       match way_out {
-        :bottom => start(tab, "The Bottom")
+        :bottom => choose_bottom(tab)
         :workshop => start(tab)
         :other_screen => choose_screen(tab, 2)
         :unfinished_check => {

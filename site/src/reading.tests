@@ -1,8 +1,16 @@
-// Helpers for the page tests, which play by the keyboard and read the picture back.
-import test_tabs { BoundingBox, BrowserTab, css }
+// Helpers for the page tests, which open the game, play by the keyboard and read the page back.
+// making.tests has those for the workshop, and windows.tests those for the layout.
+import test_tabs { BrowserTab, css, open_tab }
 import ./art/pixels { Color, Layer, Sprite }
 import ./rules/cliff { Spot }
 import ./rules/turn { Move, moves_of }
+
+// Without sound, a test can run in the quicker simulated browser.
+pub fn open_muted(browser: Str = "tab") -> BrowserTab {
+  tab = open_tab("/", browser: browser)
+  tab.click("Mute")
+  tab
+}
 
 pub fn press_moves(tab: BrowserTab, moves: [Move]) {
   for move in moves {
@@ -49,6 +57,13 @@ pub fn choose_screen(tab: BrowserTab, number: Int) {
   tab.click(css(".cliff-map li:nth-child({number}) button"))
 }
 
+pub fn choose_bottom(tab: BrowserTab) {
+  tab.click("Screens")
+  tab.click("The Bottom")
+}
+
+pub fn heading(tab: BrowserTab) -> Text { tab.texts(css(".lesson h2")).join("") }
+
 // The lesson or what stands in its place, the move and the par.
 pub fn status(tab: BrowserTab) -> List<Text> { tab.texts(css(".lesson p, .timeline span")) }
 
@@ -66,11 +81,4 @@ pub fn tab_to(tab: BrowserTab, target: Str, key: Str = "tab") {
   }
 
   panic("Tab never gets there")
-}
-
-pub fn is_in_window(box: BoundingBox, width: Int, height: Int) -> Bool {
-  box.x >= 0.0
-    and box.y >= 0.0
-    and box.x + box.width <= F64(width)
-    and box.y + box.height <= F64(height)
 }

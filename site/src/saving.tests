@@ -1,8 +1,8 @@
 // What becomes of the work that's done while the storage is full.
 import random
 import test_tabs { BrowserTab, css, open_tab }
-import ./making { dab, delete_made, listed, open_muted, play_made, saved_designs, start }
-import ./reading { choose_screen, play, standings }
+import ./making { dab, delete_made, listed, play_made, saved_designs, start }
+import ./reading { choose_screen, open_muted, play, standings }
 import ./rules/design { bare_floor }
 import ./rules/painting { at }
 

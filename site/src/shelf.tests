@@ -1,7 +1,7 @@
 import random
-import test_tabs { BrowserTab, css, open_tab, wait }
-import ./making { choose_made, dab, delete_made, listed, open_muted, play_made, start }
-import ./reading { choose_screen, play }
+import test_tabs { BrowserTab, open_tab }
+import ./making { choose_made, dab, delete_made, listed, play_made, start }
+import ./reading { choose_screen, open_muted, play }
 
 with test_tabs
 

@@ -1,6 +1,6 @@
-import test_tabs { css, open_tab }
+import test_tabs { open_tab }
 import ./making { dab, drag, listed, saved_design, start }
-import ./reading { choose_screen }
+import ./reading { choose_screen, heading }
 import ./rules/design { bare_floor }
 
 with test_tabs
@@ -80,7 +80,7 @@ test "a title has up to 30 characters, and a blank one shows as Untitled" {
   is_typed = each(true, false)
   for letter in ["a", "ы", "🧀"] {
     tab.type("Title", " ")
-    expect tab.texts(css(".lesson h2")) == ["Workshop Untitled"]
+    expect heading(tab) == "Workshop Untitled"
     tab.type("Title", "")
     if is_typed {
       tab.type("Title", letter.repeat(32))
@@ -89,6 +89,6 @@ test "a title has up to 30 characters, and a blank one shows as Untitled" {
     }
 
     expect tab.value("Title") == letter.repeat(30)
-    expect tab.texts(css(".lesson h2")) == ["Workshop {letter.repeat(30)}"]
+    expect heading(tab) == "Workshop {letter.repeat(30)}"
   }
 }

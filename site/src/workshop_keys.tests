@@ -1,6 +1,6 @@
 import test_tabs { BrowserTab, css, open_tab }
 import ./making { board, saved_design, start }
-import ./reading { choose_screen, play, square, tab_to }
+import ./reading { choose_screen, open_muted, play, square, tab_to }
 import ./rules/design { bare_floor }
 
 with test_tabs
@@ -44,8 +44,7 @@ test "the cursor stops at the edges" {
 }
 
 test "the workshop's keys undo its edits, and never play the chase behind it" {
-  tab = open_tab("/")
-  tab.click("Mute")  // Without sound, this can run in the quicker simulated browser.
+  tab = open_muted()
   play(tab, "RRR")
   tab.press("z")
   start(tab)

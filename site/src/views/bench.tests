@@ -1,19 +1,9 @@
 import random
 import test_tabs { BrowserTab, css, open_blank_tab, open_tab, wait }
 import ../making { dab, drag, play_made, start, verdict }
-import ../reading { is_in_window }
+import ../windows { is_in_window, scroll_to_foot_of, workshop_windows }
 
 with test_tabs
-
-const windows = [
-  (320, 480), (375, 667), (390, 844), (680, 700), (768, 1024), (480, 320), (553, 375), (667, 375),
-  (640, 480), (844, 320), (1366, 680),
-]
-
-fn scroll_to_foot_of(tab: BrowserTab, target: Str, height: Int) {
-  lowest = tab.bounding_box(target)
-  tab.scroll_by(css("body"), 0.0, (lowest.y + lowest.height).ceil() - F64(height))
-}
 
 test "in a window of any shape, the picture, its verdict and the tools show together" {
   set_time_limit(180s)
@@ -25,7 +15,7 @@ test "in a window of any shape, the picture, its verdict and the tools show toge
   dab(tab, "Stone", 5, 5)
   dab(tab, "Stone", 2, 9)
   expect verdict(tab) == "A stone would fall at the start."
-  for (width, height) in windows {
+  for (width, height) in workshop_windows {
     tab.resize(width, height)
     scroll_to_foot_of(tab, "Cheese", height)
     boxes = tab.bounding_boxes(css(".board, .judgment, .notice, .tools button"))
@@ -127,7 +117,7 @@ test "in a window of any shape, the warning and a message both fit, and move not
   set_time_limit(180s)
   tab = open_unsaved()
   parts = css("html, .board, .judgment, button")
-  for (width, height) in windows {
+  for (width, height) in workshop_windows {
     tab.resize(width, height)
     dab(tab, "Rock", 5, 3)
     before = tab.bounding_boxes(parts)

@@ -1,7 +1,7 @@
 import random
 import test_tabs { css, open_blank_tab, open_tab }
-import ../making { board, delete_made, dab, drag, play_made, saved_design, start }
-import ../reading { picture, play, square }
+import ../making { board, dab, delete_made, drag, play_made, saved_design, start }
+import ../reading { heading, picture, play, square }
 import ../rules/design { Thing, bare_floor }
 import ../rules/painting { at }
 
@@ -151,7 +151,7 @@ test "deleting the screen that's being edited, in any tab, returns you to the fi
   (first, second) = (open_tab("/"), open_tab("/"))
   start(first)
   delete_made(each(first, second), 1)
-  expect first.texts(css(".lesson h2")) == ["1/15 Over the Edge"]
+  expect heading(first) == "1/15 Over the Edge"
 }
 
 test "a double click on a button that opens the workshop paints nothing under it" {

@@ -1,5 +1,5 @@
 import test_tabs { css, open_tab }
-import ../reading { choose_screen, play, press_moves, square }
+import ../reading { choose_bottom, choose_screen, play, press_moves, square }
 
 with test_tabs
 
@@ -27,8 +27,7 @@ test "the bottom opens after the last screen, and the moon rises on the last pus
   tab.click("Close")
   choose_screen(tab, screens.size)
   press_moves(tab, screens[screens.size - 1].solution)
-  tab.click("Screens")
-  tab.click("The Bottom")
+  choose_bottom(tab)
   for _ in 0..4 { tab.click("Push the cheese") }
   expect square(tab, ".cheese") == (6, 6)
   play(tab, "RR")
@@ -49,7 +48,7 @@ test "a screen that was left at its catch for the bottom begins again" {
   expect tab.is_visible("Move 0") and not tab.is_visible("Caught it full!")
   choose_screen(tab, 1)
   play(tab, "..RRRRRR")
-  for button in ["Screens", "The Bottom"] { tab.click(button) }
+  choose_bottom(tab)
   choose_screen(tab, 1)
   expect tab.is_visible("Move 0") and not tab.is_visible("Caught it full!")
 }

@@ -1,27 +1,20 @@
 import test_tabs { BrowserTab, css, open_tab }
 import ../art/looking { pixels_of }
-import ../reading { choose_screen, picture, play, press_moves }
+import ../reading { choose_screen, open_muted, picture, play, press_moves, standings }
 import ../rules/cliff { Spot }
 
 with test_tabs
 
-fn first_standings(tab: BrowserTab) -> List<Text> {
-  tab.click("Screens")
-  standings = tab.texts(css(".cliff-map small"))
-  tab.click("Close")
-  standings[..2]
-}
-
 test "the map keeps the fewest moves for each screen" {
   tab = open_tab("/")
-  expect first_standings(tab) == ["Not caught yet", "Not caught yet"]
+  expect standings(tab)[..2] == ["Not caught yet", "Not caught yet"]
   play(tab, "...RRRRRR")
   expect tab.is_visible("9 moves. It can be done in 8.")
-  expect first_standings(tab) == ["9 moves, par 8", "Not caught yet"]
+  expect standings(tab)[..2] == ["9 moves, par 8", "Not caught yet"]
   for letters in ["RRRRRR..", "...RRRRRR"] {
     tab.press("r")
     play(tab, letters)
-    expect first_standings(tab) == ["★ 8 moves", "Not caught yet"]
+    expect standings(tab)[..2] == ["★ 8 moves", "Not caught yet"]
   }
 }
 
@@ -31,7 +24,7 @@ test "a reload comes back to the same screen, with the same records" {
   choose_screen(tab, 3)
   tab.reload()
   expect tab.has_text(css(".lesson h2"), "Black Ledges")
-  expect first_standings(tab)[0] == "★ 8 moves"
+  expect standings(tab)[0] == "★ 8 moves"
 }
 
 test "looking at the map doesn't disturb the chase" {
@@ -49,7 +42,7 @@ test "two tabs share their records, but each plays its own screen" {
   play(first, "RRR")
   play(second, "..RRRRR.R.R")
   play(first, "RRR..")
-  expect first_standings(first) == ["★ 8 moves", "★ 11 moves"]
+  expect standings(first)[..2] == ["★ 8 moves", "★ 11 moves"]
 }
 
 test "the game can be played when its save is damaged and the storage is full" {
@@ -89,8 +82,7 @@ fn survives_a_look_at_the_map(tab: BrowserTab) -> Bool {
 
 test "wherever you are, closing the map or choosing that same place changes nothing" {
   set_time_limit(120s)
-  tab = open_tab("/")
-  tab.click("Mute")  // Without sound, this can run in the quicker simulated browser.
+  tab = open_muted()
   for number in 1..=screens.size {
     choose_screen(tab, number)
     play(tab, ".")

@@ -1,12 +1,11 @@
 import test_tabs { css, open_tab }
-import ../reading { choose_screen, play }
+import ../reading { choose_screen, open_muted, play }
 
 with test_tabs
 
 // Plays some moves, and then reads the dial before each of a run of waits.
 fn expect_to_say(number: Int, letters: Str, sayings: [Str]) {
-  tab = open_tab("/")
-  tab.click("Mute")  // Without sound, this can run in the quicker simulated browser.
+  tab = open_muted()
   choose_screen(tab, number)
   play(tab, letters)
   for saying in sayings {

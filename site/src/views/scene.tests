@@ -1,6 +1,6 @@
 import test_tabs { BrowserTab, css, open_tab }
 import ../art/looking { apparent_fate, pixels_of }
-import ../reading { choose_screen, fixed_at, picture, play, press_moves, square }
+import ../reading { choose_screen, fixed_at, open_muted, picture, play, press_moves, square }
 import ../rules/chase { Chase }
 import ../rules/cliff { Spot }
 import ../rules/exploring { all_routes }
@@ -69,8 +69,7 @@ test "all the way down, each ledge's picture shows its shade, and what the next 
   depth = each(0..screens.size)
   cliff = screens[depth].layout.cliff
   var chase = Chase(cliff, screens[depth].layout.start)
-  tab = open_tab("/")
-  tab.click("Mute")  // Without sound, this can run in the quicker simulated browser.
+  tab = open_muted()
   choose_screen(tab, depth + 1)
   for move in screens[depth].solution {
     phase = chase.now().cheese.phase

@@ -1,5 +1,6 @@
-import test_tabs { BoundingBox, BrowserTab, css, open_blank_tab, open_tab }
+import test_tabs { BrowserTab, css, open_blank_tab, open_tab }
 import ../reading { choose_screen, play, square }
+import ../windows { chase_windows, is_inside }
 
 with test_tabs
 
@@ -33,23 +34,12 @@ test "each screen's card has its own last chance, which is the hint's, unless th
   expect tab.is_visible("You fell.") and tab.texts(css(".verdict button")) == ["Take it back"]
 }
 
-fn is_inside(inner: BoundingBox, outer: BoundingBox) -> Bool {
-  inner.x >= outer.x
-    and inner.y >= outer.y
-    and inner.x + inner.width <= outer.x + outer.width
-    and inner.y + inner.height <= outer.y + outer.height
-}
-
 fn expect_card_to_fit(tab: BrowserTab) {
-  for short in [320, 375, 480, 680, 1024] {
-    for long in [480, 553, 640, 667, 700, 844, 1366] {
-      for (across, down) in [(short, long), (long, short)] {
-        tab.resize(across, down)
-        boxes = tab.bounding_boxes(css(".stage, .verdict, .verdict p, .verdict button"))
-        expect is_inside(boxes[1], boxes[0]) and boxes[2..].all(box => is_inside(box, boxes[1]))
-        expect not tab.overflows_horizontally(css(".verdict, .verdict p, .verdict button"))
-      }
-    }
+  for (across, down) in chase_windows {
+    tab.resize(across, down)
+    boxes = tab.bounding_boxes(css(".stage, .verdict, .verdict p, .verdict button"))
+    expect is_inside(boxes[1], boxes[0]) and boxes[2..].all(box => is_inside(box, boxes[1]))
+    expect not tab.overflows_horizontally(css(".verdict, .verdict p, .verdict button"))
   }
 }
 

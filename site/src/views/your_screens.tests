@@ -1,4 +1,4 @@
-import test_tabs { css, open_tab }
+import test_tabs { open_tab }
 import ../making { delete_made, listed, start }
 import ../reading { choose_screen, picture }
 
