@@ -1,12 +1,12 @@
 import test_tabs { css, open_tab, wait }
-import ./making { choose_made, dab, drag, make_stone_yard, play_made, start, verdict }
+import ./making { choose_made, dab, drag, make_stone_yard, new_screen, play_made, verdict }
 import ./reading { choose_screen, heading, open_muted, picture, play }
 
 with test_tabs
 
 test "the verdict follows each edit of a new screen, and each undo" {
   tab = open_tab("/")
-  start(tab)
+  new_screen(tab)
   expect heading(tab) == "Workshop Untitled"
   for step, words in [
     "It can be caught in 7 moves.",
@@ -77,7 +77,7 @@ test "past the limit, a fall's card leaves out its way back" {
 
 test "a made screen's hint gives the next move, or the way back" {
   tab = open_muted()
-  start(tab)
+  new_screen(tab)
   drag(tab, "Pale ledge", [(4, 10), (6, 10)])
   play_made(tab)
   tab.click("Hint")
@@ -91,7 +91,7 @@ test "a made screen's hint gives the next move, or the way back" {
 
 test "no hint comes once you've moved, or gone elsewhere" {
   tab = open_muted()
-  for _ in 0..2 { start(tab) }
+  for _ in 0..2 { new_screen(tab) }
   play_made(tab)
   tab.press("h")
   match each(0..4) {

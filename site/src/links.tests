@@ -1,5 +1,5 @@
 import test_tabs { BrowserTab, css, open_tab, wait }
-import ./making { dab, delete_made, drag, listed, play_made, saved_design, start, verdict }
+import ./making { dab, delete_made, drag, listed, new_screen, play_made, saved_design, verdict }
 import ./reading { choose_screen, heading, open_muted, play }
 import ./rules/design { bare_floor }
 import ./rules/painting { forged_link }
@@ -28,7 +28,7 @@ fn by_hand(squares: Str, title: Str = "") -> Text {
 test "a link opens its screen in another browser, adds it once, and doesn't outlast deleting it" {
   set_time_limit(120s)
   maker = open_tab("/")
-  start(maker)
+  new_screen(maker)
   drag(maker, "Pale ledge", [(4, 10), (6, 10)])
   dab(maker, "Earlier chaser", 9, 10)
   maker.type("Title", odd_title)
@@ -64,7 +64,7 @@ test "a link that's damaged, or whose screen isn't ready, says so and saves noth
 test "a link outranks the screen that was in play, unless it's refused" {
   (squares, title) = each(("o@....", "Theirs"), ("@....#", "Untitled"))
   tab = open_muted()
-  start(tab)
+  new_screen(tab)
   play_made(tab)
   other = open_tab(by_hand(squares, "Theirs"))
   expect other.is_visible("Checking…")
@@ -74,7 +74,7 @@ test "a link outranks the screen that was in play, unless it's refused" {
 
 test "a link's screen is added if its title or any square differs" {
   tab = open_muted()
-  start(tab)
+  new_screen(tab)
   for (link, count) in [
     (by_hand("@....."), 1), (by_hand("@.....", "a"), 2), (by_hand("@|...."), 3),
   ] {
@@ -91,7 +91,7 @@ test "a link that's still being checked is dropped once you've gone elsewhere" {
 
 test "there's a link only while the screen is known to be ready" {
   tab = open_tab("/")
-  start(tab)
+  new_screen(tab)
   expect copy_link(tab) == by_hand("@.....")
   dab(tab, "Rock", 7, 9)
   for words in ["Checking…", "It can't be caught."] {

@@ -13,16 +13,24 @@ pub fn listed(tab: BrowserTab) -> List<Text> {
   entries
 }
 
-pub fn delete_made(tab: BrowserTab, number: Int) {
+fn click_under_screens(tab: BrowserTab, target: Str) {
   tab.click("Screens")
-  tab.click(css(".shelf > :nth-child({number}) button", text: "Delete"))
-  tab.click(css(".confirm button", text: "Delete"))
-  tab.click("Close")
+  tab.click(target)
 }
 
-pub fn start(tab: BrowserTab, button: Str = "New screen") {
-  tab.click("Screens")
-  tab.click(button)
+pub fn new_screen(tab: BrowserTab) { click_under_screens(tab, "New screen") }
+pub fn start_remix(tab: BrowserTab) { click_under_screens(tab, "Remix") }
+pub fn edit_titled(tab: BrowserTab, title: Str) { click_under_screens(tab, "Edit {title}") }
+pub fn delete_titled(tab: BrowserTab, title: Str) { delete_by(tab, "Delete {title}") }
+
+pub fn delete_made(tab: BrowserTab, number: Int) {
+  delete_by(tab, css(".shelf > :nth-child({number}) button", text: "Delete"))
+}
+
+fn delete_by(tab: BrowserTab, button: Str) {
+  click_under_screens(tab, button)
+  tab.click(css(".confirm button", text: "Delete"))
+  tab.click("Close")
 }
 
 pub fn board() -> Text { css(".board > svg") }
@@ -52,14 +60,13 @@ pub fn play_made(tab: BrowserTab) {
 }
 
 pub fn choose_made(tab: BrowserTab, number: Int) {
-  tab.click("Screens")
-  tab.click(css(".shelf > :nth-child({number}) .choice"))
+  click_under_screens(tab, css(".shelf > :nth-child({number}) .choice"))
   wait(20ms)
 }
 
 // From here, a step left leads to over a million positions, and none of them is a catch.
 pub fn make_stone_yard(tab: BrowserTab) {
-  start(tab)
+  new_screen(tab)
   dab(tab, "You", 2, 1)
   dab(tab, "Cheese", 13, 2)
   drag(tab, "Rock", [(2, 2), (2, 3), (14, 3)])

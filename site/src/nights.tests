@@ -1,7 +1,7 @@
 // The later nights, as the player meets them. rules/nights.tests has their rules.
 import random
 import test_tabs { BrowserTab, css, open_blank_tab, open_tab }
-import ./making { delete_made, play_made, start, verdict }
+import ./making { delete_made, play_made, start_remix, verdict }
 import ./reading {
   choose_screen, heading, open_muted, play, press_moves, square, standings, status, tab_to,
 }
@@ -75,7 +75,7 @@ test "Remix copies the start of the night in play, and the copy has no other nig
   set_time_limit(120s)
   tab = open_second_night(1, "..RRRRRR")
   play(tab, each("", "RR"))
-  start(tab, "Remix")
+  start_remix(tab)
   expect tab.attribute("Waning gibbous", "aria-pressed") == "true"
   expect tab.value("Title") == "Over the Edge" and verdict(tab) == "It can be caught in 5 moves."
   play_made(tab)
@@ -146,7 +146,7 @@ test "a night that starts with a stone in the air is skipped, and a remix of the
       tab.click("Another night")
       lesson = if night == 1 { screens[number - 1].lesson } else { "Night {night}." }
       expect status(tab) == [lesson, "Move 0", "Par {par}"]
-      start(tab, "Remix")
+      start_remix(tab)
       expect verdict(tab) == "It can be caught in {par} moves."
       tab.reload()
     }
@@ -166,7 +166,7 @@ test "a save on a night with a stone in the air gives night 1" {
 test "a reload in the workshop, or deleting the made screen in play, comes back to the night" {
   tab = open_second_night(1, "..RRRRRR")
   play(tab, "R")
-  start(tab, "Remix")
+  start_remix(tab)
   if each(true, false) {
     tab.reload()
   } else {

@@ -1,6 +1,8 @@
 import random
 import test_tabs { BrowserTab, css, open_blank_tab, open_tab, wait }
-import ./making { choose_made, dab, delete_made, drag, listed, play_made, start, verdict }
+import ./making {
+  choose_made, dab, delete_made, drag, listed, new_screen, play_made, start_remix, verdict,
+}
 import ./reading { choose_bottom, choose_screen, heading, open_muted, square, status }
 import ./rules/painting { forged_link }
 
@@ -8,7 +10,7 @@ with test_tabs
 
 test "a screen that isn't ready is saved, can't be played, and opens in the workshop" {
   tab = open_muted()
-  start(tab)
+  new_screen(tab)
   dab(tab, "Pale ledge", 2, 10)
   expect verdict(tab) == "It can be caught in 6 moves." and tab.is_enabled("Play")
   dab(tab, "Stone", 5, 5)
@@ -28,7 +30,7 @@ test "a screen that isn't ready is saved, can't be played, and opens in the work
 
 test "a made screen plays like the fifteen, and its best follows its edits but not its title" {
   tab = open_muted()
-  start(tab)
+  new_screen(tab)
   drag(tab, "Pale ledge", [(4, 10), (6, 10)])
   expect verdict(tab) == "It can be caught in 18 moves."
   tab.click("Play")
@@ -52,7 +54,7 @@ test "a made screen plays like the fifteen, and its best follows its edits but n
 
 test "a remix shares only its title with the original, and doesn't open The Bottom" {
   tab = open_muted()
-  start(tab, "Remix")
+  start_remix(tab)
   expect tab.value("Title") == "Over the Edge" and verdict(tab) == "It can be caught in 8 moves."
   tab.click("New moon")
   expect verdict(tab) == "It can be caught in 3 moves."
@@ -61,7 +63,7 @@ test "a remix shares only its title with the original, and doesn't open The Bott
   choose_screen(tab, 1)
   expect tab.is_visible("Par 8") and tab.is_visible("Move 0")
   choose_screen(tab, 15)
-  start(tab, "Remix")
+  start_remix(tab)
   play_made(tab)
   reading.play(tab, "...LLRRRLLLLLL")
   expect listed(tab) == ["Over the Edge ★ 3 moves", "The Leap ★ 14 moves"]
@@ -73,7 +75,7 @@ test "a remix shares only its title with the original, and doesn't open The Bott
 
 test "a remix of a made screen is of its start, whether it's being played or edited" {
   tab = open_muted()
-  start(tab)
+  new_screen(tab)
   tab.type("Title", "Mine")
   tab.click("New moon")
   if each(true, false) {
@@ -81,14 +83,14 @@ test "a remix of a made screen is of its start, whether it's being played or edi
     reading.play(tab, "RR")
   }
 
-  start(tab, "Remix")
+  start_remix(tab)
   expect verdict(tab) == "It can be caught in 9 moves." and tab.is_disabled("Undo")
   expect listed(tab) == ["Mine Not caught yet", "Mine Not caught yet"]
 }
 
 test "a catch in one move is worded so, and the screen begins again after Edit" {
   tab = open_muted()
-  start(tab)
+  new_screen(tab)
   dab(tab, "Cheese", 3, 9)
   play_made(tab)
   reading.play(tab, "R")
@@ -102,7 +104,7 @@ test "a catch in one move is worded so, and the screen begins again after Edit" 
 test "a reload comes back to a made screen, until deleting it returns you to the fifteen" {
   tab = open_muted()
   choose_screen(tab, 3)
-  start(tab)
+  new_screen(tab)
   play_made(tab)
   reading.play(tab, "R.")
   tab.reload()
@@ -116,7 +118,7 @@ test "a reload comes back to a made screen, until deleting it returns you to the
 
 test "a screen that's still being checked doesn't open once you've gone elsewhere" {
   tab = open_muted()
-  start(tab)
+  new_screen(tab)
   play_made(tab)
   tab.reload()
   expect tab.is_visible("Checking…")
@@ -130,7 +132,7 @@ test "a screen that's still being checked doesn't open once you've gone elsewher
 
 test "a screen that's walled off by hand in the storage isn't played, even if it was in play" {
   tab = open_muted()
-  start(tab)
+  new_screen(tab)
   play_made(tab)
   saved = tab.stored(:local, "screens") else panic("nothing was saved")
   tab.store(:local, "screens", saved.replace("@.....", "@....#"))
@@ -162,7 +164,7 @@ test "a tab whose made screen is deleted returns to its own screen, and a new ta
   set_time_limit(120s)
   first = open_muted()
   choose_screen(first, 3)
-  start(first)
+  new_screen(first)
   play_made(first)
   second = open_tab("/")
   choose_screen(second, 2)
@@ -188,7 +190,7 @@ test "choosing the screen in play isn't leaving its catch" {
   tab = open_muted()
   is_made = each(false, true)
   if is_made {
-    start(tab, "Remix")
+    start_remix(tab)
     play_made(tab)
   }
 
@@ -205,7 +207,7 @@ test "however a catch is left, its screen begins again, and an unfinished chase 
   tab = open_blank_tab()
   tab.store(:local, "progress", `{"fewest_moves": {"The Leap": 14}}`)
   tab.visit("/")
-  start(tab, "Remix")
+  start_remix(tab)
   if is_made { choose_made(tab, 1) } else { choose_screen(tab, 1) }
   for way_out in WayOut.all {
     for (letters, turn) in [("..", 2), ("RRRRRR", 0)] {
@@ -213,7 +215,7 @@ test "however a catch is left, its screen begins again, and an unfinished chase 
       expect tab.is_visible("Caught it full!") == (turn == 0)
       match way_out {
         :bottom => choose_bottom(tab)
-        :workshop => start(tab)
+        :workshop => new_screen(tab)
         :other_screen => choose_screen(tab, 2)
         :unfinished_check => {
           tab.visit("/#screen={forged_link(Draft { title: "", design: bare_floor }.sketch())}")
@@ -241,7 +243,7 @@ test "whatever two tabs do, each reloads to its own place, and a new tab opens o
   var rng = random.new(each(0..3)), latest = "1/15 Over the Edge"
   var places = [latest, latest]
   tabs = [open_muted(), open_tab("/")]
-  start(tabs[0])
+  new_screen(tabs[0])
   tabs[0].reload()
   for _ in 0..14 {
     (number, errand) = (rng.below(2), Errand.all[rng.below(Errand.all.size)])

@@ -1,7 +1,9 @@
 // What becomes of the work that's done while the storage is full.
 import random
 import test_tabs { BrowserTab, css, open_tab }
-import ./making { dab, delete_made, listed, play_made, saved_designs, start }
+import ./making {
+  dab, delete_made, delete_titled, edit_titled, listed, new_screen, play_made, saved_designs,
+}
 import ./reading { choose_screen, open_muted, play, standings }
 import ./rules/design { bare_floor }
 import ./rules/painting { at }
@@ -11,9 +13,9 @@ with test_tabs
 test "a screen that was waiting is saved once another tab has made room" {
   set_time_limit(120s)
   first = open_tab("/")
-  for _ in 0..3 { start(first) }
+  for _ in 0..3 { new_screen(first) }
   first.set_storage_full(true)
-  start(first)
+  new_screen(first)
   dab(first, "Rock", 5, 3)
   expect first.has_text(css(".notice"), "couldn't be saved")
   first.set_storage_full(false)
@@ -68,7 +70,7 @@ test "a save of any kind takes along all that was waiting" {
   play(first, "..RRRRRR")
   first.click("Go on down")
   play(first, "..")
-  start(first)
+  new_screen(first)
   first.set_storage_full(false)
   match each(0..4) {
     0 => first.click("New moon")
@@ -85,12 +87,12 @@ test "a save of any kind takes along all that was waiting" {
 
 test "an edit that's waiting gives way to another tab's saved edit of that screen" {
   first = open_tab("/")
-  start(first)
+  new_screen(first)
   first.set_storage_full(true)
   first.click("New moon")
   first.set_storage_full(false)
   second = open_tab("/")
-  start(second, "Edit Untitled")
+  edit_titled(second, "Untitled")
   second.click("Heading right")
   expect first.is_visible("Full, heading right") and first.is_disabled("Undo")
   expect not first.has_text(css(".notice"), "couldn't be saved")
@@ -100,7 +102,7 @@ test "an edit that's waiting gives way to another tab's saved edit of that scree
 
 test "a screen that another tab has deleted stays so, with the best and chase that were waiting" {
   first = open_muted()
-  start(first)
+  new_screen(first)
   first.set_storage_full(true)
   first.type("Title", "Doomed")
   play_made(first)
@@ -148,17 +150,13 @@ fn run_errand(tab: BrowserTab, number: Int, errand: Errand, round: Int, edit wor
   title = "{number}-{round}"
   match (errand, work.titles.last()) {
     (:rename, some(earlier)) => {
-      start(tab, "Edit {earlier}")
+      edit_titled(tab, "{earlier}")
       tab.type("Title", title)
       work.titles[work.titles.size - 1] = title
     }
-    (:delete, some(_)) => {
-      start(tab, "Delete {work.titles.remove(0)}")
-      tab.click(css(".confirm button", text: "Delete"))
-      tab.click("Close")
-    }
+    (:delete, some(_)) => delete_titled(tab, work.titles.remove(0))
     (:add | :rename | :delete, _) => {
-      start(tab)
+      new_screen(tab)
       tab.type("Title", title)
       work.titles.push(title)
     }

@@ -1,6 +1,6 @@
 import random
 import test_tabs { BrowserTab, open_tab }
-import ./making { choose_made, dab, delete_made, listed, play_made, start }
+import ./making { choose_made, dab, delete_made, edit_titled, listed, new_screen, play_made }
 import ./reading { choose_screen, open_muted, play }
 
 with test_tabs
@@ -15,7 +15,7 @@ fn earn_records(tab: BrowserTab) {
 
 test "painting a screen back as it was starts it afresh, and only Undo brings its records back" {
   tab = open_muted()
-  start(tab)
+  new_screen(tab)
   earn_records(tab)
   tab.click("Edit")
   for tool in ["Rock", "Air"] { dab(tab, tool, 1, 1) }
@@ -28,11 +28,11 @@ test "painting a screen back as it was starts it afresh, and only Undo brings it
 
 test "a catch doesn't count for a screen that another tab, or a hand, has changed meanwhile" {
   first = open_muted()
-  start(first)
+  new_screen(first)
   play_made(first)
   if each(true, false) {
     second = open_tab("/")
-    start(second, "Edit Untitled")
+    edit_titled(second, "Untitled")
     second.click("New moon")
   } else {
     first.store(:local, "screens", first.stored(:local, "screens")?.replace("full", "new_moon"))
@@ -50,14 +50,14 @@ test "records that nothing can bring back leave the storage, and the fifteen's s
   play(tab, "..RRRRR.R.R")
   tab.press("z")
   before = ["progress", "chases"].map(key => tab.stored(:local, key))
-  start(tab)
+  new_screen(tab)
   earn_records(tab)
   if each(true, false) {
     delete_made(tab, 1)
   } else {
     for button in ["Edit", "New moon"] { tab.click(button) }
     tab.reload()
-    start(tab, "Edit Untitled")
+    edit_titled(tab, "Untitled")
     tab.click("Full")
     choose_screen(tab, 2)
   }
@@ -79,7 +79,7 @@ test "two screens that begin alike keep their own records, whatever is done to e
   set_time_limit(180s)
   var rng = random.new(each(0..3)), twins = [Twin {}, Twin {}], edited: Int? = none
   tab = open_muted()
-  for _ in twins { start(tab) }
+  for _ in twins { new_screen(tab) }
   for round in 0..24 {
     (chosen, errand) = (rng.below(2), Errand.all[rng.below(Errand.all.size)])
     is_edit = errand is :paint | :undo | :redo | :rename

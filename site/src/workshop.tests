@@ -1,5 +1,5 @@
 import test_tabs { open_tab }
-import ./making { dab, drag, listed, saved_design, start }
+import ./making { dab, drag, edit_titled, listed, new_screen, saved_design, start_remix }
 import ./reading { choose_screen, heading }
 import ./rules/design { bare_floor }
 
@@ -7,7 +7,7 @@ with test_tabs
 
 test "each edit or drag is one step, back and forth, and the title stays out of it" {
   tab = open_tab("/")
-  start(tab)
+  new_screen(tab)
   var designs: List<Design> = [bare_floor]
   for step in 0..4 {
     match step {
@@ -38,7 +38,7 @@ test "each edit or drag is one step, back and forth, and the title stays out of 
 
 test "what's refused or changes nothing isn't an edit, and leaves Redo alone" {
   tab = open_tab("/")
-  start(tab)
+  new_screen(tab)
   for button in ["New moon", "Undo", "Full", "Heading left"] { tab.click(button) }
   dab(tab, "Rock", 2, 9)
   drag(tab, "Rock", [(1, 10), (14, 10)])
@@ -49,23 +49,23 @@ test "what's refused or changes nothing isn't an edit, and leaves Redo alone" {
 test "Undo lasts until you reload or edit another screen" {
   errand = each("play", "reload", "edit")
   tab = open_tab("/")
-  start(tab)
+  new_screen(tab)
   tab.click("New moon")
   choose_screen(tab, 2)
   if errand == "reload" { tab.reload() }
-  if errand == "edit" { start(tab, "Remix") }
-  start(tab, "Edit Untitled")
+  if errand == "edit" { start_remix(tab) }
+  edit_titled(tab, "Untitled")
   expect tab.is_enabled("Undo") == (errand == "play") and tab.is_visible("New, heading left")
 }
 
 test "two tabs edit at once, and neither's Undo erases the other's work" {
   (first, second) = (open_tab("/"), open_tab("/"))
-  start(first)
+  new_screen(first)
   first.click("New moon")
-  start(second, "Remix")
+  start_remix(second)
   second.click("Waning gibbous")
   expect first.is_enabled("Undo") and first.is_visible("New, heading left")
-  start(second, "Edit Untitled")
+  edit_titled(second, "Untitled")
   second.click("Heading right")
   expect first.is_disabled("Undo") and first.is_visible("New, heading right")
   first.type("Title", "Ours")
@@ -76,7 +76,7 @@ test "two tabs edit at once, and neither's Undo erases the other's work" {
 
 test "a title has up to 30 characters, and a blank one shows as Untitled" {
   tab = open_tab("/")
-  start(tab)
+  new_screen(tab)
   is_typed = each(true, false)
   for letter in ["a", "ы", "🧀"] {
     tab.type("Title", " ")

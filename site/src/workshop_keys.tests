@@ -1,5 +1,5 @@
 import test_tabs { BrowserTab, css, open_tab }
-import ./making { board, saved_design, start }
+import ./making { board, new_screen, saved_design }
 import ./reading { choose_screen, open_muted, play, square, tab_to }
 import ./rules/design { bare_floor }
 
@@ -36,7 +36,7 @@ test "a screen can be made by the keyboard alone" {
 
 test "the cursor stops at the edges" {
   tab = open_tab("/")
-  start(tab)
+  new_screen(tab)
   for (keys, corner) in [("left up", (0, 0)), ("right down", (13, 9))] {
     for _ in 0..15 { press_all(tab, keys) }
     expect square(tab, ".cursor") == corner
@@ -47,7 +47,7 @@ test "the workshop's keys undo its edits, and never play the chase behind it" {
   tab = open_muted()
   play(tab, "RRR")
   tab.press("z")
-  start(tab)
+  new_screen(tab)
   press_all(tab, "7 space right space right space r h")
   for (key, stones) in [
     ("z", 2), ("backspace", 1), ("ctrl+z", 0), ("y", 1), ("ctrl+y", 2), ("ctrl+shift+z", 3),
@@ -62,7 +62,7 @@ test "the workshop's keys undo its edits, and never play the chase behind it" {
 
 test "an undo in the middle of a drag takes back all of it, and ends it" {
   tab = open_tab("/")
-  start(tab)
+  new_screen(tab)
   tab.point_at(board(), 6.0, 6.0)
   tab.pointer_down()
   tab.point_at(board(), 30.0, 6.0)

@@ -1,6 +1,6 @@
 import random
 import test_tabs { BrowserTab, css, open_blank_tab, open_tab, wait }
-import ../making { dab, drag, play_made, start, verdict }
+import ../making { dab, drag, new_screen, play_made, verdict }
 import ../windows { is_in_window, scroll_to_foot_of, workshop_windows }
 
 with test_tabs
@@ -10,7 +10,7 @@ test "in a window of any shape, the picture, its verdict and the tools show toge
   tab = open_blank_tab()
   if each(false, true) { tab.add_touch_screen() }
   tab.visit("/")
-  start(tab)
+  new_screen(tab)
   tab.paste("Title", "W".repeat(30))
   dab(tab, "Stone", 5, 5)
   dab(tab, "Stone", 2, 9)
@@ -30,7 +30,7 @@ test "no edit, verdict or refusal moves the picture or a button" {
   (width, height) = each((320, 480), (480, 320), (1280, 800))
   tab = open_tab("/")
   tab.resize(width, height)
-  start(tab)
+  new_screen(tab)
   parts = css("html, .board, button")
   before = tab.bounding_boxes(parts)
   dab(tab, "Stone", 5, 5)
@@ -45,7 +45,7 @@ test "on a small phone, Play shows the whole scene, and a long title fits wherev
   set_time_limit(120s)
   tab = open_tab("/")
   tab.resize(320, 480)
-  start(tab)
+  new_screen(tab)
   tab.paste("Title", "W".repeat(30))
   play_made(tab)
   expect is_in_window(tab.bounding_box(css(".stage")), 320, 480)
@@ -60,7 +60,7 @@ const warning = "Your edits couldn't be saved, so a reload will lose them."
 fn open_unsaved() -> BrowserTab {
   tab = open_tab("/")
   tab.set_storage_full(true)
-  start(tab)
+  new_screen(tab)
   tab.click("Dismiss")
   dab(tab, "Rock", 5, 3)
   wait(20ms)

@@ -1,6 +1,6 @@
 import random
 import test_tabs { css, open_blank_tab, open_tab }
-import ../making { board, dab, delete_made, drag, play_made, saved_design, start }
+import ../making { board, dab, delete_made, drag, new_screen, play_made, saved_design, start_remix }
 import ../reading { heading, picture, play, square }
 import ../rules/design { Thing, bare_floor }
 import ../rules/painting { at }
@@ -9,7 +9,7 @@ with test_tabs
 
 test "each tool paints its own thing, which shows whatever the light" {
   tab = open_tab("/")
-  start(tab)
+  new_screen(tab)
   for i, (tool, selector) in [
     ("Pale ledge", ".pale_ledge"), ("Black ledge", ".black_ledge"), ("Rope", ".rope"),
     ("Earlier chaser", ".watcher"), ("Stone", ".stone"), ("You", ".chaser"), ("Cheese", ".cheese"),
@@ -29,7 +29,7 @@ test "each tool paints its own thing, which shows whatever the light" {
 
 test "a drag paints round a piece, stops at four stones, and says why" {
   tab = open_tab("/")
-  start(tab)
+  new_screen(tab)
   drag(tab, "Rope", [(1, 9), (3, 9)])
   expect tab.count(css(".rope")) == 2 and square(tab, ".chaser") == (1, 8)
   expect tab.is_visible("You're standing there. Move yourself first.")
@@ -43,7 +43,7 @@ test "a drag paints round a piece, stops at four stones, and says why" {
 
 test "a piece that's dragged spares what it passes over" {
   tab = open_tab("/")
-  start(tab)
+  new_screen(tab)
   drag(tab, "You", [(2, 10), (12, 10), (13, 9), (14, 9)])
   var moved = bare_floor
   expect moved.paint(at(14, 9), :chaser) is none and saved_design(tab) == moved
@@ -52,7 +52,7 @@ test "a piece that's dragged spares what it passes over" {
 
 test "a piece that's dropped on the other, or off the picture, changes nothing and is no edit" {
   tab = open_tab("/")
-  start(tab)
+  new_screen(tab)
   dab(tab, "Rock", 12, 9)
   rocky = saved_design(tab)
   drag(tab, "You", [(2, 9), (12, 9), (13, 9)])
@@ -72,7 +72,7 @@ test "any drag of a piece changes just the square that it leaves and the one whe
   set_time_limit(180s)
   var rng = random.new(each(0..2))
   tab = open_tab("/")
-  start(tab)
+  new_screen(tab)
   for row in [1, 9] { drag(tab, "Rope", [(1, row), (14, row)]) }
   var designs: List<Design> = [saved_design(tab)]
   for _ in 0..25 {
@@ -107,7 +107,7 @@ test "any drag of a piece changes just the square that it leaves and the one whe
 
 test "a drag paints nothing while it's outside the picture, nor does a hover or a right click" {
   tab = open_tab("/")
-  start(tab)
+  new_screen(tab)
   drag(tab, "Rope", [(13, 2), (16, 2), (16, 5), (14, 5)])
   tab.point_at(board(), 80.0, 30.0)
   tab.right_click(board())
@@ -119,7 +119,7 @@ test "a finger paints without scrolling the page, and a second one is ignored" {
   tab.add_touch_screen()
   tab.resize(320, 480)
   tab.visit("/")
-  start(tab)
+  new_screen(tab)
   tab.tap("Rope")
   tab.finger_down(board(), 54.0, 90.0)
   tab.finger_down(board(), 126.0, 30.0, finger: 2)
@@ -134,7 +134,7 @@ test "a finger paints without scrolling the page, and a second one is ignored" {
 
 test "an edit that can't be saved says so until one can be, and then none is lost" {
   tab = open_tab("/")
-  start(tab)
+  new_screen(tab)
   tab.set_storage_full(true)
   dab(tab, "Stone", 5, 5)
   expect tab.has_text(css("#notices"), "couldn't be saved")
@@ -149,7 +149,7 @@ test "an edit that can't be saved says so until one can be, and then none is los
 
 test "deleting the screen that's being edited, in any tab, returns you to the fifteen" {
   (first, second) = (open_tab("/"), open_tab("/"))
-  start(first)
+  new_screen(first)
   delete_made(each(first, second), 1)
   expect heading(first) == "1/15 Over the Edge"
 }
@@ -157,7 +157,7 @@ test "deleting the screen that's being edited, in any tab, returns you to the fi
 test "a double click on a button that opens the workshop paints nothing under it" {
   set_time_limit(120s)
   tab = open_tab("/")
-  start(tab)
+  new_screen(tab)
   play_made(tab)
   play(tab, ".RRRRR")
   button = each("Edit", "New screen")
@@ -170,6 +170,6 @@ test "a double click on a button that opens the workshop paints nothing under it
 test "clicking about at random in the workshop breaks nothing" {
   set_time_limit(120s)
   tab = open_tab("/")
-  start(tab, each("New screen", "Remix"))
+  if each(true, false) { new_screen(tab) } else { start_remix(tab) }
   tab.run_random_steps(60)
 }
