@@ -148,36 +148,3 @@ test "in a window of any shape, the whole scene shows while the buttons are in r
     expect boxes[0].width >= 14.0 * 18.0
   }
 }
-
-test "the notice that a catch couldn't be saved doesn't move the scene or the buttons" {
-  tab = open_tab("/")
-  tab.resize(1280, 800)
-  tab.set_storage_full(true)
-  parts = css(".stage, .controls button")
-  before = tab.bounding_boxes(parts)
-  play(tab, "RRRRRR..")
-  expect tab.has_text(css("#notices"), "couldn't be saved") and tab.bounding_boxes(parts) == before
-  tab.click("Dismiss")
-  expect not tab.is_visible("Dismiss") and tab.bounding_boxes(parts) == before
-}
-
-test "in a window of any shape, a notice fits, has room for its button, and moves nothing" {
-  set_time_limit(120s)
-  (width, height) =
-    each((320, 480), (480, 320), (390, 844), (667, 375), (768, 1024), (1280, 800), (1920, 1080))
-
-  tab = open_tab("/")
-  tab.resize(width, height)
-  tab.set_storage_full(true)
-
-  // The page's own size counts, since a page that shrinks while it's scrolled to its end moves.
-  parts = css("html, body, main, main > *, .stage, .controls button")
-  before = tab.bounding_boxes(parts)
-  for label in ["Mute", "Unmute"] { tab.click(label) }
-  expect tab.bounding_boxes(parts) == before
-  (notice, button) = (tab.bounding_box(css("#notices")), tab.bounding_box("Dismiss"))
-  expect is_in_window(notice, width, height) and not tab.overflows_horizontally(css("#notices"))
-  expect button.width >= 72.0 and button.height >= 32.0 and notice.height >= button.height + 12.0
-  tab.click("Dismiss")
-  expect tab.bounding_boxes(parts) == before
-}

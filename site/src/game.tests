@@ -69,14 +69,6 @@ test "each screen keeps its own chase, whatever the player does in between" {
   }
 }
 
-test "a screen that was left at its catch begins again" {
-  tab = open_tab("/")
-  play(tab, "RRRRRR..")
-  tab.click("Go on down")
-  choose_screen(tab, 1)
-  expect tab.is_visible("Move 0") and tab.is_disabled("Redo")
-}
-
 test "a damaged chase is taken up only as far as the rules allow" {
   (saved, turn) = each(
     (`{"moves": ["right", "up", "right"], "turn": 3}`, 1),
@@ -101,20 +93,6 @@ test "two tabs play a screen apart, and the chase that changed last is kept" {
   choose_screen(second, 1)
   choose_screen(first, 2)
   expect first.is_visible("Move 2") and second.is_visible("Move 3")
-}
-
-test "while the storage is full, chases and records last as long as the tab does" {
-  tab = open_tab("/")
-  tab.set_storage_full(true)
-  play(tab, "RRRRRR..")
-  tab.click("Go on down")
-  play(tab, "..")
-  choose_screen(tab, 3)
-  play(tab, ".")
-  choose_screen(tab, 2)
-  expect tab.is_visible("Move 2")
-  tab.click("Screens")
-  expect tab.is_visible("★ 8 moves")
 }
 
 test "a move that was undone can still be redone after a reload" {

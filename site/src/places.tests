@@ -88,19 +88,6 @@ test "a remix of a made screen is of its start, whether it's being played or edi
   expect listed(tab) == ["Mine Not caught yet", "Mine Not caught yet"]
 }
 
-test "a catch in one move is worded so, and the screen begins again after Edit" {
-  tab = open_muted()
-  new_screen(tab)
-  dab(tab, "Cheese", 3, 9)
-  play_made(tab)
-  reading.play(tab, "R")
-  expect tab.is_visible("1 move. There's no shorter way. ★")
-    and listed(tab) == ["Untitled ★ 1 move"]
-  tab.click("Edit")
-  play_made(tab)
-  expect tab.is_visible("Move 0")
-}
-
 test "a reload comes back to a made screen, until deleting it returns you to the fifteen" {
   tab = open_muted()
   choose_screen(tab, 3)
@@ -175,15 +162,39 @@ test "a tab whose made screen is deleted returns to its own screen, and a new ta
   }
 }
 
-test "a place that couldn't be saved is saved by the next move once there's room" {
-  first = open_muted()
-  first.set_storage_full(true)
-  choose_screen(first, 3)
-  first.set_storage_full(false)
-  reading.play(first, ".")
-  choose_screen(open_tab("/"), 2)
-  first.reload()
-  expect heading(first) == "3/15 Black Ledges" and first.is_visible("Move 1")
+test "a screen that was left at its catch for the next one begins again" {
+  tab = open_tab("/")
+  reading.play(tab, "RRRRRR..")
+  tab.click("Go on down")
+  choose_screen(tab, 1)
+  expect tab.is_visible("Move 0") and tab.is_disabled("Redo")
+}
+
+test "a screen that was left at its catch for the bottom begins again" {
+  tab = open_tab("/")
+  choose_screen(tab, 15)
+  reading.play(tab, "...LLRRRLLLLLL")
+  tab.click("Go on down")
+  choose_screen(tab, 15)
+  expect tab.is_visible("Move 0") and not tab.is_visible("Caught it full!")
+  choose_screen(tab, 1)
+  reading.play(tab, "..RRRRRR")
+  choose_bottom(tab)
+  choose_screen(tab, 1)
+  expect tab.is_visible("Move 0") and not tab.is_visible("Caught it full!")
+}
+
+test "a catch in one move is worded so, and the screen begins again after Edit" {
+  tab = open_muted()
+  new_screen(tab)
+  dab(tab, "Cheese", 3, 9)
+  play_made(tab)
+  reading.play(tab, "R")
+  expect tab.is_visible("1 move. There's no shorter way. ★")
+    and listed(tab) == ["Untitled ★ 1 move"]
+  tab.click("Edit")
+  play_made(tab)
+  expect tab.is_visible("Move 0")
 }
 
 test "choosing the screen in play isn't leaving its catch" {

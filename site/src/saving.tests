@@ -1,14 +1,67 @@
-// What becomes of the work that's done while the storage is full.
+// Every page test of a full storage: first what becomes of the player's work, and then what the
+// page says about it.
 import random
-import test_tabs { BrowserTab, css, open_tab }
+import test_tabs { BrowserTab, css, open_tab, wait }
 import ./making {
-  dab, delete_made, delete_titled, edit_titled, listed, new_screen, play_made, saved_designs,
+  dab, delete_made, delete_titled, drag, edit_titled, listed, new_screen, play_made, saved_design,
+  saved_designs,
 }
-import ./reading { choose_screen, open_muted, play, standings }
+import ./reading { choose_screen, heading, open_muted, play, standings }
 import ./rules/design { bare_floor }
 import ./rules/painting { at }
+import ./windows { is_in_window, scroll_to_foot_of, workshop_windows }
 
 with test_tabs
+
+test "while the storage is full, chases and records last as long as the tab does" {
+  tab = open_tab("/")
+  tab.set_storage_full(true)
+  play(tab, "RRRRRR..")
+  tab.click("Go on down")
+  play(tab, "..")
+  choose_screen(tab, 3)
+  play(tab, ".")
+  choose_screen(tab, 2)
+  expect tab.is_visible("Move 2")
+  tab.click("Screens")
+  expect tab.is_visible("★ 8 moves")
+}
+
+test "the game can be played when its save is damaged and the storage is full" {
+  tab = open_tab("/")
+  tab.store(:local, "progress", each("moldy", `{"last_screen": "Nowhere"}`))
+  tab.set_storage_full(true)
+  tab.reload()
+  play(tab, "RRRRRR..")
+  tab.click("Go on down")
+  expect tab.has_text(css(".lesson h2"), "Pale Ledges")
+}
+
+test "a place that couldn't be saved is saved by the next move once there's room" {
+  first = open_muted()
+  first.set_storage_full(true)
+  choose_screen(first, 3)
+  first.set_storage_full(false)
+  reading.play(first, ".")
+  choose_screen(open_tab("/"), 2)
+  first.reload()
+  expect heading(first) == "3/15 Black Ledges" and first.is_visible("Move 1")
+}
+
+test "an edit that can't be saved says so until one can be, and then none is lost" {
+  tab = open_tab("/")
+  new_screen(tab)
+  tab.set_storage_full(true)
+  dab(tab, "Stone", 5, 5)
+  expect tab.has_text(css("#notices"), "couldn't be saved")
+  tab.click("Dismiss")
+  dab(tab, "Stone", 6, 5)
+  expect tab.has_text(css(".notice"), "couldn't be saved") and tab.count(css(".stone")) == 2
+  tab.set_storage_full(false)
+  dab(tab, "Stone", 7, 5)
+  expect not tab.has_text(css(".notice"), "couldn't be saved")
+  expect saved_design(tab).layout().start.stones.size == 3
+}
 
 test "a screen that was waiting is saved once another tab has made room" {
   set_time_limit(120s)
@@ -210,4 +263,116 @@ test "whenever the storage fills, any one save by each tab after it's freed keep
   }
 
   for tab in [open_tab("/"), tabs[0], tabs[1]] { expect_to_have(tab, works, best) }
+}
+
+// The rest are about the page's notice that a save failed, and the workshop's own warning.
+
+test "the notice that a catch couldn't be saved doesn't move the scene or the buttons" {
+  tab = open_tab("/")
+  tab.resize(1280, 800)
+  tab.set_storage_full(true)
+  parts = css(".stage, .controls button")
+  before = tab.bounding_boxes(parts)
+  play(tab, "RRRRRR..")
+  expect tab.has_text(css("#notices"), "couldn't be saved") and tab.bounding_boxes(parts) == before
+  tab.click("Dismiss")
+  expect not tab.is_visible("Dismiss") and tab.bounding_boxes(parts) == before
+}
+
+test "in a window of any shape, a notice fits, has room for its button, and moves nothing" {
+  set_time_limit(120s)
+  (width, height) =
+    each((320, 480), (480, 320), (390, 844), (667, 375), (768, 1024), (1280, 800), (1920, 1080))
+
+  tab = open_tab("/")
+  tab.resize(width, height)
+  tab.set_storage_full(true)
+
+  // The page's own size counts, since a page that shrinks while it's scrolled to its end moves.
+  parts = css("html, body, main, main > *, .stage, .controls button")
+  before = tab.bounding_boxes(parts)
+  for label in ["Mute", "Unmute"] { tab.click(label) }
+  expect tab.bounding_boxes(parts) == before
+  (notice, button) = (tab.bounding_box(css("#notices")), tab.bounding_box("Dismiss"))
+  expect is_in_window(notice, width, height) and not tab.overflows_horizontally(css("#notices"))
+  expect button.width >= 72.0 and button.height >= 32.0 and notice.height >= button.height + 12.0
+  tab.click("Dismiss")
+  expect tab.bounding_boxes(parts) == before
+}
+
+const warning = "Your edits couldn't be saved, so a reload will lose them."
+
+fn open_unsaved() -> BrowserTab {
+  tab = open_tab("/")
+  tab.set_storage_full(true)
+  new_screen(tab)
+  tab.click("Dismiss")
+  dab(tab, "Rock", 5, 3)
+  wait(20ms)
+  tab
+}
+
+test "the warning that a screen isn't saved shows beside a copied link, and beside a refusal" {
+  tab = open_unsaved()
+  tab.click("Copy link")
+  expect tab.is_visible("The link is copied.") and tab.is_visible(warning)
+  dab(tab, "Rock", 13, 9)
+  expect tab.is_visible("The cheese is there. Move it first.") and tab.is_visible(warning)
+  tab.set_storage_full(false)
+  dab(tab, "Rock", 6, 3)
+  expect not tab.is_visible(warning)
+}
+
+type Chore = copy_link | cover_chaser | cover_cheese | fifth_stone | paint | undo | rename | play
+
+test "whatever is done in the workshop, the warning never goes until a save works" {
+  set_time_limit(180s)
+  var rng = random.new(each(0..2)), chores = Chore.all[..] + Chore.all
+  rng.shuffle(edit chores)
+  tab = open_unsaved()
+  drag(tab, "Rock", [(9, 2), (12, 2)])
+  drag(tab, "Stone", [(9, 1), (12, 1)])
+  wait(20ms)
+  for round, chore in chores {
+    always(
+      () => tab.is_visible(warning) or not tab.is_visible("Copy link"),
+      () => {
+        match chore {
+          :copy_link => tab.click("Copy link")
+          :cover_chaser => dab(tab, "Rock", 2, 9)
+          :cover_cheese => dab(tab, "You", 13, 9)
+          :fifth_stone => dab(tab, "Stone", 9, 9)
+          :paint => dab(tab, "Rope", round % 14 + 1, 5)
+          :undo => for button in ["Undo", "Redo"] { tab.click(button) }
+          :rename => tab.type("Title", "{round}")
+          :play => for button in ["Play", "Edit"] { tab.click(button) }
+        }
+
+        wait(20ms)
+      },
+    )
+  }
+
+  tab.set_storage_full(false)
+  tab.type("Title", "Saved")
+  expect not tab.is_visible(warning)
+}
+
+test "in a window of any shape, the warning and a message both fit, and move nothing" {
+  set_time_limit(180s)
+  tab = open_unsaved()
+  parts = css("html, .board, .judgment, button")
+  for (width, height) in workshop_windows {
+    tab.resize(width, height)
+    dab(tab, "Rock", 5, 3)
+    before = tab.bounding_boxes(parts)
+    dab(tab, "Rock", 2, 9)
+    expect tab.bounding_boxes(parts) == before
+    scroll_to_foot_of(tab, "Cheese", height)
+    [above, below] = tab.bounding_boxes(css(".notice span")) else panic("a message is missing")
+    expect [above, below].all(box => is_in_window(box, width, height)) and not above.overlaps(below)
+    for other in tab.bounding_boxes(css(".board, .judgment, button")) {
+      expect not other.overlaps(above) and not other.overlaps(below)
+    }
+  }
 }

@@ -132,21 +132,6 @@ test "a finger paints without scrolling the page, and a second one is ignored" {
   expect tab.count(css(".rope")) == 8
 }
 
-test "an edit that can't be saved says so until one can be, and then none is lost" {
-  tab = open_tab("/")
-  new_screen(tab)
-  tab.set_storage_full(true)
-  dab(tab, "Stone", 5, 5)
-  expect tab.has_text(css("#notices"), "couldn't be saved")
-  tab.click("Dismiss")
-  dab(tab, "Stone", 6, 5)
-  expect tab.has_text(css(".notice"), "couldn't be saved") and tab.count(css(".stone")) == 2
-  tab.set_storage_full(false)
-  dab(tab, "Stone", 7, 5)
-  expect not tab.has_text(css(".notice"), "couldn't be saved")
-  expect saved_design(tab).layout().start.stones.size == 3
-}
-
 test "deleting the screen that's being edited, in any tab, returns you to the fifteen" {
   (first, second) = (open_tab("/"), open_tab("/"))
   new_screen(first)

@@ -38,17 +38,3 @@ test "the bottom opens after the last screen, and the moon rises on the last pus
   choose_screen(tab, 1)
   expect tab.is_visible("Move 0")
 }
-
-test "a screen that was left at its catch for the bottom begins again" {
-  tab = open_tab("/")
-  choose_screen(tab, 15)
-  play(tab, "...LLRRRLLLLLL")
-  tab.click("Go on down")
-  choose_screen(tab, 15)
-  expect tab.is_visible("Move 0") and not tab.is_visible("Caught it full!")
-  choose_screen(tab, 1)
-  play(tab, "..RRRRRR")
-  choose_bottom(tab)
-  choose_screen(tab, 1)
-  expect tab.is_visible("Move 0") and not tab.is_visible("Caught it full!")
-}

@@ -45,16 +45,6 @@ test "two tabs share their records, but each plays its own screen" {
   expect standings(first)[..2] == ["★ 8 moves", "★ 11 moves"]
 }
 
-test "the game can be played when its save is damaged and the storage is full" {
-  tab = open_tab("/")
-  tab.store(:local, "progress", each("moldy", `{"last_screen": "Nowhere"}`))
-  tab.set_storage_full(true)
-  tab.reload()
-  play(tab, "RRRRRR..")
-  tab.click("Go on down")
-  expect tab.has_text(css(".lesson h2"), "Pale Ledges")
-}
-
 fn reach_the_bottom(tab: BrowserTab) {
   choose_screen(tab, screens.size)
   press_moves(tab, screens[screens.size - 1].solution)
