@@ -223,7 +223,7 @@ test "two tabs play two nights of a screen at once, and each night keeps its own
   expect [first, second].all(tab => standings(tab)[0] == "9 moves, par 8")
 }
 
-// A plain model of the first screen, from the ticket's words. Its chases only wait.
+// A plain model of one night's chase on the first screen. It only waits.
 data Waits { turn: Int = 0, made: Int = 0 }
 
 const wins: List<Text> = ["...RRRRRR", "RRRRR", "RRRR", "RRR", "RR", "..RRRRRRR"]

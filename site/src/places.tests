@@ -241,7 +241,7 @@ test "however a catch is left, its screen begins again, and an unfinished chase 
   }
 }
 
-// A plain model, from the ticket's words. A place is a heading, and the night if it's a later one.
+// In this plain model, a place is a heading, and the night if it's a later one.
 fn place_of(tab: BrowserTab) -> Text {
   wait(20ms)
   heading(tab) + tab.texts(css(".lesson p")).filter(words => words.starts_with("Night ")).join("")

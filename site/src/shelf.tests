@@ -65,7 +65,7 @@ test "records that nothing can bring back leave the storage, and the fifteen's s
   expect ["progress", "chases"].map(key => tab.stored(:local, key)) == before
 }
 
-// A plain model, from the ticket's words. A screen has records for each step that Undo can reach.
+// In this plain model, a screen has records for each step that Undo can reach.
 data Records { is_won: Bool = false, turn: Int = 0 }
 data Twin { steps: List<Records> = [Records {}], at: Int = 0 }
 

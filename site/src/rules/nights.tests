@@ -1,7 +1,7 @@
 import ./exploring { all_routes }
 import ./gravity { settle }
 
-// A plain model, from the ticket's words.
+// A plain model of a night: the cheese starts one phase later than on the night before.
 fn plain_layout(depth: Int, number: Int) -> Layout {
   var layout = copy screens[depth].layout
   for _ in 1..number { layout.start.cheese.phase = layout.start.cheese.phase.next() }
@@ -23,7 +23,7 @@ test "a night is played just if it starts at rest and can be won, and its par is
   }
 }
 
-test "the first screen's nights have the ticket's pars" {
+test "the first screen's par is one less each night from the second, until the sixth" {
   expect all_nights[..6].map(night => night.solution().size) == [8, 5, 4, 3, 2, 9]
 }
 

@@ -125,7 +125,8 @@ test "after every fatal move on the cliff, the last chance is the last move that
     }
   }
 
-  expect (hopeless, fatal) == (1874, 3208)  // These are the owner's own counts.
+  // These were counted apart from this program, so a change in them means a new rule or screen.
+  expect (hopeless, fatal) == (1874, 3208)
 }
 
 test "a catch is found just if it's among the nearest positions that the limit allows" {
