@@ -47,6 +47,15 @@ test "each of the history's keys does its own job" {
   }
 }
 
+test "the workshop's own keys do nothing in a chase" {
+  tab = open_muted()
+  play(tab, "RRR")
+  for (key, turn) in [("z", 2), ("ctrl+y", 2), ("ctrl+shift+z", 2), ("2", 2), ("y", 3)] {
+    tab.press(key)
+    expect tab.texts(css(".turn")) == ["Move {turn}"]
+  }
+}
+
 test "a held key runs through the history, and stops at its ends" {
   tab = open_tab("/")
   play(tab, "RRRRR")

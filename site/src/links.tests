@@ -1,6 +1,6 @@
 import test_tabs { BrowserTab, css, open_tab, wait }
 import ./making { dab, delete_made, drag, listed, new_screen, play_made, saved_design, verdict }
-import ./reading { choose_screen, heading, open_muted, play }
+import ./reading { choose_screen, heading, open_muted, play, reach_the_bottom }
 import ./rules/design { bare_floor }
 import ./rules/painting { forged_link }
 import ./rules/sketch { Sketch }
@@ -112,4 +112,23 @@ test "a refusal leaves the chase alone, and stays until it's dismissed or a good
   if each(true, false) { tab.click("OK") } else { tab.visit(by_hand("@.....")) }
   wait(1s)
   expect not tab.is_visible(refusal)
+}
+
+test "a link that's refused returns you to the workshop or the bottom, which took no keys meanwhile" {
+  set_time_limit(120s)
+  tab = open_muted()
+  reach_the_bottom(tab)
+  play(tab, "RR")
+  if each(true, false) {
+    new_screen(tab)
+    tab.click("New moon")
+    wait(20ms)
+  }
+
+  before = tab.texts(css("main > section"))
+  tab.visit(by_hand("@....#"))
+  tab.press("z")
+  expect tab.is_visible("Checking…") and tab.count(css("main > section")) == 0
+  wait(20ms)
+  expect tab.is_visible(refusal) and tab.texts(css("main > section")) == before
 }

@@ -1,9 +1,12 @@
 import random
 import test_tabs { BrowserTab, css, open_blank_tab, open_tab, wait }
 import ./making {
-  choose_made, dab, delete_made, drag, listed, new_screen, play_made, start_remix, verdict,
+  choose_made, dab, delete_made, delete_titled, drag, listed, new_screen, play_made, start_remix,
+  verdict,
 }
-import ./reading { choose_bottom, choose_screen, heading, open_muted, square, status }
+import ./reading {
+  choose_bottom, choose_screen, heading, open_muted, reach_the_bottom, square, status, story,
+}
 import ./rules/painting { forged_link }
 
 with test_tabs
@@ -160,6 +163,69 @@ test "a tab whose made screen is deleted returns to its own screen, and a new ta
     expect heading(first) == "3/15 Black Ledges" and heading(open_tab("/")) == "2/15 Pale Ledges"
     first.reload()
   }
+}
+
+test "deleting the screen that was last played leaves you in the workshop, with your edits" {
+  tab = open_muted()
+  choose_screen(tab, 3)
+  start_remix(tab)
+  play_made(tab)
+  new_screen(tab)
+  dab(tab, "Rock", 5, 3)
+  delete_titled(tab, "Black Ledges")
+  expect heading(tab) == "Workshop Untitled" and tab.is_enabled("Undo")
+  expect tab.texts(css("#cursor-place")) == ["Column 5, row 3: Rock"]
+  tab.reload()
+  expect heading(tab) == "3/15 Black Ledges" and tab.is_visible("Move 0")
+  expect listed(tab) == ["Untitled Not caught yet"]
+}
+
+test "deleting the screen that was last played leaves you at the bottom, on the same page" {
+  set_time_limit(120s)
+  tab = open_muted()
+  reach_the_bottom(tab)
+  new_screen(tab)
+  play_made(tab)
+  choose_bottom(tab)
+  reading.play(tab, "RR")
+  delete_made(tab, 1)
+  expect heading(tab) == "The Bottom"
+  expect story(tab).starts_with("Everyone who ever got this far is here.")
+  tab.reload()
+  expect heading(tab) == "15/15 The Leap" and tab.is_visible("Move 0")
+}
+
+test "deleting the made screen that two tabs play returns both to the night before it" {
+  set_time_limit(120s)
+  first = open_muted()
+  choose_screen(first, 2)
+  reading.play(first, "..RRRRR.R.R")
+  first.click("Another night")
+  reading.play(first, ".")
+  new_screen(first)
+  play_made(first)
+  reading.play(first, ".")
+  second = open_tab("/")
+  wait(20ms)
+  expect heading(second) == "Untitled" and second.is_visible("Move 1")
+  delete_made(second, 1)
+  for tab in [first, second] {
+    expect heading(tab) == "2/15 Pale Ledges" and status(tab)[..2] == ["Night 2.", "Move 1"]
+  }
+}
+
+test "a hint is still there after the bottom, but not after the workshop" {
+  set_time_limit(120s)
+  tab = open_muted()
+  reach_the_bottom(tab)
+  choose_screen(tab, 1)
+  tab.press("h")
+  choose_bottom(tab)
+  choose_screen(tab, 1)
+  expect tab.has_text(css(".notice"), "whispers")
+  new_screen(tab)
+  choose_screen(tab, 1)
+  expect not tab.has_text(css(".notice"), "whispers")
 }
 
 test "a screen that was left at its catch for the next one begins again" {

@@ -3,6 +3,7 @@
 import test_tabs { BrowserTab, css, open_tab }
 import ./art/pixels { Color, Layer, Sprite }
 import ./rules/cliff { Spot }
+import ./rules/screens { screens }
 import ./rules/turn { Move, moves_of }
 
 // Without sound, a test can run in the quicker simulated browser.
@@ -57,12 +58,21 @@ pub fn choose_screen(tab: BrowserTab, number: Int) {
   tab.click(css(".cliff-map li:nth-child({number}) button"))
 }
 
+pub fn reach_the_bottom(tab: BrowserTab) {
+  choose_screen(tab, screens.size)
+  press_moves(tab, screens[screens.size - 1].solution)
+  tab.click("Go on down")
+}
+
 pub fn choose_bottom(tab: BrowserTab) {
   tab.click("Screens")
   tab.click("The Bottom")
 }
 
 pub fn heading(tab: BrowserTab) -> Text { tab.texts(css(".lesson h2")).join("") }
+
+// The ending's words.
+pub fn story(tab: BrowserTab) -> Text { tab.texts(css(".lesson p"))[0] }
 
 // The lesson or what stands in its place, the move and the par.
 pub fn status(tab: BrowserTab) -> List<Text> { tab.texts(css(".lesson p, .timeline span")) }

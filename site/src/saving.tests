@@ -7,8 +7,10 @@ import ./making {
   saved_designs,
 }
 import ./reading { choose_screen, heading, open_muted, play, standings }
-import ./rules/design { bare_floor }
-import ./rules/painting { at }
+import ./rules/design { Design, bare_floor }
+import ./rules/painting { at, forged_link }
+import ./rules/screens { screens }
+import ./rules/sketch { Draft }
 import ./windows { is_in_window, scroll_to_foot_of, workshop_windows }
 
 with test_tabs
@@ -46,6 +48,30 @@ test "a place that couldn't be saved is saved by the next move once there's room
   choose_screen(open_tab("/"), 2)
   first.reload()
   expect heading(first) == "3/15 Black Ledges" and first.is_visible("Move 1")
+}
+
+test "a Mute that couldn't be saved is saved by the next move once there's room" {
+  tab = open_tab("/")
+  tab.set_storage_full(true)
+  for button in ["Mute", "Dismiss"] { tab.click(button) }
+  tab.set_storage_full(false)
+  play(tab, ".")
+  tab.reload()
+  expect tab.is_visible("Unmute") and tab.is_visible("Move 1")
+}
+
+test "a link's screen that couldn't be saved is saved by an undo, with its best and its chase" {
+  tab = open_muted()
+  tab.set_storage_full(true)
+  sent = Draft { title: "Sent", design: Design.copied(screens[0].layout) }
+  tab.visit("/#screen={forged_link(sent.sketch())}")
+  wait(20ms)
+  play(tab, "..RRRRRR")
+  tab.set_storage_full(false)
+  tab.press("z")
+  tab.reload()
+  wait(20ms)
+  expect heading(tab) == "Sent" and tab.is_visible("Move 7") and listed(tab) == ["Sent ★ 8 moves"]
 }
 
 test "an edit that can't be saved says so until one can be, and then none is lost" {
@@ -151,6 +177,19 @@ test "an edit that's waiting gives way to another tab's saved edit of that scree
   expect not first.has_text(css(".notice"), "couldn't be saved")
   first.type("Title", "Ours")
   expect second.is_visible("Full, heading right") and second.value("Title") == "Ours"
+}
+
+test "a chase that's waiting gives way to another tab's saved one, once its screen is left" {
+  first = open_muted()
+  first.set_storage_full(true)
+  play(first, "..")
+  first.set_storage_full(false)
+  second = open_tab("/")
+  play(second, "R")
+  second.close()
+  expect first.is_visible("Move 2")
+  for number in [2, 1] { choose_screen(first, number) }
+  expect first.is_visible("Move 1")
 }
 
 test "a screen that another tab has deleted stays so, with the best and chase that were waiting" {

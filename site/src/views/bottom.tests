@@ -1,5 +1,7 @@
 import test_tabs { css, open_tab }
-import ../reading { choose_bottom, choose_screen, play, press_moves, square }
+import ../reading {
+  choose_bottom, choose_screen, open_muted, play, press_moves, reach_the_bottom, square, story,
+}
 
 with test_tabs
 
@@ -37,4 +39,17 @@ test "the bottom opens after the last screen, and the moon rises on the last pus
   expect square(tab, ".cheese") == (6, 6)
   choose_screen(tab, 1)
   expect tab.is_visible("Move 0")
+}
+
+test "at the bottom, Redo pushes the cheese and Restart begins again, but other keys do nothing" {
+  tab = open_muted()
+  reach_the_bottom(tab)
+  tab.press("y")
+  for key in ["y", "left", "space", "h"] {
+    tab.press(key)
+    expect story(tab).starts_with("Everyone who ever got this far is here.")
+  }
+
+  tab.press("r")
+  expect story(tab).starts_with("At the bottom is a black tarn")
 }

@@ -1,6 +1,6 @@
 import test_tabs { BrowserTab, css, open_tab }
 import ../art/looking { pixels_of }
-import ../reading { choose_screen, open_muted, picture, play, press_moves, standings }
+import ../reading { choose_screen, open_muted, picture, play, reach_the_bottom, standings }
 import ../rules/cliff { Spot }
 
 with test_tabs
@@ -43,12 +43,6 @@ test "two tabs share their records, but each plays its own screen" {
   play(second, "..RRRRR.R.R")
   play(first, "RRR..")
   expect standings(first)[..2] == ["★ 8 moves", "★ 11 moves"]
-}
-
-fn reach_the_bottom(tab: BrowserTab) {
-  choose_screen(tab, screens.size)
-  press_moves(tab, screens[screens.size - 1].solution)
-  tab.click("Go on down")
 }
 
 test "at the bottom, the map opens on The Bottom" {
