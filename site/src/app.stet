@@ -7,6 +7,7 @@ import ./game
 import ./places
 import ./rules/screens { screens }
 import ./rules/sketch { shown_title }
+import ./sound
 import ./views/bench { Bench }
 import ./views/bottom { Bottom }
 import ./views/cliff_map { CliffMap }
@@ -15,7 +16,6 @@ import ./views/dial { Dial }
 import ./views/help { Help }
 import ./views/logo { Logo }
 import ./views/stage { Stage }
-import ./progress
 import ./workshop
 import ./workshop_keys
 
@@ -29,8 +29,8 @@ view Page() {
       <nav>
         <button on.click={@is_map_open = true}>"Screens"</button>
         <button on.click={@is_help_open = true}>"Rules"</button>
-        <button on.click={progress.toggle_sound()}>
-          if progress.has_sound { "Mute" } else { "Unmute" }
+        <button on.click={sound.toggle()}>
+          if sound.is_on { "Mute" } else { "Unmute" }
         </button>
       </nav>
       <toasts.ToastList/>

@@ -1,4 +1,5 @@
 // The game that's being played, and what the player can do to it.
+import ./bookmarks
 import ./checks { in_background }
 import ./course { Course }
 import ./notices { Notice }
@@ -30,14 +31,14 @@ spec fn is_on_screen(played: Chase, screen: Course) -> Bool {
 fn chase_on(screen: Course) -> Chase {
   claim is_on_screen(result, screen)
 
-  (laid_out, bookmark) = (screen.layout(), progress.bookmark(screen.key()))
+  (laid_out, bookmark) = (screen.layout(), bookmarks.find(screen.key()))
   Chase.replayed(laid_out.cliff, laid_out.start, bookmark.moves, bookmark.turn)
 }
 
 task keep_chase {
   restart on @chase
 
-  if not @chase.moves.is_empty() { progress.record_chase(@course.key(), @chase) }
+  if not @chase.moves.is_empty() { bookmarks.record(@course.key(), @chase) }
   if @was_played { progress.record_visit(@course) }
 }
 
@@ -45,7 +46,7 @@ task keep_chase {
 // that changes them.
 pub fn make(move: Move) {
   if not take_turn(move) { return }
-  if progress.has_sound { sound.announce(@position) }
+  if sound.is_on { sound.announce(@position) }
   if @outcome == :caught and @course.keeps_best() { progress.record_catch(@course, @chase.turn) }
 }
 

@@ -2,11 +2,9 @@
 import json { Json }
 import storage
 import ./course { Course }
-import ./rules/chase { Chase }
-import ./rules/merging { merged, merged_bests, merged_entries }
+import ./rules/merging { merged, merged_bests }
 import ./rules/nights { Night }
 import ./rules/screens { screens }
-import ./rules/turn { Move }
 import ./saving
 
 // The fifteen's keys are their titles, so that adding one doesn't move anybody's records.
@@ -106,60 +104,8 @@ pub fn record_catch(course: Course, moves: Int) {
   })
 }
 
-pub data Bookmark { moves: List<Move> = [], turn: Int = 0 }
-Bookmark is Json
-
-// This is saved at every move, which is too often to say so if the storage is full.
-live bookmarks_slot = storage.slot("chases", Map<Text, Bookmark>(), shows_notice: false)
-
-live bookmarks = saving.saver(
-  @bookmarks_slot,
-  "chases",
-  Map<Text, Bookmark>(),
-  json.try_decode<Map<Text, Bookmark>>,
-  merged_entries<Bookmark>,
-)
-
-pub fn bookmark(key: Str) -> Bookmark { @bookmarks.value.get(key) else Bookmark {} }
-
-// A chase that's been won isn't kept, so that its screen can be played again.
-pub fn record_chase(key: Str, chase: Chase) {
-  @bookmarks.change(it => {
-    it[key] = if chase.now().outcome() == :caught {
-      Bookmark {}
-    } else {
-      Bookmark { moves: chase.moves, turn: chase.turn }
-    }
-  })
-}
-
-// Drops the bests and the chases whose keys start with `prefix`, apart from `kept`.
-pub fn forget(prefix: Str, kept: Text? = none) {
-  if @saved.value.fewest_moves.any((key, _) => is_dropped(key, prefix, kept)) {
-    @saved.change(it => it.fewest_moves.retain((key, _) => not is_dropped(key, prefix, kept)))
-  }
-
-  if @bookmarks.value.any((key, _) => is_dropped(key, prefix, kept)) {
-    @bookmarks.change(it => it.retain((key, _) => not is_dropped(key, prefix, kept)))
-  }
-}
-
-// Drops just those that are waiting to be saved.
-pub fn forget_unsaved(prefix: Str) {
-  @saved.change_unsaved(it => it.fewest_moves.retain((key, _) => not key.starts_with(prefix)))
-  @bookmarks.change_unsaved(it => it.retain((key, _) => not key.starts_with(prefix)))
-}
-
-fn is_dropped(key: Str, prefix: Str, kept: Text?) -> Bool {
-  key.starts_with(prefix) and key != kept
-}
-
-live sound_slot = storage.slot("sound", true)
-live sound_setting = saving.saver(@sound_slot, "sound", true, json.try_decode<Bool>, merged<Bool>)
-
-pub live has_sound = @sound_setting.value
-
-pub fn toggle_sound() {
-  is_on = not @has_sound
-  @sound_setting.change(it => it = is_on)
+// Drops the bests whose keys match.
+pub fn forget(is_dropped: pure fn(Str) -> Bool, reach: saving.Reach) {
+  if not @saved.value.fewest_moves.any((key, _) => is_dropped(key)) { return }
+  @saved.change(it => it.fewest_moves.retain((key, _) => not is_dropped(key)), reach: reach)
 }

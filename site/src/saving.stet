@@ -9,6 +9,9 @@ import storage
 // `mine` is `base`, which the storage has, with this tab's changes.
 data Waiting<T> { base: T, mine: T }
 
+// Whether a change is for the storage too, or only for what's waiting in this tab, if anything is.
+pub type Reach = storage | waiting_only
+
 // Each time that this goes up, whatever is waiting is tried again.
 pub var retries = 0
 
@@ -31,11 +34,12 @@ pub helper saver<T: Json + Equal + Copy + Owned>(
   pub live value: T = if @waiting is some(waiting) { waiting.mine } else { slot.value }
   pub live has_unsaved = @waiting is some(waiting) and waiting.mine != waiting.base
 
-  pub fn change(make_change: pure fn(edit T)) {
+  pub fn change(make_change: pure fn(edit T), reach: Reach = :storage) {
+    if reach == :waiting_only { return change_waiting(make_change) }
     if @waiting is none {
       slot.change(make_change)
     } else {
-      change_unsaved(make_change)
+      change_waiting(make_change)
       slot.set(@value)
     }
 
@@ -47,8 +51,7 @@ pub helper saver<T: Json + Equal + Copy + Owned>(
     }
   }
 
-  // Changes what's waiting, if anything is, and doesn't try to save it.
-  pub fn change_unsaved(make_change: pure fn(edit T)) {
+  fn change_waiting(make_change: pure fn(edit T)) {
     catch_up()
     if edit @waiting is some(waiting) { make_change(edit waiting.mine) }
   }

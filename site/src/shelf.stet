@@ -2,6 +2,7 @@
 import json { Json }
 import page
 import storage
+import ./bookmarks
 import ./progress
 import ./rules/design { Design }
 import ./rules/merging { merged_entries }
@@ -82,19 +83,27 @@ pub fn save(made: Made) {
 
 pub fn remove(id: Id) {
   @saved.change(it => it.retain((other, _) => other != id))
-  progress.forget(key_prefix(id))
+  forget_records(id)
 }
 
 live ids = @saved.value.keys().filter_map(id => Id.of(id))
 var earlier_ids: List<Id> = []
 
-// A tab that deletes a screen can't reach the best and the chase that are waiting in this one.
+// A tab that deletes a screen can't reach the best and the chase that are waiting in this one. It
+// drops the saved ones itself, and a save from here at the same moment could undo that.
 task forget_deleted {
   restart on @ids
 
   for id in replace(edit @earlier_ids, @ids) {
-    if not @saved.value.has(id) { progress.forget_unsaved(key_prefix(id)) }
+    if not @saved.value.has(id) { forget_records(id, reach: :waiting_only) }
   }
 }
 
-pub fn forget_other_revisions(made: Made) { progress.forget(key_prefix(made.id), kept: made.key()) }
+pub fn forget_other_revisions(made: Made) { forget_records(made.id, kept: made.key()) }
+
+// Drops a screen's bests and chases, apart from those whose key is `kept`.
+fn forget_records(id: Id, kept: Text? = none, reach: saving.Reach = :storage) {
+  prefix = key_prefix(id)
+  progress.forget(key => key.starts_with(prefix) and key != kept, reach)
+  bookmarks.forget(key => key.starts_with(prefix) and key != kept, reach)
+}

@@ -1,9 +1,23 @@
-// The game's beeps. The cheese has a note for each phase, so its waxing can be heard.
+// The game's beeps, and Mute. The cheese has a note for each phase, so its waxing can be heard.
 import browser
+import json
+import storage
+import ./rules/merging { merged }
 import ./rules/phase { Phase }
 import ./rules/position { Position }
+import ./saving
 
 const seconds_a_note = 0.09
+
+live slot = storage.slot("sound", true)
+live saved = saving.saver(@slot, "sound", true, json.try_decode<Bool>, merged<Bool>)
+
+pub live is_on = @saved.value
+
+pub fn toggle() {
+  was_on = @is_on
+  @saved.change(it => it = not was_on)
+}
 
 // A browser allows sound only after a click or a key press, so this is made for the first note.
 var audio: AudioContext? = none
