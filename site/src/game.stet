@@ -1,15 +1,16 @@
 // The game that's being played, and what the player can do to it.
+import ./bests
 import ./bookmarks
 import ./checks { in_background }
 import ./course { Course }
 import ./notices { Notice }
-import ./progress
 import ./rules/chase { Chase }
 import ./rules/turn { Move }
 import ./sound
+import ./visits
 
-pub var course = Course.cliff(progress.last_night)
-pub var chase = chase_on(:cliff(progress.last_night))
+pub var course = Course.cliff(visits.own_place.night())
+pub var chase = chase_on(:cliff(visits.own_place.night()))
 pub var notice = Notice.nothing
 
 // Whether the player has changed the chase since it was set up. Coming back to it isn't playing.
@@ -39,7 +40,7 @@ task keep_chase {
   restart on @chase
 
   if not @chase.moves.is_empty() { bookmarks.record(@course.key(), @chase) }
-  if @was_played { progress.record_visit(@course) }
+  if @was_played { visits.record(@course) }
 }
 
 // A proof can't follow the vars past a call to the browser, so the claims on this are on the part
@@ -47,7 +48,7 @@ task keep_chase {
 pub fn make(move: Move) {
   if not take_turn(move) { return }
   if sound.is_on { sound.announce(@position) }
-  if @outcome == :caught and @course.keeps_best() { progress.record_catch(@course, @chase.turn) }
+  if @outcome == :caught and @course.keeps_best() { bests.record_catch(@course, @chase.turn) }
 }
 
 fn take_turn(move: Move) -> Bool {

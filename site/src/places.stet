@@ -4,19 +4,19 @@ import ./course { Course }
 import ./ending
 import ./game
 import ./links
-import ./progress
 import ./rules/design { Design, bare_floor }
 import ./rules/nights { Night }
 import ./rules/screens { screens }
 import ./rules/sketch { Draft }
 import ./shelf { Id, Made }
+import ./visits
 import ./workshop
 
 // A made screen that's to be played if it's ready. Either it was chosen from the list, or it was in
 // play before a reload.
 data Request { id: Text, was_chosen: Bool }
 
-var request: Request? = progress.last_made.map(id => Request { id, was_chosen: false })
+var request: Request? = visits.own_place.made_id.map(id => Request { id, was_chosen: false })
 
 live requested: Made? = if @request is some(request) { shelf.find(request.id) } else { none }
 
@@ -39,7 +39,7 @@ fn leave() {
 pub fn play(course: Course) {
   leave()
   game.enter(course)
-  progress.record_visit(course)
+  visits.record(course)
 }
 
 pub fn go_on_down(depth: Int) {
@@ -53,8 +53,8 @@ fn come_back_to(course: Course) {
 }
 
 fn fall_back() {
-  come_back_to(:cliff(progress.last_night))
-  progress.leave_made()
+  come_back_to(:cliff(visits.own_place.night()))
+  visits.leave_made()
 }
 
 pub fn choose(id: Id) {
@@ -116,6 +116,6 @@ task leave_deleted_edit {
 task leave_deleted_chase {
   run while game.course.made_id() is some(id) and shelf.find(id) is none
 
-  game.enter(:cliff(progress.last_night))
-  progress.leave_made()
+  game.enter(:cliff(visits.own_place.night()))
+  visits.leave_made()
 }

@@ -1,111 +1,69 @@
-// What the browser remembers between visits.
+// The storage's key "progress", which visits.stet and bests.stet share.
 import json { Json }
 import storage
-import ./course { Course }
 import ./rules/merging { merged, merged_bests }
 import ./rules/nights { Night }
 import ./rules/screens { screens }
 import ./saving
 
-// The fifteen's keys are their titles, so that adding one doesn't move anybody's records.
-// The three `last_` fields are the Place that was last chosen or played, in any tab.
-data Progress {
+// What a reload comes back to. `screen` is the title of one of the fifteen. If a made screen has
+// been played since, `made_id` is that one, and the night is where to go if it can't be played.
+pub data Place { screen: Text = "", night_number: Int = 1, made_id: Text? = none }
+
+pub Place is Json {
+  night_number as "night"
+  made_id as "made"
+}
+
+pub fn Place.on(night: Night, made_id: Text?) -> Place {
+  Place { screen: night.screen().title, night_number: night.number, made_id }
+}
+
+// The save may have been written by hand, so its night isn't taken on trust.
+pub fn Place.night(self) -> Night {
+  depth = screens.find_where(other => other.title == @screen) else return Night.first(0)
+  Night.of(depth, @night_number) else Night.first(depth)
+}
+
+// `latest_place` was the last to be chosen or played, in any tab.
+pub data Progress { latest_place: Place = Place {}, bests: Map<Text, Int> = Map() }
+
+// This is how players' browsers already have a Progress. Nothing else uses these names.
+data Stored {
   last_screen: Text = "",
   last_night: Int = 1,
   fewest_moves: Map<Text, Int> = Map(),
   last_made: Text? = none,
 }
 
-Progress is Json
+pub Stored is Json
 
-live saved_slot = storage.slot("progress", Progress {})
+pub Progress is StandIn {
+  fn stand_in(self) -> Stored {
+    Place { screen, night_number, made_id } = @latest_place
+    Stored {
+      last_screen: screen,
+      last_night: night_number,
+      last_made: made_id,
+      fewest_moves: @bests,
+    }
+  }
 
-live saved =
-  saving.saver(@saved_slot, "progress", Progress {}, json.try_decode<Progress>, merged_progress)
+  fn from_stand_in(take it: Stored) -> Progress? {
+    place = Place { screen: it.last_screen, night_number: it.last_night, made_id: it.last_made }
+    Progress { latest_place: place, bests: it.fewest_moves }
+  }
+}
+
+live slot = storage.slot("progress", Progress {})
+
+pub live saved =
+  saving.saver(@slot, "progress", Progress {}, json.try_decode<Progress>, merged_progress)
 
 // The place is taken whole from one tab, so that no screen is given another's night.
 fn merged_progress(base: Progress, mine: Progress, theirs: Progress) -> Progress {
-  place = merged(base.without_bests(), mine.without_bests(), theirs.without_bests())
   Progress {
-    ..place,
-    fewest_moves: merged_bests(base.fewest_moves, mine.fewest_moves, theirs.fewest_moves),
+    latest_place: merged(base.latest_place, mine.latest_place, theirs.latest_place),
+    bests: merged_bests(base.bests, mine.bests, theirs.bests),
   }
-}
-
-fn Progress.without_bests(self) -> Progress { Progress { ..self, fewest_moves: Map() } }
-
-pub live caught_count = screens.count(screen => best(screen.title) is not none)
-pub live par_count = screens.count(screen => best(screen.title) == screen.solution.size)
-pub live has_reached_bottom = best(screens[screens.size - 1].title) is not none
-
-pub fn best(key: Str) -> Int? { @saved.value.fewest_moves.get(key) }
-
-// `screen` is always one of the fifteen, and `made` is the id of a made screen that's in play.
-data Place is Json { screen: Text = "", night: Int = 1, made: Text? = none }
-
-fn place_on(night: Night, made: Text?) -> Place {
-  Place { screen: night.screen().title, night: night.number, made }
-}
-
-// The save may have been written by hand, so its night isn't taken on trust.
-fn night_of(screen: Str, number: Int) -> Night {
-  depth = screens.find_where(other => other.title == screen) else return Night.first(0)
-  Night.of(depth, number) else Night.first(depth)
-}
-
-live latest_place =
-  place_on(night_of(@saved.value.last_screen, @saved.value.last_night), @saved.value.last_made)
-
-// Only a new tab starts from the latest place. After that it has its own, which outlasts a reload.
-live place_slot = storage.slot("place", Place {}, area: :session, shows_notice: false)
-var own_place = @place_slot.found else @latest_place
-
-pub live last_night = night_of(@own_place.screen, @own_place.night)
-pub live last_made = @own_place.made
-
-task keep_place {
-  restart on @own_place, saving.retries
-
-  if @place_slot.found != @own_place or @place_slot.has_failed { @place_slot.set(@own_place) }
-}
-
-// The player has chosen or played this screen.
-pub fn record_visit(course: Course) {
-  place = match course {
-    :cliff(night) => place_on(night, none)
-    :made(made, _) => place_on(@last_night, made.id)
-  }
-
-  @own_place = place
-
-  // Even if there's no new place to save, there may be room by now for what's waiting.
-  if place == @latest_place { return saving.retry_all() }
-  @saved.change(it => {
-    it.last_screen = place.screen
-    it.last_night = place.night
-    it.last_made = place.made
-  })
-}
-
-// The player didn't ask to leave it, so a place that another tab has chosen since stays the latest.
-pub fn leave_made() {
-  left = @own_place.made.take() else return
-  if @latest_place.made == left { @saved.change(it => it.last_made = none) }
-}
-
-pub fn record_catch(course: Course, moves: Int) {
-  // No catch on a later night gets as far as the bests.
-  proved require if course is :cliff(night) { night.number == 1 }
-
-  key = course.key()
-  @saved.change(it => {
-    edit fewest = it.fewest_moves.get_or_insert(key, moves)
-    fewest = min(fewest, moves)
-  })
-}
-
-// Drops the bests whose keys match.
-pub fn forget(is_dropped: pure fn(Str) -> Bool, reach: saving.Reach) {
-  if not @saved.value.fewest_moves.any((key, _) => is_dropped(key)) { return }
-  @saved.change(it => it.fewest_moves.retain((key, _) => not is_dropped(key)), reach: reach)
 }

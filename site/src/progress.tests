@@ -18,3 +18,12 @@ test "the latest place and the bests, and a tab's own place, keep their forms in
   expect tab.stored(:local, "progress")?.ends_with(`8},"last_made":"` + id + `"}`) == true
   expect tab.stored(:session, "place")?.ends_with(`2,"made":"` + id + `"}`) == true
 }
+
+test "each part of a saved place is read as what it was, and a missing one takes its default" {
+  place = Place { screen: "Pale Ledges", night_number: 2, made_id: "mine" }
+  expect json.try_decode<Place>(`{"screen":"Pale Ledges","night":2,"made":"mine"}`) == place
+  expect json.try_decode<Progress>(
+    `{"last_screen":"Pale Ledges","last_night":2,"last_made":"mine"}`
+  ) == Progress { latest_place: place }
+  expect json.try_decode<Progress>(`{}`) == Progress {}
+}

@@ -2,8 +2,8 @@
 import json { Json }
 import page
 import storage
+import ./bests
 import ./bookmarks
-import ./progress
 import ./rules/design { Design }
 import ./rules/merging { merged_entries }
 import ./rules/nights { all_nights }
@@ -104,6 +104,6 @@ pub fn forget_other_revisions(made: Made) { forget_records(made.id, kept: made.k
 // Drops a screen's bests and chases, apart from those whose key is `kept`.
 fn forget_records(id: Id, kept: Text? = none, reach: saving.Reach = :storage) {
   prefix = key_prefix(id)
-  progress.forget(key => key.starts_with(prefix) and key != kept, reach)
+  bests.forget(key => key.starts_with(prefix) and key != kept, reach)
   bookmarks.forget(key => key.starts_with(prefix) and key != kept, reach)
 }

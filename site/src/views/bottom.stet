@@ -3,8 +3,8 @@ import ../art/cheese { wheel }
 import ../art/people
 import ../art/pixels { tile_size }
 import ../art/scenery
+import ../bests
 import ../ending
-import ../progress
 import ../rules/cliff { Spot }
 import ../rules/layout { Layout }
 import ../rules/screens { screens }
@@ -44,7 +44,7 @@ pub view Bottom() {
     <section class="tally">
       <h2>"The End"</h2>
       <p>
-        "You caught it on {progress.caught_count} of {screens.size} screens, and made par on {progress.par_count}."
+        "You caught it on {bests.caught_count} of {screens.size} screens, and made par on {bests.par_count}."
       </p>
     </section>
   } else {

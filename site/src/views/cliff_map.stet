@@ -1,9 +1,9 @@
 // A dialog that lists the screens, with the player's best on each.
 import widgets/dialog { Dialog }
+import ../bests
 import ../ending
 import ../game
 import ../places
-import ../progress
 import ../rules/nights { Night }
 import ../rules/screens { screens }
 import ./drawing { Thumbnail }
@@ -33,7 +33,7 @@ pub view CliffMap(on.close) {
       }
       <li>
         <button
-          disabled={not progress.has_reached_bottom}
+          disabled={not bests.has_reached_bottom}
           aria-current={ending.is_showing}
           autofocus={ending.is_showing}
           on.click={

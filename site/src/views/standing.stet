@@ -1,11 +1,11 @@
 // How the player has done on a screen.
+import ../bests
 import ../checks
 import ../course { Course }
-import ../progress
 import ../shelf { Made }
 
 pub view Standing(course: Course) {
-  live best = progress.best(course.key())
+  live best = bests.find(course.key())
 
   <small class.won={@best is not none}>
     match @best {
