@@ -2,7 +2,6 @@
 import widgets/dialog
 import widgets/toasts
 import ./commands
-import ./ending
 import ./game
 import ./places
 import ./rules/screens { screens }
@@ -16,6 +15,7 @@ import ./views/dial { Dial }
 import ./views/help { Help }
 import ./views/logo { Logo }
 import ./views/stage { Stage }
+import ./whereabouts
 import ./workshop
 import ./workshop_keys
 
@@ -35,14 +35,11 @@ view Page() {
       </nav>
       <toasts.ToastList/>
     </header>
-    if places.is_waiting {
-      <div class="play"><p class="stage waiting" role="status">"Checking…"</p></div>
-    } else if workshop.made is some(made) {
-      <Bench made={made} key={made.id}/>
-    } else if ending.is_showing {
-      <Bottom/>
-    } else {
-      <Puzzle/>
+    match whereabouts.showing {
+      :chase => <Puzzle/>
+      :workshop => if workshop.made is some(made) { <Bench made={made} key={made.id}/> }
+      :bottom => <Bottom/>
+      :checking => <div class="play"><p class="stage waiting" role="status">"Checking…"</p></div>
     }
     if @is_map_open { <CliffMap on.close={@is_map_open = false}/> }
     if @is_help_open { <Help on.close={@is_help_open = false}/> }
@@ -51,8 +48,11 @@ view Page() {
 }
 
 fn press(event: KeyEvent) {
-  if places.is_waiting { return }
-  if workshop.is_open { workshop_keys.press(event) } else { commands.press(event) }
+  match whereabouts.showing {
+    :chase | :bottom => commands.press(event)
+    :workshop => workshop_keys.press(event)
+    :checking => {}
+  }
 }
 
 view Puzzle() {

@@ -5,6 +5,7 @@ import ./ending
 import ./game
 import ./rules/turn { Move }
 import ./tabbing
+import ./whereabouts
 
 pub type Order = make(Move) | undo | redo | restart | hint
 
@@ -55,7 +56,7 @@ pub fn obey(order: Order) {
   spec earlier = old game.chase
 
   // Undo stops only at the start, however long the chase is and however it ended.
-  claim if not old ending.is_showing {
+  claim if old whereabouts.room != :bottom {
     match order {
       :undo => game.chase.turn == max(earlier.turn - 1, 0)
       :redo => game.chase.turn == min(earlier.turn + 1, earlier.moves.size)
@@ -68,7 +69,7 @@ pub fn obey(order: Order) {
   // No order but a new move can cost the player any of their history.
   claim order is :make(_) or game.chase.has_history_of(earlier)
 
-  if ending.is_showing { obey_at_bottom(order) } else { obey_on_cliff(order) }
+  if whereabouts.room == :bottom { obey_at_bottom(order) } else { obey_on_cliff(order) }
 }
 
 fn obey_at_bottom(order: Order) {

@@ -24,16 +24,11 @@ const beats: List<Beat> = [
   },
 ]
 
-// How far the cheese has been pushed. It's none unless the player is at the bottom.
-pub var pushes: Int? = none
+// How far the cheese has been pushed since the player came to the bottom.
+pub var pushes = 0
 
-pub live is_showing = @pushes is not none
-pub live beat = beats[@pushes else 0]
+pub live beat = beats[@pushes]
 pub live has_risen = @pushes == beats.size - 1
 
 pub fn begin() { @pushes = 0 }
-pub fn leave() { @pushes = none }
-
-pub fn push(steps: Int) {
-  @pushes = @pushes.map(count => (count + steps).clamp(0, beats.size - 1))
-}
+pub fn push(steps: Int) { @pushes = (@pushes + steps).clamp(0, beats.size - 1) }

@@ -109,7 +109,7 @@ fn set_up(screen: Course) {
   @notice = :nothing
 }
 
-// The player has gone elsewhere, so a chase that's been won begins again.
-pub fn set_aside() {
-  if @outcome == :caught { set_up(@course) } else { @notice = :nothing }
-}
+// A won chase isn't saved, so setting its screen up again gives a new one.
+pub fn begin_again() { set_up(@course) }
+
+pub fn clear_notice() { @notice = :nothing }

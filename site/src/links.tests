@@ -3,7 +3,7 @@ import ./making { dab, delete_made, drag, listed, new_screen, play_made, saved_d
 import ./reading { choose_screen, heading, open_muted, play, reach_the_bottom }
 import ./rules/design { bare_floor }
 import ./rules/painting { forged_link }
-import ./rules/sketch { Sketch }
+import ./rules/sketch { Draft, Sketch }
 
 with test_tabs
 

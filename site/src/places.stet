@@ -1,5 +1,5 @@
 // Takes the player between the chase, the workshop and the bottom.
-import ./checks
+import ./checks { in_background }
 import ./course { Course }
 import ./ending
 import ./game
@@ -8,20 +8,16 @@ import ./rules/design { Design, bare_floor }
 import ./rules/nights { Night }
 import ./rules/screens { screens }
 import ./rules/sketch { Draft }
+import ./rules/verdict { judge }
 import ./shelf { Id, Made }
 import ./visits
+import ./whereabouts { Request, Room }
 import ./workshop
 
-// A made screen that's to be played if it's ready. Either it was chosen from the list, or it was in
-// play before a reload.
-data Request { id: Text, was_chosen: Bool }
-
-var request: Request? = visits.own_place.made_id.map(id => Request { id, was_chosen: false })
-
+live request: Request? = if whereabouts.room is :waiting_for(request) { request } else { none }
 live requested: Made? = if @request is some(request) { shelf.find(request.id) } else { none }
 
-pub live is_waiting = @request is not none or links.is_checking
-pub live is_playing = not (@is_waiting or workshop.is_open or ending.is_showing)
+pub live is_playing = whereabouts.showing == :chase
 
 // However a catch is left, it isn't there to come back to.
 tested claim @is_playing or game.outcome != :caught
@@ -29,69 +25,37 @@ tested claim @is_playing or game.outcome != :caught
 // The made screen that's being edited or played.
 pub live current_id: Id? = if @is_playing { game.course.made_id() } else { workshop.made?.id }
 
-fn leave() {
-  @request = none
-  links.abandon()
-  workshop.close()
-  ending.leave()
+// A drag has to end while its screen is still open, or it couldn't be undone.
+fn go_to(room: Room) {
+  workshop.end_stroke()
+  whereabouts.enter(room)
 }
 
 pub fn play(course: Course) {
-  leave()
-  game.enter(course)
+  come_back_to(course)
   visits.record(course)
+}
+
+// Unlike `play`, this is no choice of the player's, so a new tab doesn't follow it.
+fn come_back_to(course: Course) {
+  go_to(:chase)
+  game.enter(course)
 }
 
 pub fn go_on_down(depth: Int) {
   if depth + 1 < screens.size { play(:cliff(Night.first(depth + 1))) } else { go_to_bottom() }
 }
 
-// Unlike `play`, this is no choice of the player's, so a new tab doesn't follow it.
-fn come_back_to(course: Course) {
-  leave()
-  game.enter(course)
-}
-
-fn fall_back() {
-  come_back_to(:cliff(visits.own_place.night()))
-  visits.leave_made()
-}
-
-pub fn choose(id: Id) {
-  leave()
-  @request = Request { id, was_chosen: true }
-}
-
-// A link comes first, and the request is only answered if that's refused.
-task answer_request {
-  run while not links.is_checking
-  restart on @request, @requested
-
-  asked = @request else return
-  made = @requested else return fall_back()
-  match await checks.verdict_on(made) {
-    :ready(ready) if asked.was_chosen => play(:made(made, ready))
-    :ready(ready) => come_back_to(:made(made, ready))
-    else => if asked.was_chosen { go_to_workshop(made.id) } else { fall_back() }
-  }
-}
-
-task leave_catch {
-  run while not @is_playing and game.outcome == :caught
-
-  game.set_aside()
-}
-
 pub fn go_to_bottom() {
-  if ending.is_showing { return }
-  leave()
+  if whereabouts.room == :bottom { return }
+  go_to(:bottom)
   ending.begin()
 }
 
 pub fn go_to_workshop(id: Id) {
-  leave()
-  game.set_aside()
-  workshop.open(id)
+  go_to(:workshop(id))
+  game.clear_notice()  // That also stops the search for a hint.
+  workshop.begin(id)
 }
 
 pub fn start_new() {
@@ -106,16 +70,60 @@ pub fn remix() {
   go_to_workshop(shelf.add(original).id)
 }
 
+pub fn choose(id: Id) { go_to(:waiting_for(Request { id, was_chosen: true })) }
+
+task answer_link {
+  restart on whereabouts.link
+
+  draft = whereabouts.link else return
+  :ready(ready) = await in_background(() => judge(draft.design)) else return links.refuse()
+  made = shelf.all.first_where(other => other.draft() == draft) else shelf.add(draft)
+  play(:made(made, ready))
+}
+
+// A link comes first, and the request is only answered if that's refused.
+task answer_request {
+  run while whereabouts.link is none
+  restart on @request, @requested
+
+  asked = @request else return
+  made = @requested else return fall_back()
+  match await checks.verdict_on(made) {
+    :ready(ready) if asked.was_chosen => play(:made(made, ready))
+    :ready(ready) => come_back_to(:made(made, ready))
+    else => if asked.was_chosen { go_to_workshop(made.id) } else { fall_back() }
+  }
+}
+
+// `game.enter` sees to a catch that's left for another screen, and this to one that's left for
+// anything else.
+task leave_catch {
+  run while not @is_playing and game.outcome == :caught
+
+  game.begin_again()
+}
+
 // These two also see a screen that's deleted in another tab.
 task leave_deleted_edit {
-  run while workshop.is_open and workshop.made is none
+  run while whereabouts.room is :workshop(_) and workshop.made is none
 
   fall_back()
 }
 
-task leave_deleted_chase {
+// This doesn't move the player, who may be editing another screen by now, or be at the bottom.
+task drop_deleted_chase {
   run while game.course.made_id() is some(id) and shelf.find(id) is none
 
+  set_up_own_night()
+}
+
+// The made screen that the player was to see is gone, or isn't ready.
+fn fall_back() {
+  go_to(:chase)
+  set_up_own_night()
+}
+
+fn set_up_own_night() {
   game.enter(:cliff(visits.own_place.night()))
   visits.leave_made()
 }

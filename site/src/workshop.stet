@@ -6,22 +6,22 @@ import ./rules/design { Design, Refusal, Thing, squares_toward }
 import ./rules/phase { Phase }
 import ./rules/sketch { max_title_chars }
 import ./shelf { Id, Made, Version }
+import ./whereabouts
 
 // A click or a drag that's under way.
 data Stroke { before: Version, last: Spot }
 
-pub var is_open = false
 pub var tool = Thing.rock
 pub var cursor = Spot { x: columns / 2, y: rows / 2 }
 pub var refusal: Refusal? = none
-var last_opened: Id? = none
 var stroke: Stroke? = none
 var history = History<Version>.new(max_steps: 1 << 48)  // That's more than a list can hold.
 
-// The revision that the history leads up to.
+// The screen that the history is of, and the revision that it leads up to.
+var last_opened: Id? = none
 var known_revision: Text? = none
 
-pub live made: Made? = if @is_open and @last_opened is some(id) { shelf.find(id) } else { none }
+pub live made: Made? = if whereabouts.room is :workshop(id) { shelf.find(id) } else { none }
 pub live can_undo = @history.can_undo()
 pub live can_redo = @history.can_redo()
 
@@ -36,17 +36,11 @@ task follow_other_tabs {
   @history.clear()
 }
 
-pub fn open(id: Id) {
-  end_stroke()
+// The player has come to the workshop, to edit this screen.
+pub fn begin(id: Id) {
   if id != @last_opened { @history.clear() }
   @last_opened = id
-  @is_open = true
   @refusal = none
-}
-
-pub fn close() {
-  end_stroke()
-  @is_open = false
 }
 
 pub fn pick_up(thing: Thing) {

@@ -36,7 +36,7 @@ pub view Bottom() {
   <div class="play">
     <div class="stage" class.risen={ending.has_risen}>
       <svg viewBox="0 0 {scenery.width} {scenery.height}" role="img" aria-label="The tarn">
-        <g class="descending"><Tarn pushes={ending.pushes else 0}/></g>
+        <g class="descending"><Tarn pushes={ending.pushes}/></g>
       </svg>
     </div>
   </div>

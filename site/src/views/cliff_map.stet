@@ -1,11 +1,11 @@
 // A dialog that lists the screens, with the player's best on each.
 import widgets/dialog { Dialog }
 import ../bests
-import ../ending
 import ../game
 import ../places
 import ../rules/nights { Night }
 import ../rules/screens { screens }
+import ../whereabouts
 import ./drawing { Thumbnail }
 import ./standing { Standing }
 import ./your_screens { YourScreens }
@@ -34,8 +34,8 @@ pub view CliffMap(on.close) {
       <li>
         <button
           disabled={not bests.has_reached_bottom}
-          aria-current={ending.is_showing}
-          autofocus={ending.is_showing}
+          aria-current={whereabouts.room == :bottom}
+          autofocus={whereabouts.room == :bottom}
           on.click={
             places.go_to_bottom()
             on.close()
