@@ -181,7 +181,7 @@ nav button { flex: 1; padding-inline: 6px; font-size: 0.8rem }
 
 /* The card at the end of a chase. */
 
-.verdict {
+.end-card {
   --tone: var(--gold);
   position: absolute;
   inset: 3% 8px auto;
@@ -198,10 +198,10 @@ nav button { flex: 1; padding-inline: 6px; font-size: 0.8rem }
   animation: glimpse 350ms steps(1);
 }
 
-.verdict.low { inset: auto 8px 3% }
-.verdict.lost { --tone: var(--ember) }
-.verdict b { display: block; color: var(--tone); font-size: 1.3em }
-.verdict button { flex: none }
+.end-card.low { inset: auto 8px 3% }
+.end-card.lost { --tone: var(--ember) }
+.end-card b { display: block; color: var(--tone); font-size: 1.3em }
+.end-card button { flex: none }
 .ways-back, .ways-on { display: grid; flex: none; gap: 8px }
 .ways-on button { padding-inline: 6px }
 
@@ -369,8 +369,8 @@ dialog header { display: flex; align-items: center; justify-content: space-betwe
 .board:focus-visible { outline: 3px solid var(--cream); outline-offset: 0 }
 .board:not(:focus) .cursor { opacity: 0 }
 .board g { animation: none; transition: none; pointer-events: none }
-.judgment { height: 24px; color: var(--ember); font-size: clamp(0.75rem, 4.5cqi, 1rem); font-weight: bold; text-align: center }
-.judgment.ready { color: var(--teal) }
+.verdict { height: 24px; color: var(--ember); font-size: clamp(0.75rem, 4.5cqi, 1rem); font-weight: bold; text-align: center }
+.verdict.ready { color: var(--teal) }
 
 /* A warning and a message can take four lines, so they're set tight, and may use the gaps around them. */
 .stacked { flex-direction: column; gap: 1px }

@@ -187,7 +187,7 @@ def check_sound(tab):
     assert len(catch) == 5 and catch == sorted(catch)
 
     tab.click("nav button:last-child")
-    assert tab.play("rRRRRRR..") == [] and tab.shows(".verdict"), "Mute silences a catch"
+    assert tab.play("rRRRRRR..") == [] and tab.shows(".end-card"), "Mute silences a catch"
     tab.choose_screen(3)
     assert tab.play("L") == [] and tab.shows(".lost"), "Mute silences a fall"
     tab.click("nav button:last-child")

@@ -57,7 +57,7 @@ fn press(event: KeyEvent) {
 
 view Puzzle() {
   match game.course {
-    :cliff(night) => {
+    :night(night) => {
       <section class="lesson">
         <h2><small>"{night.depth + 1}/{screens.size} "</small>{night.screen().title}</h2>
         <p>

@@ -13,7 +13,7 @@ pub fn find(key: Str) -> Int? { progress.saved.value.bests.get(key) }
 
 pub fn record_catch(course: Course, moves: Int) {
   // No catch on a later night gets as far as the bests.
-  proved require if course is :cliff(night) { night.number == 1 }
+  proved require if course is :night(night) { night.number == 1 }
 
   key = course.key()
   progress.saved.change(it => {

@@ -72,7 +72,7 @@ test "past the limit, a fall's card leaves out its way back" {
   play_made(tab)
   play(tab, "LDDDD")
   wait(1s)
-  expect tab.is_visible("You fell.") and tab.texts(css(".verdict button")) == ["Take it back"]
+  expect tab.is_visible("You fell.") and tab.texts(css(".end-card button")) == ["Take it back"]
 }
 
 test "a made screen's hint gives the next move, or the way back" {

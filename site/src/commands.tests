@@ -218,7 +218,7 @@ test "a card takes Space only once Tab has reached it, and gives it back as it g
   for _ in 0..3 { tab.press("space") }
   expect tab.is_focused(button)
   for key in ["tab", "shift+tab", "space"] { tab.press(key) }
-  expect tab.count(css(".verdict")) == 0
+  expect tab.count(css(".end-card")) == 0
   for key in ["z", "space"] { tab.press(key) }
   expect history(tab) == after
 }

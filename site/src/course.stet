@@ -5,25 +5,25 @@ import ./rules/nights { Night }
 import ./rules/verdict { Ready }
 import ./shelf { Id, Made }
 
-pub type Course = cliff(night: Night) | made(made: Made, ready: Ready)
+pub type Course = night(night: Night) | made(made: Made, ready: Ready)
 
 pub fn Course.layout(self) -> Layout {
   match self {
-    :cliff(night) => night.layout()
+    :night(night) => night.layout()
     :made(_, ready) => ready.layout
   }
 }
 
 pub fn Course.par(self) -> Int {
   match self {
-    :cliff(night) => night.solution().size
+    :night(night) => night.solution().size
     :made(_, ready) => ready.par
   }
 }
 
 pub fn Course.title(self) -> Text {
   match self {
-    :cliff(night) => night.screen().title
+    :night(night) => night.screen().title
     :made(made, _) => made.title
   }
 }
@@ -31,13 +31,13 @@ pub fn Course.title(self) -> Text {
 // What its best and its chase are saved under.
 pub fn Course.key(self) -> Text {
   match self {
-    :cliff(night) => night.key()
+    :night(night) => night.key()
     :made(made, _) => made.key()
   }
 }
 
 pub fn Course.keeps_best(self) -> Bool {
-  if self is :cliff(night) { night.number == 1 } else { true }
+  if self is :night(night) { night.number == 1 } else { true }
 }
 
 pub fn Course.made_id(self) -> Id? {

@@ -9,8 +9,8 @@ import ./rules/turn { Move }
 import ./sound
 import ./visits
 
-pub var course = Course.cliff(visits.own_place.night())
-pub var chase = chase_on(:cliff(visits.own_place.night()))
+pub var course = Course.night(visits.own_place.night())
+pub var chase = chase_on(:night(visits.own_place.night()))
 pub var notice = Notice.nothing
 
 // Whether the player has changed the chase since it was set up. Coming back to it isn't playing.
@@ -24,7 +24,7 @@ pub live outcome = @position.outcome()
 spec fn is_on_screen(played: Chase, screen: Course) -> Bool {
   (cliff, start) = (played.cliff, played.positions[0])
   match screen {
-    :cliff(night) => cliff == night.layout().cliff and start == night.layout().start
+    :night(night) => cliff == night.layout().cliff and start == night.layout().start
     :made(_, ready) => ready.is_won_from(cliff, start, screen.par())
   }
 }
@@ -76,7 +76,7 @@ pub fn go_to(turn: Int) {
 pub fn ask_for_hint() {
   claim @chase == old @chase
 
-  @notice = if @course is :cliff(_) { notices.hint(@chase) } else { :pondering }
+  @notice = if @course is :night(_) { notices.hint(@chase) } else { :pondering }
 }
 
 // Whatever changes the chase replaces the notice, and so stops this.
@@ -89,7 +89,7 @@ task ponder {
 
 pub fn last_chance() -> Int? {
   lost = @chase
-  if @course is :cliff(_) { return notices.last_chance(lost) }
+  if @course is :night(_) { return notices.last_chance(lost) }
   await in_background(() => notices.last_chance(lost))
 }
 

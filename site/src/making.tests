@@ -51,7 +51,7 @@ pub fn dab(tab: BrowserTab, tool: Str, column: Int, row: Int) { drag(tab, tool, 
 // The verdict once it's known. In a test, any search takes 10 ms.
 pub fn verdict(tab: BrowserTab) -> Text {
   wait(20ms)
-  tab.texts(css(".judgment"))[0]
+  tab.texts(css(".verdict"))[0]
 }
 
 pub fn play_made(tab: BrowserTab) {

@@ -80,7 +80,7 @@ test "Remix copies the start of the night in play, and the copy has no other nig
   expect tab.value("Title") == "Over the Edge" and verdict(tab) == "It can be caught in 5 moves."
   play_made(tab)
   play(tab, "RRRRR")
-  expect tab.texts(css(".verdict button")) == ["Edit"]
+  expect tab.texts(css(".end-card button")) == ["Edit"]
 }
 
 test "Go on down keeps the focus, and leads to the next screen's night 1" {
@@ -117,7 +117,7 @@ test "the last screen has no other night to offer" {
   tab = open_muted()
   choose_screen(tab, 15)
   play(tab, "...LLRRRLLLLLL")
-  expect tab.texts(css(".verdict button")) == ["Go on down"]
+  expect tab.texts(css(".end-card button")) == ["Go on down"]
 }
 
 test "a night that starts with a stone in the air is skipped, and a remix of the others is ready" {

@@ -43,7 +43,7 @@ fn come_back_to(course: Course) {
 }
 
 pub fn go_on_down(depth: Int) {
-  if depth + 1 < screens.size { play(:cliff(Night.first(depth + 1))) } else { go_to_bottom() }
+  if depth + 1 < screens.size { play(:night(Night.first(depth + 1))) } else { go_to_bottom() }
 }
 
 pub fn go_to_bottom() {
@@ -124,6 +124,6 @@ fn fall_back() {
 }
 
 fn set_up_own_night() {
-  game.enter(:cliff(visits.own_place.night()))
+  game.enter(:night(visits.own_place.night()))
   visits.leave_made()
 }

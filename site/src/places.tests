@@ -44,7 +44,7 @@ test "a made screen plays like the fifteen, and its best follows its edits but n
   tab.click("Back to move 3")
   reading.play(tab, "RRRRR........RR")
   expect tab.is_visible("18 moves. There's no shorter way. ★")
-  expect tab.texts(css(".verdict button")) == ["Edit"]
+  expect tab.texts(css(".end-card button")) == ["Edit"]
   tab.click("Edit")
   tab.type("Title", "Wry Hazards")
   expect listed(tab) == ["Wry Hazards ★ 18 moves"]

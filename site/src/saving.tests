@@ -400,7 +400,7 @@ test "whatever is done in the workshop, the warning never goes until a save work
 test "in a window of any shape, the warning and a message both fit, and move nothing" {
   set_time_limit(180s)
   tab = open_unsaved()
-  parts = css("html, .board, .judgment, button")
+  parts = css("html, .board, .verdict, button")
   for (width, height) in workshop_windows {
     tab.resize(width, height)
     dab(tab, "Rock", 5, 3)
@@ -410,7 +410,7 @@ test "in a window of any shape, the warning and a message both fit, and move not
     scroll_to_foot_of(tab, "Cheese", height)
     [above, below] = tab.bounding_boxes(css(".notice span")) else panic("a message is missing")
     expect [above, below].all(box => is_in_window(box, width, height)) and not above.overlaps(below)
-    for other in tab.bounding_boxes(css(".board, .judgment, button")) {
+    for other in tab.bounding_boxes(css(".board, .verdict, button")) {
       expect not other.overlaps(above) and not other.overlaps(below)
     }
   }

@@ -1,4 +1,15 @@
 // The screens that the player has made or been sent, which the browser remembers.
+//
+// A made screen has six types, each of which adds to a Design or writes one down:
+//
+//     Design    the squares, and the cheese's phase and heading
+//     Draft     a Design with a title, which is what Remix copies and a link gives
+//     Version   a Design with the revision that made it, which is what Undo brings back
+//     Made      a Version with a title and an id, which is one of Your screens
+//     Sketch    a Draft as it's written down, which may be damaged until it's read back
+//     Entry     a Made as it's written down: a Sketch and a revision, under its id
+//
+// None of them can be played. That takes a Ready, which rules/verdict.stet makes from a Design.
 import json { Json }
 import page
 import storage

@@ -23,7 +23,7 @@ task keep_place {
 // The player has chosen or played this screen.
 pub fn record(course: Course) {
   place = match course {
-    :cliff(night) => Place.on(night, none)
+    :night(night) => Place.on(night, none)
     :made(made, _) => Place.on(@own_place.night(), made.id)
   }
 

@@ -1,5 +1,6 @@
 // How a made screen is written down, for the storage or a link. Neither has a verdict or a par,
-// since whatever is read back has to be judged afresh.
+// since whatever is read back has to be judged afresh. shelf.stet says how these types fit
+// with the others that a made screen has.
 import codec
 import crc
 import json { Json }

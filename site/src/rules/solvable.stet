@@ -25,7 +25,7 @@ fn starts_fairly(night: Night) -> Bool {
 const all_are_won: Bool = all_nights.all(is_won_by_its_solution)
 const all_start_fairly: Bool = all_nights.all(starts_fairly)
 
-pub proof fn every_screen_is_solvable() {
+pub proof fn every_night_starts_at_rest_and_can_be_won() {
   claim all_start_fairly
   claim all_are_won
 

@@ -37,7 +37,7 @@ pub view Bench(made: Made) {
   </section>
   <div class="play">
     <Board design={made.version.design}/>
-    <p class="judgment" class.ready={@ready is not none} role="status">
+    <p class="verdict" class.ready={@ready is not none} role="status">
       {@verdict?.words() else "Checking…"}
     </p>
     <p class="notice stacked" role="status">

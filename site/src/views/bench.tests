@@ -17,9 +17,9 @@ test "in a window of any shape, the picture, its verdict and the tools show toge
   for (width, height) in workshop_windows {
     tab.resize(width, height)
     scroll_to_foot_of(tab, "Cheese", height)
-    boxes = tab.bounding_boxes(css(".board, .judgment, .notice, .tools button"))
+    boxes = tab.bounding_boxes(css(".board, .verdict, .notice, .tools button"))
     expect boxes.all(box => is_in_window(box, width, height)) and boxes[0].width >= 14.0 * 18.0
-    expect not tab.overflows_horizontally(css("html, .play, .judgment, button"))
+    expect not tab.overflows_horizontally(css("html, .play, .verdict, button"))
     expect tab.bounding_boxes(css("button, input")).all(box => min(box.width, box.height) >= 30.0)
   }
 }

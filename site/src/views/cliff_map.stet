@@ -15,19 +15,19 @@ pub view CliffMap(on.close) {
     <header><h2>"The cliff"</h2><button on.click={on.close()}>"Close"</button></header>
     <ol>
       for depth, screen in screens key depth {
-        is_here = game.course is :cliff(night) and night.depth == depth and places.is_playing
+        is_here = game.course is :night(night) and night.depth == depth and places.is_playing
         <li>
           <button
             aria-current={is_here}
             autofocus={is_here}
             on.click={
-              places.play(:cliff(Night.first(depth)))
+              places.play(:night(Night.first(depth)))
               on.close()
             }
           >
             <Thumbnail layout={screen.layout}/>
             <span>"{depth + 1}. {screen.title}"</span>
-            <Standing course={:cliff(Night.first(depth))}/>
+            <Standing course={:night(Night.first(depth))}/>
           </button>
         </li>
       }

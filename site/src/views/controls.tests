@@ -7,7 +7,7 @@ test "the buttons play as the keys do, and a catch is compared with par" {
   tab = open_tab("/")
   for _ in 0..6 { tab.click("Step right") }
   for _ in 0..2 { tab.click("Wait") }
-  expect tab.texts(css(".verdict p > *"))
+  expect tab.texts(css(".end-card p > *"))
     == ["Caught it full!", "8 moves. There's no shorter way. ★"]
   expect tab.is_visible("Par 8") and tab.is_disabled("Wait")
   play(tab, ".L")

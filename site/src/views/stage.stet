@@ -6,7 +6,7 @@ import ../rules/position { Position }
 import ./scene { Scene }
 
 pub view Stage() {
-  live depth = if game.course is :cliff(night) { night.depth } else { made_depth }
+  live depth = if game.course is :night(night) { night.depth } else { made_depth }
 
   <div class="stage">
     <svg viewBox="0 0 {width} {height}" role="img" aria-label={description(game.position)}>
@@ -26,12 +26,12 @@ pub view Stage() {
 view Caught() {
   live moves = game.chase.turn
   live par = game.course.par()
-  live has_other_night = game.course is :cliff(night) and night.next() != night
+  live has_other_night = game.course is :night(night) and night.next() != night
 
   // A second button makes the card reach a row further down, where it would hide the catch.
   live is_low = game.position.chaser.y < if @has_other_night { 5 } else { 4 }
 
-  <div class="verdict" class.low={@is_low} role="alert">
+  <div class="end-card" class.low={@is_low} role="alert">
     <p>
       <b>"Caught it full!"</b>
       <span>
@@ -43,12 +43,12 @@ view Caught() {
       </span>
     </p>
     match game.course {
-      :cliff(night) => <div class="ways-on">
+      :night(night) => <div class="ways-on">
         <button class="primary" autofocus on.click={places.go_on_down(night.depth)}>
           "Go on down"
         </button>
         if @has_other_night {
-          <button on.click={places.play(:cliff(night.next()))}>"Another night"</button>
+          <button on.click={places.play(:night(night.next()))}>"Another night"</button>
         }
       </div>
       :made(made, _) => <button class="primary" autofocus on.click={places.go_to_workshop(made.id)}>
@@ -68,7 +68,7 @@ view Lost(title: Str, detail: Str) {
     @last_chance = await game.last_chance()
   }
 
-  <div class="verdict lost" role="alert">
+  <div class="end-card lost" role="alert">
     <p><b>{title}</b><span>{detail}</span></p>
     <div class="ways-back">
       <button class="primary" autofocus on.click={game.go_to(game.chase.turn - 1)}>

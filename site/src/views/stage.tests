@@ -10,7 +10,7 @@ test "a fall in a hopeless chase offers one move back, or the last chance, and b
   choose_screen(tab, 11)
   play(tab, ".R..RR.")
   expect tab.is_visible("You fell.") and tab.is_focused("Take it back")
-  expect tab.texts(css(".verdict button")) == ["Take it back", "Back to move 1"]
+  expect tab.texts(css(".end-card button")) == ["Take it back", "Back to move 1"]
   for key in keys.split(' ') { tab.press(key) }
   for redone in turn..7 {
     expect tab.is_visible("Move {redone}") and not tab.is_visible("You fell.")
@@ -29,17 +29,17 @@ test "each screen's card has its own last chance, which is the hint's, unless th
   play(tab, ".".repeat(14))
   tab.press("h")
   expect tab.is_visible("It got away.")
-  expect tab.texts(css(".verdict button")) == ["Take it back", tab.texts(css(".notice button"))[0]]
+  expect tab.texts(css(".end-card button")) == ["Take it back", tab.texts(css(".notice button"))[0]]
   choose_screen(tab, 2)
-  expect tab.is_visible("You fell.") and tab.texts(css(".verdict button")) == ["Take it back"]
+  expect tab.is_visible("You fell.") and tab.texts(css(".end-card button")) == ["Take it back"]
 }
 
 fn expect_card_to_fit(tab: BrowserTab) {
   for (across, down) in chase_windows {
     tab.resize(across, down)
-    boxes = tab.bounding_boxes(css(".stage, .verdict, .verdict p, .verdict button"))
+    boxes = tab.bounding_boxes(css(".stage, .end-card, .end-card p, .end-card button"))
     expect is_inside(boxes[1], boxes[0]) and boxes[2..].all(box => is_inside(box, boxes[1]))
-    expect not tab.overflows_horizontally(css(".verdict, .verdict p, .verdict button"))
+    expect not tab.overflows_horizontally(css(".end-card, .end-card p, .end-card button"))
   }
 }
 
@@ -53,11 +53,11 @@ test "in a window of any shape, the card with both buttons fits in the scene" {
   tab.store(:local, "progress", `{"last_screen": "Pale Ledges"}`)
   tab.store(:local, "chases", `{"Pale Ledges": {"turn": -1, "moves": [` + moves + "]}}")
   tab.visit("/")
-  expect tab.texts(css(".verdict button")) == ["Take it back", "Back to move 1205"]
+  expect tab.texts(css(".end-card button")) == ["Take it back", "Back to move 1205"]
   if each(false, true) {
     choose_screen(tab, 6)
     play(tab, ".".repeat(14))
-    expect tab.is_visible("It got away.") and tab.count(css(".verdict button")) == 2
+    expect tab.is_visible("It got away.") and tab.count(css(".end-card button")) == 2
   }
 
   expect_card_to_fit(tab)
@@ -77,7 +77,7 @@ test "in a window of any shape, a catch's card and both its buttons fit in the s
   )
   play(tab, moves)
   expect tab.is_visible(words)
-  expect tab.texts(css(".verdict button")) == ["Go on down", "Another night"]
+  expect tab.texts(css(".end-card button")) == ["Go on down", "Another night"]
   expect_card_to_fit(tab)
 }
 
@@ -90,7 +90,7 @@ test "on a small phone, the card with two buttons leaves the chaser in sight" {
   choose_screen(tab, number)
   play(tab, moves)
   expect square(tab, ".chaser").1 == row and tab.is_visible("Another night")
-  (scene, card) = (tab.bounding_box(css(".stage")), tab.bounding_box(css(".verdict")))
+  (scene, card) = (tab.bounding_box(css(".stage")), tab.bounding_box(css(".end-card")))
   (head, feet) =
     (scene.y + scene.height * F64(row) / 10.0, scene.y + scene.height * F64(row + 1) / 10.0)
   expect feet <= card.y or card.y + card.height <= head
