@@ -76,23 +76,34 @@ pub fn end_stroke() {
   if current.version != ended.before { remember(Made { ..current, version: ended.before }) }
 }
 
+// `spots` are the squares that the stroke has just passed over, on the screen or off it.
 fn paint(spots: [Spot]) {
-  (some(current), some(so_far)) = (@made, @stroke) else return
-  var painted = copy current.version.design
-  for spot in spots {
-    // A piece is carried, so only the latest square counts, even if it can't go there.
-    if @tool.is_piece() {
-      painted = copy so_far.before.design
-      @refusal = none
-    }
-
-    if not spot.is_on_screen() { continue }
-    @cursor = spot
-    if painted.paint(spot, @tool) is some(reason) { @refusal = reason }
+  (some(current), some(so_far), some(latest)) = (@made, @stroke, spots.last()) else return
+  on_screen = spots.filter(spot => spot.is_on_screen())
+  if on_screen.last() is some(spot) { @cursor = spot }
+  painted = if @tool.is_piece() {
+    carry(so_far.before.design, latest)
+  } else {
+    brush(current.version.design, on_screen)
   }
 
   if painted == current.version.design { return }
   save(current, if painted == so_far.before.design { so_far.before } else { Version(painted) })
+}
+
+// A brush paints each square that it can, and a refusal stands for the rest of its stroke.
+fn brush(take design: Design, spots: [Spot]) -> Design {
+  for spot in spots {
+    if design.paint(spot, @tool) is some(reason) { @refusal = reason }
+  }
+
+  design
+}
+
+// A piece goes straight from where the stroke found it, or stays there if it can't go to `spot`.
+fn carry(take before: Design, spot: Spot) -> Design {
+  @refusal = if spot.is_on_screen() { before.paint(spot, @tool) } else { none }
+  before
 }
 
 pub fn set_cheese(phase: Phase, heading: Side) {
