@@ -17,6 +17,26 @@ pub fn address(title: Title, ready: Ready) -> Text {
   "{@origin}{@home.cut('?').0}#{marker}{link_text(title, ready)}"
 }
 
+// Puts a link on the clipboard.
+pub helper copier(link: Str) {
+  // The link that was last offered, and whether it was taken.
+  var last: (Text, Bool)? = none
+
+  // This is none unless the last offer was of the link as it is now.
+  pub live was_copied: Bool? = if @last is some((offered, was_taken)) and offered == link {
+    was_taken
+  } else {
+    none
+  }
+
+  pub action offer() {
+    restart if running
+
+    offered: Text = link
+    @last = (offered, await Clipboard.write(offered))
+  }
+}
+
 // places.stet checks the screen that this finds, and then plays it or calls `refuse`.
 task notice_link {
   restart on router.fragment()

@@ -9,7 +9,7 @@ import ../rules/cliff { Side }
 import ../rules/design { Design, Refusal, Thing }
 import ../rules/phase { Phase }
 import ../rules/sketch { max_title_chars, shown_title }
-import ../rules/verdict { Ready }
+import ../rules/verdict { Ready, Verdict }
 import ../shelf { Made }
 import ../workshop
 import ./board { Board }
@@ -19,17 +19,7 @@ pub view Bench(made: Made) {
   live verdict = checks.known(made)
   live ready: Ready? = if @verdict is some(:ready(ready)) { ready } else { none }
   live link: Text = if @ready is some(ready) { links.address(made.title, ready) } else { "" }
-
-  // The link that was last offered to the clipboard, and whether it was taken.
-  var copied: (Text, Bool)? = none
-
-  action copy_link() {
-    restart if running
-
-    offered = @link
-    workshop.clear_refusal()
-    @copied = (offered, await Clipboard.write(offered))
-  }
+  live clipboard = links.copier(@link)
 
   <KeepChecked made={made}/>
   <section class="lesson">
@@ -37,27 +27,37 @@ pub view Bench(made: Made) {
   </section>
   <div class="play">
     <Board design={made.version.design}/>
-    <p class="verdict" class.ready={@ready is not none} role="status">
-      {@verdict?.words() else "Checking…"}
-    </p>
-    <p class="notice stacked" role="status">
-      // The page's own notice doesn't come back once it's been dismissed.
-      if shelf.has_unsaved {
-        <span class="unsaved">"Your edits couldn't be saved, so a reload will lose them."</span>
-      }
-      if workshop.refusal is some(reason) {
-        <span>{words(reason)}</span>
-      } else if @copied is some((offered, was_taken)) and offered == @link {
-        <span>
-          if was_taken {
-            "The link is copied."
-          } else {
-            "Copying failed, so copy the link's text by hand."
-          }
-        </span>
-      }
-    </p>
+    <VerdictLine verdict={@verdict}/>
+    <Messages was_copied={@clipboard.was_copied}/>
   </div>
+  <Tools/>
+  <CheeseSettings design={made.version.design}/>
+  <Finishing made={made} ready={@ready} link={@link} on.copy_link={@clipboard.offer()}/>
+}
+
+view VerdictLine(verdict: Verdict?) {
+  <p class="verdict" class.ready={verdict is some(:ready(_))} role="status">
+    {verdict?.words() else "Checking…"}
+  </p>
+}
+
+view Messages(was_copied: Bool?) {
+  <p class="notice stacked" role="status">
+    // The page's own notice doesn't come back once it's been dismissed.
+    if shelf.has_unsaved {
+      <span class="unsaved">"Your edits couldn't be saved, so a reload will lose them."</span>
+    }
+    if workshop.refusal is some(reason) {
+      <span>{words(reason)}</span>
+    } else if was_copied == true {
+      <span>"The link is copied."</span>
+    } else if was_copied == false {
+      <span>"Copying failed, so copy the link's text by hand."</span>
+    }
+  </p>
+}
+
+view Tools() {
   <section class="tools" aria-label="Tools">
     for thing in Thing.all {
       <button aria-pressed={thing == workshop.tool} on.click={workshop.pick_up(thing)}>
@@ -66,21 +66,6 @@ pub view Bench(made: Made) {
       </button>
     }
     <p class="keys">"Arrows move · Space paints · 1–9 pick"</p>
-  </section>
-  <CheeseSettings design={made.version.design}/>
-  <section class="finishing" aria-label="Controls">
-    <button disabled={not workshop.can_undo} on.click={workshop.undo_edit()}>"Undo"</button>
-    <button disabled={not workshop.can_redo} on.click={workshop.redo_edit()}>"Redo"</button>
-    <button
-      class="primary"
-      disabled={@ready is none}
-      on.click={if @ready is some(ready) { places.play(:made(made, ready)) }}
-    >
-      "Play"
-    </button>
-    <button disabled={@ready is none} on.click={copy_link()}>"Copy link"</button>
-    <TitleField title={made.title}/>
-    <label>"Link"<input readonly placeholder="Once it's ready" value={@link}/></label>
   </section>
 }
 
@@ -105,6 +90,31 @@ view CheeseSettings(design: Design) {
         if heading == :left { "◄" } else { "►" }
       </button>
     }
+  </section>
+}
+
+view Finishing(made: Made, ready: Ready?, link: Str, on.copy_link) {
+  <section class="finishing" aria-label="Controls">
+    <button disabled={not workshop.can_undo} on.click={workshop.undo_edit()}>"Undo"</button>
+    <button disabled={not workshop.can_redo} on.click={workshop.redo_edit()}>"Redo"</button>
+    <button
+      class="primary"
+      disabled={ready is none}
+      on.click={if ready is some(checked) { places.play(:made(made, checked)) }}
+    >
+      "Play"
+    </button>
+    <button
+      disabled={ready is none}
+      on.click={
+        workshop.clear_refusal()  // It would hide the message about the link.
+        on.copy_link()
+      }
+    >
+      "Copy link"
+    </button>
+    <TitleField title={made.title}/>
+    <label>"Link"<input readonly placeholder="Once it's ready" value={link}/></label>
   </section>
 }
 
