@@ -2,7 +2,7 @@
 import json { Json }
 import ./cliff { Cliff, Side, Spot }
 import ./gravity { chaser_can_enter, cheese_can_enter, is_cheese_falling, is_settled, settle }
-import ./position { Cheese, Position }
+import ./position { Position }
 import ./rulebook
 
 pub type Move = wait | left | right | up | down
@@ -10,44 +10,34 @@ pub Move is Json
 
 // The position after a move. It's none if the move can't be made, and then no time passes.
 pub fn play(cliff: Cliff, before: Position, move: Move) -> Position? {
-  claim terminates
-  claim if move == :wait { (result is none) == (before.outcome() != :chasing) }
-  claim if result is some(after) { before.outcome() == :chasing and is_settled(cliff, after) }
-  claim if result is some(after) and before.is_sound(cliff) {
-    after.is_sound(cliff) and rulebook.is_at_rest(cliff, after)
-  }
-
-  // The chaser and the stones make one step and one shove, and then go straight down.
+  // These are the rules of a turn. First, which moves can be made.
   claim if before.is_sound(cliff) {
     (result is not none) == rulebook.is_allowed(cliff, before, move)
   }
 
+  claim if move == :wait { (result is none) == (before.outcome() != :chasing) }
+
+  // The cheese rolls and turns a phase, or falls and keeps its phase.
+  claim if result is some(after) { after.cheese == rulebook.next_cheese(cliff, before, move) }
+
+  // The chaser and the stones make one step and one shove, and then drop until they land.
   claim if result is some(after) and before.is_sound(cliff) {
     stepped = rulebook.after_step(before, move)
     rulebook.has_dropped(cliff, Position { ..stepped, cheese: after.cheese }, after)
+      and rulebook.is_at_rest(cliff, after)
   }
 
-  // You must catch it full.
+  // You must catch it full, and stepping into it is a catch.
   claim if result is some(after) and after.outcome() == :caught { after.cheese.phase == :full }
-
-  // It reverses only at something that's in its way, and hangs only on something that's under it.
-  claim if result is some(after) and before.is_sound(cliff) {
-    after.cheese == rulebook.next_cheese(cliff, before, move)
+  claim if result is some(after)
+      and rulebook.after_step(before, move).chaser == before.cheese.spot {
+    after.outcome() == :caught
   }
 
-  // Falling leaves its phase unchanged, and takes it straight down by one square at most.
-  claim if result is some(after) and is_cheese_falling(cliff, before) {
-    after.cheese.phase == before.cheese.phase
-      and after.cheese.heading == before.cheese.heading
-      and (after.cheese.spot == before.cheese.spot.below()
-        or after.cheese.spot == before.cheese.spot)
-  }
-
-  // Otherwise it rolls a square and turns to its next phase, unless it's caught first.
-  claim if result is some(after) and not is_cheese_falling(cliff, before) {
-    has_rolled(before.cheese, after.cheese)
-      or (after.outcome() == :caught and after.cheese == before.cheese)
-  }
+  // The rest aren't rules. They let other proofs go from one turn to the next, as Chase's do.
+  claim terminates
+  claim if result is some(after) { before.outcome() == :chasing and is_settled(cliff, after) }
+  claim if result is some(after) and before.is_sound(cliff) { after.is_sound(cliff) }
 
   if before.outcome() != :chasing { return none }
 
@@ -61,12 +51,6 @@ pub fn play(cliff: Cliff, before: Position, move: Move) -> Position? {
 
   settle(cliff, edit position)
   position
-}
-
-spec fn has_rolled(before: Cheese, after: Cheese) -> Bool {
-  is_hemmed_in = after.spot == before.spot and after.heading != before.heading
-  after.phase == before.phase.next()
-    and (after.spot == before.spot.beside(after.heading) or is_hemmed_in)
 }
 
 fn move_chaser(cliff: Cliff, take position: Position, move: Move) -> Position? {
