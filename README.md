@@ -1,31 +1,68 @@
 # The Cheese Has Phases
 
-The village rolled its cheese over the edge, and now there is no moon. This is a grid puzzle in
-fifteen screens, about climbing down after it and catching it full. Something waits at the bottom.
-Its workshop lets you make more screens, and send them to friends.
+The village rolled its cheese over the edge, and now there is no moon. In this grid puzzle you climb
+down fifteen screens of cliff after it, while it waxes and wanes and the ledges come and go with its
+light. You have to catch it full. Something waits at the bottom, and a workshop lets you make more
+screens and send them to friends.
 
 It's a web page of HTML and SVG, written in Stet. Stet's pages are experimental, and this one has
-been tried only in Chromium.
+been tried only in Chromium. SPEC.md is the owner's brief, and this file has every other rule.
 
-    stet run --watch    # serves it, and needs Node 22.15 or later
-    stet prove          # proves the claims
-    stet test           # runs the tests, most of the page's in Chromium
-    stet test --scripts # also looks at and listens to the built site, and needs Python 3.10
-    stet release        # writes the site to site/dist
+## Catch your first cheese
 
-## Playing
+Run this in the project's folder, with Stet and Node 22.15 or later installed:
 
-The arrows or WASD step and climb, and Space waits. Z undoes, Y redoes, R restarts and H gives a
-hint. There are buttons for all of those, and a slider that rewinds. Any screen can be chosen from
-Screens, whose pictures show ropes as thin lines.
+    stet run --watch
 
-A Latin letter works wherever it is on the keyboard. A letter of any other alphabet does what the key
-in its place on a US keyboard does.
+Open http://127.0.0.1:8080. Press the right arrow six times, and then Space twice. The cheese turns
+full as it rolls into you, and the card says "Caught it full!" Press Enter to go on down.
 
-A key does one thing. A button that you reach by Tab takes Space, and the slider takes the arrows.
-Those keys play again once you click, close a dialog, or move by an arrow or a letter, or the button
-goes away. An undo or a refused move doesn't count. A button that has just been disabled keeps Space,
-so one press too many on Undo loses nothing. A card that takes the focus by itself takes only Enter.
+| Key | What it does |
+|-|-|
+| The arrows, or W, A, S and D | They step and climb. |
+| Space | It waits for a turn. |
+| Z and Y | They undo and redo. |
+| R | It restarts the screen. |
+| H | It gives a hint. |
+
+Each has a button too, and a slider rewinds. Screens lets you choose any screen, and Rules shows what
+each kind of ledge looks like.
+
+## How a turn goes
+
+In each turn you move, then the cheese does, and then you and the stones drop as far as you can.
+
+- The cheese has six phases. It shines in the three round full, and is dark in the other three.
+- On a floor, it rolls one square and turns one phase. It reverses at rock, at a stone and at you.
+  If it's blocked both ways, it turns on the spot.
+- With no floor, it falls one square a turn and keeps its phase, so a long drop holds the light.
+  Whether it rolls or falls is settled before you move.
+- Pale ledges exist only while it shines, and black ones only while it's dark. A ledge is a floor
+  and never a wall, so none can close on you.
+- You catch it by sharing its square while it's full. In any other phase, it's solid.
+- You can shove one stone and climb ropes, but can't jump. A rope holds you, but not a stone or the
+  cheese. A move that can't be made takes no turn.
+- The chase is lost if you or the cheese drop off the screen. If you both do, the card says "You fell."
+
+A screen's *par* is the fewest moves that catch the cheese, and your *best* is the fewest that you've taken.
+
+## The rules that must always hold
+
+1. **Whatever can be played or shared can be won** in its par, under the rules as played, and starts
+   with you and the stones at rest. That goes for each night of the fifteen, and for a made screen,
+   whatever a link or the browser's storage holds.
+2. **You can always see which ledges will vanish next,** and that's right whichever move you choose.
+3. **Undo goes back any distance,** even after a fall.
+4. **Nothing done to one screen or night changes another,** or another's best or chase, even from a
+   second tab. A browser has no lock on its storage, so that excepts two tabs' saves within a few
+   milliseconds.
+5. **Your work is saved** once there's room for it.
+6. **A link gives back exactly the screen that was shared.**
+7. **Dragging a piece changes only the square that it leaves and the one where it ends,** or else nothing.
+
+## The rest of the rules
+
+### Going back, and seeing ahead
 
 Restart only rewinds, so Undo doesn't take it back. Redo or the slider does, until your next move.
 
@@ -40,276 +77,209 @@ The trail shows where the cheese goes if you only wait. If that would drop you o
 goes on as if you were gone. It ends in a ring where the cheese next turns full, or falls into your
 arms. If the cheese would leave the screen first, it runs to the bottom and has no ring.
 
-## Saving
+The pictures under Screens show ropes as thin lines.
 
-A reload comes back to that tab's own screen and night, or made screen, whatever other tabs did. A new
-tab opens on the one that was last chosen or played, in any tab. A move, or going back or on through a
-chase, counts as playing, and a reload doesn't.
+### Keys
 
-The browser remembers your fewest moves on each screen, and whether you muted the sound. It also keeps
-each screen's chase, with its undo and redo. If two tabs play one screen, the chase that changed last is
-kept. A won chase isn't kept, so however you leave a catch, that screen begins again. Choosing the
-screen and night in play isn't leaving.
+A Latin letter works wherever it is on the keyboard. A letter of any other alphabet does what the key
+in its place on a US keyboard does.
 
-If the storage is full, your changes wait in their tab, and are lost if it's reloaded or closed. Once
-there's room, the tab's next save of any kind takes along all its screens, bests and chases. The notice
-that a save failed lies over the foot of the window until it's dismissed, and moves nothing.
+A key does one thing. A button that you reach by Tab takes Space, and the slider takes the arrows.
+Those keys play again once you click, close a dialog, or move by an arrow or a letter, or the button
+goes away. An undo or a refused move doesn't count. A button that has just been disabled keeps Space,
+so one press too many on Undo loses nothing. A card that takes the focus by itself takes only Enter.
 
-**If two tabs changed the same screen, a change that's waiting gives way to one that's been saved.**
-That goes for an edit, a title, a deletion and a chase. Of two bests, the better is kept.
-
-This must always hold:
-
-- Once there's room, your work is saved, and no tab's save loses another tab's work on a different screen.
-  A browser has no lock on its storage, so that excepts two tabs' saves within a few milliseconds.
-
-## Another night
+### Another night
 
 After a catch on one of the fifteen, "Another night" plays that screen again, with the cheese starting
 one phase later. The screen as it's listed is night 1, and after night 6 comes night 1 again. A night
 that can't be won, or that would start with a stone in the air, is skipped, and the others keep their
-numbers. That leaves 70: screens 5, 10, 11 and 12 skip nights 2 to 4, and screen 14 skips 3 to 5. Screen
-15 has no other night, and so no button.
+numbers. That leaves 70: screens 5, 10, 11 and 12 skip nights 2 to 4, and screen 14 skips 3 to 5.
+Screen 15 has no other night, and so no button.
 
 - A later night says "Night 2.", or its own number, in place of the lesson. Par, the star, the dial,
   the trail, hints and Remix all go by the night in play.
-- Each night keeps its own chase, and a reload comes back to the night in play. So does leaving a made
-  screen that's deleted or no longer ready. A saved night that can't be played gives night 1.
 - No best is kept for a later night. Screens and the ending count only night 1.
 - "Go on down" and Screens always lead to night 1, even of the screen in play.
 
-These must always hold:
-
-- Every night that can be played can be won, and starts with you and the stones at rest.
-- Nothing done on one night changes another night's chase, or any best but night 1's own.
-- Night 1 of each screen plays as if there were no other nights.
-
-## The workshop
+### The workshop
 
 Screens also lists "Your screens", which you can play, edit, or delete after confirming. "New screen"
 opens the workshop on a bare floor. "Remix" opens it on a copy of the start of the screen in play,
 which in the workshop is the one being edited.
 
-**Making.** Choose a tool, and click, touch or drag on the picture. Or move the cursor with the arrows
-or WASD, paint with Space or Enter, and choose tools with 1 to 9. Z undoes and Y redoes.
+Choose a tool, and click, touch or drag on the picture. Or move the cursor with the arrows or WASD,
+paint with Space or Enter, and choose tools with 1 to 9. Z undoes and Y redoes.
 
 - A square holds one thing. You and Cheese move that piece and leave air. Painting over a piece is
   refused, and so is a fifth stone.
-- While a piece is dragged over the other piece or off the picture, it shows where it began. A drag that
-  ends there changes nothing.
+- While a piece is dragged over the other piece or off the picture, it shows where it began. A drag
+  that ends there changes nothing.
 - You set the cheese's phase and heading, and a title of up to 30 characters. A blank one shows as
   "Untitled". A character is a Unicode code point, so 🧀 is one, and a flag is two.
 - Undo and Redo cover every edit but the title's, even after Play, until you reload or edit another
   screen. A drag is one edit, and one that changes nothing is none. If another tab edits the same
   screen, this one follows it, and its Undo starts again from there.
-- Every edit is saved, ready or not. If that fails, the workshop says so until a save works, above any
-  other message.
+- Screens that share a title share nothing else. Renaming keeps a screen's best and chase. Any other
+  edit starts them afresh, and undoing it brings them back. Painting the screen back as it was doesn't.
 
-**The verdict** is "Checking…" until it's known, and then the first of these that applies:
+The workshop's verdict is "Checking…" until it's known, and then the first of these that applies:
 
 1. "You would fall at the start." That includes standing on a stone that would.
 2. "A stone would fall at the start." The cheese may.
-3. "It can be caught in N moves." N is the fewest, and is its par. Only then is the screen *ready*.
+3. "It can be caught in N moves." N is its par. Only then is the screen *ready*.
 4. "Too tangled to check." There are more than 200,000 positions, and no catch in the nearest 200,000.
 5. "It can't be caught."
 
-A made screen's searches run in a web worker. If its script can't be fetched, they wait until it can.
+Play and "Copy link" need a ready screen, and choosing any other opens the workshop. A made screen
+plays like the fifteen, with Edit in place of "Go on down", and never counts toward the ending.
 
-**Playing.** Play and "Copy link" need a ready screen, and choosing any other opens the workshop. A made
-screen plays like the fifteen, with Edit in place of "Go on down", and never counts toward the ending.
-A reload, even in the workshop, comes back to the screen that its tab last played. If that's no longer
-ready, or you delete it, you return to the one of the fifteen that you were last on.
+Its hints stop at 200,000 positions too. Past that, they say "The rock is silent.", and "Back to move N"
+is left out. If only the search for N passes the limit, the hint still says that it can't be caught from
+here. These searches run in a web worker, and if its script can't be fetched, they wait until it can.
 
-Hints stop at 200,000 positions too. Past that, "The rock is silent.", and "Back to move N" is left out.
-If only the search for N passes the limit, the hint still says that it can't be caught from here.
+### Links
 
-Screens that share a title share nothing else. Renaming keeps a screen's best and chase. Any other edit
-starts them afresh, and undoing it brings them back. Painting the screen back as it was doesn't.
-
-**Sharing.** A link holds the whole screen, and the workshop shows it as text too. Opening one checks
-its screen afresh. If it's ready, it's played, and added to Your screens unless one there is identical,
-title included. Otherwise, or if the link is damaged, the page says "That link has no screen that can
-be won.", saves nothing, and opens as usual.
+A link holds the whole screen, and the workshop shows it as text too. Opening one checks its screen
+afresh. If it's ready, it's played, and added to Your screens unless one there is identical, title
+included. Otherwise, or if the link is damaged, the page says "That link has no screen that can be
+won.", saves nothing, and opens as usual.
 
 A link ends in `#screen=`, some JSON in URL-safe base64, a dot, and that JSON's CRC-32 in decimal. The
-storage's key "screens" has the same JSON for each screen, and rules/sketch.stet describes it. A saved
-screen that can't be read is left out of the list.
+storage's key "screens" has the same JSON for each screen, and rules/sketch.stet describes it.
 
-These must always hold:
+### Saving
 
-- No screen is played or shared unless it can be won in its par under the rules as played, whatever a
-  link or the browser's storage holds.
-- A link gives back exactly the screen that was shared.
-- Dragging a piece changes only the square that it leaves and the one where it ends, or else nothing.
-- Nothing done to one screen changes another, or another's best or chase.
+The browser remembers your bests, whether you muted the sound, and every edit of a made screen, ready
+or not. A saved screen that can't be read is left out of the list.
 
-## The rules
+It also keeps the chase on each screen and night, with its undo and redo. If two tabs play one screen,
+the chase that changed last is kept. A won chase isn't kept, so however you leave a catch, that screen
+begins again. Choosing the screen and night in play isn't leaving.
 
-In each turn you move, then the cheese does, and then you and the stones drop as far as you can.
+A reload, even in the workshop, comes back to the night or the made screen that its own tab last chose
+or played. A new tab opens on the one that was last chosen or played in any tab. A move, or going back
+or on through a chase, counts as playing, and a reload doesn't. If that made screen is deleted, or a
+reload finds it no longer ready, the night that you were last on takes its place. Deleting the screen
+that you're editing takes you there too. A saved night that can't be played gives night 1.
 
-- The cheese has six phases. It shines in the three round full, and is dark in the other three.
-- On a floor, it rolls one square and turns one phase. It reverses at rock, at a stone and at you.
-  If it's blocked both ways, it turns on the spot.
-- With no floor, it falls one square a turn and keeps its phase, so a long drop holds the light.
-- Pale ledges exist only while it shines, and black ones only while it's dark. A ledge is a floor
-  and never a wall, so none can close on you.
-- You catch it by sharing its square while it's full. In any other phase, it's solid.
-- You can shove one stone and climb ropes, but can't jump. A move that can't be made takes no turn.
-- The chase is lost if you or the cheese drop off the screen, and undo takes that back too.
-  If you both do, the card says "You fell."
+If the storage is full, your changes wait in their tab, and are lost if it's reloaded or closed. Once
+there's room, the tab's next save of any kind takes along all that was waiting. If two tabs changed
+the same screen, a change that's waiting gives way to one that's been saved. That goes for an edit, a
+title, a deletion and a chase. Of two bests, the better is kept.
 
-Whether the cheese rolls or falls is settled before you move. That's why the warning on a ledge is
-right whichever move you choose.
+The notice that a save failed lies over the foot of the window until it's dismissed, and moves nothing.
+The workshop also warns of an unsaved edit until a save works, above any other message.
 
 ## Known faults
 
-REVIEWS.md has the steps for these. Its other bugs have been fixed.
+In these steps, L and R are steps and a dot is a wait.
 
-- No notice says that a chase isn't being saved.
-- A tab doesn't follow another's chase on the same screen, so one key in an old tab replaces a longer one.
-- A reload while a link is being checked loses the link.
-- Remix at The Bottom can copy a made screen as it was before its latest edits.
-- Pasting emoji over a full title can cut them short, and adding to the front of a long title drops its end.
-- Backspace in the Link field undoes the last edit.
-- Thai letters on the number row and Persian digits choose no tool, and in Hebrew the W key doesn't climb.
-- Stones that swap places count as a new position, so a screen can be "Too tangled" sooner than it need be.
-- A damaged screen in the storage is erased by the next save of any screen.
+- **No notice says that a chase isn't being saved.** With the storage full, play `..RR` and reload.
+  It's move 0, and you weren't warned.
+- **One key in an old tab replaces a longer chase.** Play `.R` on screen 9, and go on to move 13 in a
+  second tab. The first doesn't follow, and one Undo there saves its two moves over the thirteen.
+- **A reload while a link is being checked loses the link,** since it leaves the address bar at once.
+- **Remix at The Bottom can copy an old version of a made screen.** Play one, press Edit and paint a
+  rock. Choose The Bottom, and then Remix. The copy hasn't got the rock.
+- **Pasting can cut a title short.** Twenty 🧀 that are pasted over 30 x's come out as fifteen. Pasting
+  "The " in front of a title of 28 characters drops its last two, and Ctrl+Z doesn't bring them back.
+- **Backspace in the workshop's read-only Link field undoes the last edit.** Redo brings it back.
+- **Some keyboards lack a key.** The Thai letters in the places of 4, 5 and 8 choose no tool, and nor do
+  Persian digits. In Hebrew, the key in W's place types an apostrophe, and doesn't climb.
+- **A screen can be "Too tangled" sooner than it need be.** The search counts a new position when stones
+  swap places, or when a lost stone fell down another column. With the cheese full and heading right,
+  it counts 246,697 on this screen, of which a player could tell 81,919 apart.
+
+      C.#...........
+      ##############
+      ..............
+      .|...|........
+      o|o@.|o.......
+      #|###|##.#####
+      .|...|........
+      .|...|........
+      .|..o|........
+      ##########...#
+
+- **A damaged screen in the storage is erased by the next save of any screen.** Change one's phase to
+  "blue" under the key "screens", and press "New screen".
 
 ## What's proved
 
-**Winning**
-
-- **Each of the fifteen can be won, on every night that can be played.** The proof plays a solution to
-  each, by the same rules as the page.
-- **Each of those nights starts with you and the stones at rest.**
-- **A night is its screen with only the cheese's phase moved on,** by one for each night after the
-  first. The next night is the next that isn't skipped, or else night 1.
-- **Any made screen that's played or shared can be won in its par,** from a start where neither you nor
-  a stone would fall. That's checked each time a screen is judged, by playing the route that was found.
-- It's only tested that the search finds a route whenever there is one, and the shortest. So par could
-  be too high, or a night or a made screen wrongly called hopeless, without breaking a proof. It's
-  tested that just the right nights are skipped.
-
-**A turn**
-
-- **The cheese goes just where the rules say.** Rock and stones block it, and so do you, unless it
-  would reach you full. With a floor under it, or something that blocks it, it turns one phase and
-  rolls one square. It reverses if it's blocked ahead, and turns on the spot if it's blocked both ways.
-  Otherwise it keeps its phase and heading, and drops one square unless your move has just blocked it.
-  If you step into it while it's full, it stays where it is.
-- **So do you and the stones.** A move is one step at most, and shoves one stone one square at most.
-  Then you and the stones go straight down, through nothing, until each has landed or left the
-  screen. A rope stops you, and not a stone. No stone is made or lost.
-- A move is refused exactly when the rules forbid it. Waiting is always allowed until the chase is
-  over, and no move is allowed after that. Every turn comes to an end.
-- A cheese is only ever caught full.
-- A pale ledge is a floor exactly while the cheese shines, and a black one exactly while it's dark.
-- In any chase, nothing on the screen is ever inside rock or inside a stone.
-
-**Warnings**
-
-- **The forecast is exact.** Whichever move you make, a ledge that's forecast to vanish, appear or stay
-  as it is does so, and no other floor of the cliff changes. The count of rolls until the light
-  changes is right too.
-- **The dial tells the truth.** It never names a shade of ledge that the screen hasn't got, and during
-  a chase it always names the solid shade if the screen has it. What it promises happens on just the
-  roll that it names, if the chase lasts that long.
-
-**A chase and its records**
-
-- **Undo goes back any distance,** even after a fall, to just the position that was there. Undo goes
-  back one move, Redo goes on one, and Restart goes to the start. None of those loses a move, and nor
-  does a hint. A new move replaces only the moves that were undone.
-- **The page plays by the rules.** A chase begins at the start of the chosen screen and night, and
-  each move adds one turn to it. Replaying a chase's moves gives back the same chase, and no saved moves
-  can give one that breaks the rules.
-- **A catch on a later night is never recorded as a best.**
-- **Each night and each made screen has its own name in the storage,** even if titles match.
+- **Each night that can be played starts at rest, and can be won in its par.** The proof plays a
+  solution to each, by the same rules as the page. A night is its screen with only the cheese's phase
+  moved on, and the next night is the next that isn't skipped, or else night 1.
+- **Any made screen that's played or shared starts at rest, and can be won in its par.** The win is
+  checked each time that a screen is judged, by playing the route that was found.
+- **A turn goes as "How a turn goes" says,** for the cheese, for you and for the stones. A move is
+  refused exactly when the rules forbid it, a cheese is only ever caught full, and nothing on the screen
+  is ever inside rock or a stone. Every turn comes to an end. These rules are stated apart from the
+  code, in rules/rulebook.stet, and the few helpers that the two share have claims of their own.
+- **The forecast is exact.** Whichever move you make, each ledge vanishes, appears or stays as was
+  forecast. What the dial is given to promise happens on just that roll, if the chase lasts that long.
+  It never names a shade of ledge that the screen hasn't got, nor leaves out a solid one during a chase.
+- **Undo goes back any distance,** to just the position that was there. Undo, Redo, Restart and a hint
+  lose no move, and a new move replaces only those that were undone.
+- **A chase keeps to the rules** from the start of its screen and night. Replaying its moves gives back
+  the same chase, and no saved moves can give one that breaks the rules.
+- **Each night and each made screen has its own name in the storage,** even if titles match. A catch
+  on a later night is never recorded as a best.
 - **Joining a tab's waiting screens and chases to the saved ones undoes nothing that another tab saved
   or deleted,** and keeps every other change that was waiting. Of two bests, it keeps the better.
-
-**The workshop**
-
 - **Painting a square changes only that square,** and the one that a piece leaves. It's refused
-  exactly when it would cover a piece or add a fifth stone.
-- Every made screen, however it arrived, has one of you, one cheese, up to four stones, and nothing
-  that overlaps. When it's played, they start where they were painted.
-- A screen is judged to have a fall at the start exactly when you or a stone would fall. Which of you
-  the verdict names is only tested.
+  exactly when it would cover a piece or add a fifth stone. Every made screen, however it arrived, has
+  one of you, one cheese and up to four stones, which start where they were painted. It's judged to
+  have a fall at the start exactly when you or a stone would fall, though which of you the verdict
+  names is only tested.
 - **A link's text gives back exactly its screen,** title included, and so does the form that's saved.
 
-### Where the proofs stop
-
-- **Saving and loading are only tested.** No proof says that a best, a chase or a screen is saved, that
-  it's kept under the right name and leaves the others alone, that the join is given the right values,
-  or that a reload comes back to the right place. Nor does one follow a link through the address bar.
-- **So is all that you see and press:** the picture, the words of the dial and the verdict, and what
-  each key, button, click and drag does. That includes the few lines that pass a move or a choice of
-  screen on to the proved code. The proofs about the page rely on Stet's experimental model of one.
-- **The page remembers verdicts.** It's only tested that the one it uses is for the screen as it is
-  now, and so that Play and "Copy link" give your latest edit.
-- Reading the fifteen from their pictures is only tested, and so is which kind of rock, rope or ledge
-  each tool makes.
-- The proofs don't rule out a crash. That's tested, by making every move from every position that can
-  be reached on any night of the fifteen, and by searching generated screens.
-- The rules of a turn are proved from any position in which nothing overlaps. Every screen is proved
-  to start that way, and every move to keep it so.
-- Those rules are stated apart from the code, in rules/rulebook.stet. Both use the same helpers for
-  which way is left or down, what's in a square and which phases shine, so those have claims of
-  their own.
+The proofs about the page rely on Stet's experimental model of one, and no proof rules out a crash.
 
 ## What's only tested
 
-- Each night's par and hints, against a second, plainer search, and that doing what a hint says leads
-  to a catch. The cheese's trail and ring, and the reason that's given for a refused move, are tried
-  from every position that can be reached.
-- The N of "Back to move N", after each of the first nights' 3,208 fatal moves, each reached by a
-  shortest route, and after random detours on any night.
-- Which night each button and a reload lead to, and that older saves open. One screen's six chases and
-  its best are compared with a plain model, through random play, and two tabs play two nights at once.
-  So are the places that two tabs reload to, and the one that a new tab opens on.
-- The picture, at each move of each screen's solution: that the ledges' pixels show what happens to
-  them next, that the pieces are in their squares, and that the earlier chasers show only in the
-  dark, facing the cheese.
-- That the eight colors differ, and that cracks and ledges stand out. For four turns of each screen,
-  test/seen_and_heard.py checks that the scene's real pixels keep to those colors and show the ledges.
-- That no piece covers a ledge, and that the scene and the buttons fit together in windows from 320
-  by 480 up, either way round. That the card for a catch or a lost chase fits in the scene there, and
-  that the "couldn't be saved" notice moves nothing.
-- The ropes in the pictures under Screens.
-- Each key and each button that plays, that a held key makes one move, and that a chase of 32 moves
-  can be retraced from a fall.
-- That a key does one thing on each control that Tab reaches, and plays again afterward. The script
-  tries the letter keys in Russian, Greek, Arabic, Thai and Hindi.
-- Saving, including each screen's chase, and the ending. One test plays all fifteen screens by the
-  keyboard.
-- That two tabs lose none of their work while the storage fills and empties at random, against a plain
-  model, and which change wins when both changed one screen. The script fills the browser's real storage.
-- That nothing in the workshop hides the warning of an unsaved screen, and that it fits beside a message.
-- That no won chase is kept while you're elsewhere, which is checked after every event of every page test.
-- The workshop's tools, drags, keys, undo, title and verdicts, by mouse, finger and keyboard, in two
-  tabs at once, and in windows from 320 by 480 up. Two screens' bests and chases are compared with a
-  plain model, through random edits, plays and reloads. So is what a random drag of a piece changes.
-- That a search stops at just its limit, and that no answer shows after things have changed. The
-  script checks that the longest searches don't freeze the page, that the workshop's picture keeps to
-  the eight colors, and that 1,102 edits can be undone.
-- That a link that's cut short, or loses or changes a letter, gives no other screen.
-- The notes, that Mute silences them, and that only cracked ledges tremble.
-
-Nothing checks the other animations.
+- **The search** is compared with a plainer one. No proof says that it finds a route whenever there is
+  one, or the shortest. So a par that's too high, a bad hint, or a night or a screen that's wrongly
+  called hopeless would break only a test.
+- **Saving and loading** are compared with plain models, through random play in two tabs while the
+  storage fills and empties. No proof says that anything is saved, that it goes under the right name,
+  that the join is given the right values, or that a reload comes back to the right place. Nor does
+  one follow a link through the address bar.
+- **All that you see, hear and press** is tested by playing the page, in windows from 320 by 480 up.
+  That takes in the drawing of the ledges' warnings, the trail, the wording of the dial and the verdict,
+  each key, button and drag, and the few lines that pass those on to the proved code. Of the
+  animations, only the trembling of cracked ledges is checked.
+- **The page remembers verdicts.** It's only tested that it uses the one for the screen as it is now,
+  and so that Play and "Copy link" give your latest edit.
+- **Reading the fifteen from their pictures** is only tested, and so is which kind of rock, rope or
+  ledge each tool makes.
+- **Crashes** are looked for by making every move from every position that can be reached on any night,
+  and by searching generated screens.
 
 ## The code
 
+    stet prove          # proves the claims
+    stet test           # runs the tests, many of them in Chromium, in some ten minutes
+    stet test --scripts # also runs test/ on the built site, and needs Python 3.10
+    stet release        # writes the site to site/dist
+
 | In site/src | What it has |
 |-|-|
-| rules/ | The game, with no page in it. Start at turn.stet, whose claims refer to rulebook.stet. The levels are in screens.stet, and their nights in nights.stet |
-| art/ | Pixel art in eight colors, traced into SVG paths |
-| game.stet, course.stet, ending.stet, progress.stet | What the page knows and saves of a chase |
-| saving.stet | Saving what was waiting for room, which rules/merging.stet joins to what other tabs saved |
-| workshop.stet, shelf.stet, checks.stet, links.stet | Editing, saving, judging and sharing made screens |
-| places.stet | Going between the chase, the workshop and the bottom |
-| commands.stet, workshop_keys.stet, notices.stet, sound.stet | Its keys, its messages and its beeps |
-| app.stet, views/ | What it shows |
+| rules/ | This is the game, with no page in it. Start at `play` in turn.stet. The fifteen are in screens.stet, and their nights in nights.stet. |
+| app.stet, views/, art/ | These draw the page, with pixel art in eight colors. The styles are in site/style.css. |
+| whereabouts.stet, places.stet | The first says where the player is, and the second takes them somewhere else. |
+| game.stet, course.stet, ending.stet | These have the chase in play, the screen that it's on, and The Bottom. |
+| commands.stet, workshop_keys.stet, tabbing.stet | These say what each key does. |
+| notices.stet, sound.stet | These have the hints and refusals, and the beeps and Mute. |
+| workshop.stet, checks.stet, links.stet | These edit, judge and share made screens. |
+| shelf.stet | This saves made screens. Its first lines say how their six types fit together. |
+| bookmarks.stet, bests.stet, visits.stet | These save the chases, the bests, and the place to come back to. The last two share a key, which progress.stet has. |
+| saving.stet | This keeps what couldn't be saved until there's room, and joins it to other tabs' saves by rules/merging.stet. |
+
+A file's tests are beside it, in a .tests file. The page tests share the helpers in reading.tests,
+making.tests and windows.tests, and those of a full storage are all in saving.tests. Each script in
+test/ checks one side of the built site, through chromium.py. If you change a type that's saved, run
+`stet accept`, which records it in saved/.
 
 The page uses Stet's look, dialogs, toasts and shortcuts, and the workshop uses extra/undo. A chase
 leaves extra/undo, which goes one step at a time, because the slider and the hints need the whole
